@@ -33,19 +33,21 @@ pub proof fn one_slot_for_each_match(a: Pairing, b: Pairing) {
   claim (a.slot() == b.slot()) == (a == b or a == b.flipped())
 }
 
+// Returns none if the two are the same team.
+pub fn meeting(team: Team, rival: Team) -> Pairing? {
+  if team == rival { none } else { Pairing { team, rival } }
+}
+
 // A team's matches, as it sees them.
 pub fn matches_of(team: Team, count: TeamCount) -> List<Pairing> {
+  claim result == teams(count).filter_map(rival => meeting(team, rival))
+  claim if team < count { result.size == count - 1 }
   claim every pairing: Pairing {
     result.count(it => it == pairing)
       == if pairing.team == team and pairing.rival < count { 1 } else { 0 }
   }
 
-  var pairings = List<Pairing>()
-  for rival in teams(count) {
-    if rival != team { pairings.push(Pairing { team, rival }) }
-  }
-
-  pairings
+  teams(count).filter_map(rival => meeting(team, rival))
 }
 
 // All the matches of a league, in which every pair of teams meets once.
