@@ -15,6 +15,9 @@ pub data Score { scored: Goals, conceded: Goals }
 
 pub const all_goals: List<Goals> = [0, 1, 2, 3, 4, 5]
 
+pub const all_scores: List<Score> =
+  all_goals.flat_map(scored => all_goals.map(conceded => Score { scored, conceded }))
+
 pub fn Score.outcome(self) -> Outcome {
   if @scored > @conceded { :win } else if @scored == @conceded { :draw } else { :loss }
 }

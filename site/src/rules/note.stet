@@ -1,0 +1,155 @@
+// What has been written down about one match: the outcomes and the goals that are still open.
+import json { Json }
+import ./score { Goals, Outcome, Score, all_scores }
+import ./stat { Amount, Stat }
+
+// Something that can be chosen or ruled out. A note has a row of marks for each case.
+pub type Mark = outcome(Outcome) | scored(Goals) | conceded(Goals)
+
+// Bit n stands for n goals.
+type GoalSet = u8
+
+const any_goals: GoalSet = 0b11_1111
+
+pub type Note { can_win: Bool, can_draw: Bool, can_lose: Bool, scored: GoalSet, conceded: GoalSet }
+
+pub Note is Json
+
+pub data Span { low: Amount, high: Amount }
+
+pub fn Mark.fits(self, score: Score) -> Bool {
+  match self {
+    :outcome(outcome) => score.outcome() == outcome
+    :scored(goals) => score.scored == goals
+    :conceded(goals) => score.conceded == goals
+  }
+}
+
+pub fn Note.blank() -> Note {
+  claim every score: Score { result.allows(score) }
+
+  Note { can_win: true, can_draw: true, can_lose: true, scored: any_goals, conceded: any_goals }
+}
+
+// The narrowest note that allows all of these scores.
+pub fn Note.around(scores: [Score]) -> Note {
+  claim every score in scores { result.allows(score) }
+
+  var note = Note { can_win: false, can_draw: false, can_lose: false, scored: 0, conceded: 0 }
+  for score in scores {
+    note.set(:outcome(score.outcome()), true)
+    note.set(:scored(score.scored), true)
+    note.set(:conceded(score.conceded), true)
+  }
+
+  note
+}
+
+// Whether the mark is open in its own row. The other rows may still leave it no score.
+pub fn Note.has(self, mark: Mark) -> Bool {
+  match mark {
+    :outcome(:win) => @can_win
+    :outcome(:draw) => @can_draw
+    :outcome(:loss) => @can_lose
+    :scored(goals) => (@scored & bit(goals)) != 0
+    :conceded(goals) => (@conceded & bit(goals)) != 0
+  }
+}
+
+pub fn Note.set(edit self, mark: Mark, is_open: Bool) {
+  claim every other: Mark {
+    @has(other) == if other == mark { is_open } else { (old self).has(other) }
+  }
+
+  match mark {
+    :outcome(:win) => @can_win = is_open
+    :outcome(:draw) => @can_draw = is_open
+    :outcome(:loss) => @can_lose = is_open
+    :scored(goals) => @scored = with_bit(@scored, goals, is_open)
+    :conceded(goals) => @conceded = with_bit(@conceded, goals, is_open)
+  }
+}
+
+pub fn Note.allows(self, score: Score) -> Bool {
+  @has(:scored(score.scored))
+    and @has(:conceded(score.conceded))
+    and @has(:outcome(score.outcome()))
+}
+
+// The same note, as the other team sees it.
+pub fn Note.flipped(self) -> Note {
+  claim every score: Score { result.allows(score) == @allows(score.flipped()) }
+  claim if @is_possible() { result.is_possible() }
+
+  Note {
+    can_win: @can_lose,
+    can_draw: @can_draw,
+    can_lose: @can_win,
+    scored: @conceded,
+    conceded: @scored,
+  }
+}
+
+pub fn Note.scores(self) -> List<Score> {
+  claim every score in result { @allows(score) }
+  claim every score: Score {
+    if @allows(score) { result.has(score) }
+  }
+
+  all_scores.filter(score => @allows(score))
+}
+
+pub fn Note.is_possible(self) -> Bool {
+  claim result == any score: Score { @allows(score) }
+
+  not @scores().is_empty()
+}
+
+// The note with everything crossed out that its rows rule out between them.
+pub fn Note.tightened(self) -> Note { Note.around(@scores()) }
+
+// The score, once only one is left.
+pub fn Note.score(self) -> Score? {
+  claim if result is some(only) {
+    every score: Score { @allows(score) == (score == only) }
+  }
+
+  scores = @scores()
+  if scores.size == 1 { scores[0] } else { none }
+}
+
+pub fn Note.outcome(self) -> Outcome? {
+  scores = @scores()
+  Outcome.all.first_where(outcome => scores.all(score => score.outcome() == outcome))
+}
+
+// The least and the most that the match can add to a stat.
+pub fn Note.span(self, stat: Stat) -> Span {
+  claim every score: Score {
+    if @allows(score) { result.low <= stat.of(score) <= result.high }
+  }
+
+  scores = @scores()
+  var low: Amount = 10, high: Amount = -5
+  for at, score in scores {
+    invariant every seen in scores[..at] { low <= stat.of(seen) <= high }
+
+    amount = stat.of(score)
+    low = min(low, amount)
+    high = max(high, amount)
+  }
+
+  Span { low, high }
+}
+
+// What the match adds to a stat, if that's the same for every score that's left.
+pub fn Note.sure(self, stat: Stat) -> Amount? {
+  span = @span(stat)
+  if span.low == span.high { span.low } else { none }
+}
+
+fn bit(goals: Goals) -> GoalSet { u8(1) << goals }
+
+fn with_bit(set: GoalSet, goals: Goals, is_on: Bool) -> GoalSet {
+  if is_on { set | bit(goals) } else { set & ~bit(goals) }
+}

@@ -1,0 +1,74 @@
+// The grid of results, as far as it has been filled in.
+import json { Json }
+import ./note { Note }
+import ./results { Results }
+import ./schedule { Pairing, TeamCount, fixtures, max_matches }
+import ./stat { Stat }
+
+// There's one note for each match, so its two views can't disagree. As in Results, a small league
+// leaves some unused.
+pub type Sheet { notes: [Note; max_matches] }
+  claim every note in @notes { note.is_possible() }
+
+pub Sheet is Json
+
+// The least and the most that some matches can add up to.
+pub data Bounds { low: Int, high: Int }
+
+pub fn Sheet.blank() -> Sheet {
+  claim every results: Results { result.allows(results) }
+
+  Sheet { notes: [Note.blank(); max_matches] }
+}
+
+pub fn Sheet.at(self, pairing: Pairing) -> Note {
+  claim result.is_possible()
+
+  stored = @notes[pairing.slot()]
+  if pairing.is_stored_view() { stored } else { stored.flipped() }
+}
+
+pub fn Sheet.set(edit self, pairing: Pairing, note: Note) {
+  require note.is_possible()
+  claim @at(pairing) == note and @at(pairing.flipped()) == note.flipped()
+  claim every other: Pairing {
+    other == pairing or other == pairing.flipped() or @at(other) == (old self).at(other)
+  }
+
+  @notes[pairing.slot()] = if pairing.is_stored_view() { note } else { note.flipped() }
+}
+
+pub proof fn both_views_agree(sheet: Sheet, pairing: Pairing) {
+  claim sheet.at(pairing.flipped()) == sheet.at(pairing).flipped()
+}
+
+// Nothing on the sheet rules these results out.
+pub spec fn Sheet.allows(self, results: Results) -> Bool {
+  every pairing: Pairing { @at(pairing).allows(results.at(pairing)) }
+}
+
+pub fn Sheet.is_complete(self, count: TeamCount) -> Bool {
+  fixtures(count).all(pairing => @at(pairing).score() is not none)
+}
+
+pub fn Sheet.bounds(self, matches: [Pairing], stat: Stat) -> Bounds {
+  claim every results: Results {
+    if @allows(results) {
+      result.low <= matches.sum(pairing => stat.of(results.at(pairing))) <= result.high
+    }
+  }
+
+  var low = 0, high = 0
+  for pairing in matches {
+    span = @at(pairing).span(stat)
+    low += span.low
+    high += span.high
+  }
+
+  Bounds { low, high }
+}
+
+// Adds up a stat over those of the matches that are sure of it.
+pub fn Sheet.tally(self, matches: [Pairing], stat: Stat) -> Int {
+  matches.sum(pairing => Int(@at(pairing).sure(stat) else 0))
+}
