@@ -1,11 +1,17 @@
 // A small league that the tests share, and short ways to write its parts.
+import ./fact { Fact }
 import ./results { Results }
 import ./schedule { Pairing, Team }
 import ./score { Goals, Score }
+import ./stat { Stat }
 
 pub fn pair(team: Team, rival: Team) -> Pairing { Pairing { team, rival } }
 
 pub fn score(scored: Goals, conceded: Goals) -> Score { Score { scored, conceded } }
+
+pub fn entry(team: Team, stat: Stat, total: Int) -> Fact {
+  Fact { scope: :team(team), stat, total }
+}
 
 //      0    1    2    3    W D L  F A Pts
 // 0    -   2–1  0–0  3–0   2 1 0  5 1  7

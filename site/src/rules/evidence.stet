@@ -1,0 +1,30 @@
+// All that the player is told about a tournament.
+import ./fact { Fact, total_of }
+import ./results { Results }
+import ./schedule { Team, TeamCount }
+import ./stat { Stat }
+
+// The columns of the scorekeeper's table, in order.
+pub const columns: List<Stat> = [:won, :drawn, :scored, :conceded, :points]
+
+pub data Evidence {
+  team_count: TeamCount,
+  entries: List<Fact>,  // What survives of the table.
+  commentary: List<Fact>,
+}
+
+pub fn Evidence.fits(self, results: Results) -> Bool {
+  @entries.all(fact => fact.holds(results, @team_count))
+    and @commentary.all(fact => fact.holds(results, @team_count))
+}
+
+// The figure that the table shows here, unless it has been erased.
+pub fn Evidence.entry(self, team: Team, stat: Stat) -> Int? {
+  claim every results: Results {
+    if @fits(results) and result is some(total) {
+      total == total_of(results, @team_count, :team(team), stat)
+    }
+  }
+
+  @entries.first_where(fact => fact.stat == stat and fact.scope == :team(team))?.total
+}

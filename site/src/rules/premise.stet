@@ -1,0 +1,123 @@
+// The facts that a deduction may start from: those that the player is given, and those that follow
+// from them by the arithmetic of a league table.
+import ./evidence { Evidence }
+import ./fact { Fact, goals_balance, total_of }
+import ./record
+import ./results { Results }
+import ./schedule { Team, TeamCount, matches_of, teams }
+import ./sheet { Sheet }
+import ./stat { Stat }
+
+pub type Source =
+  | entry
+  | commentary
+  | record                   // No other count fits the team's surviving wins, draws and points.
+  | difference               // Goals for, less goals against.
+  | balance(all_goals: Int)  // The two columns of goals have to add up to the same.
+
+pub data Premise { fact: Fact, source: Source }
+
+// The plainest come first.
+pub fn premises(evidence: Evidence, sheet: Sheet) -> List<Premise> {
+  claim every results: Results {
+    if evidence.fits(results) and sheet.allows(results) {
+      every premise in result { premise.fact.holds(results, evidence.team_count) }
+    }
+  }
+
+  var found = evidence.entries.map(fact => Premise { fact, source: :entry })
+  found.append(evidence.commentary.map(fact => Premise { fact, source: :commentary }))
+  for team in teams(evidence.team_count) {
+    for stat in [Stat.won, Stat.drawn, Stat.lost] {
+      if from_record(evidence, team, stat) is some(premise) { found.push(premise) }
+    }
+
+    if from_difference(evidence, team) is some(premise) { found.push(premise) }
+    for stat in [Stat.scored, Stat.conceded] {
+      if from_balance(evidence, sheet, team, stat) is some(premise) { found.push(premise) }
+    }
+  }
+
+  found
+}
+
+fn from_record(evidence: Evidence, team: Team, stat: Stat) -> Premise? {
+  require team < evidence.team_count and stat is :won | :drawn | :lost
+  claim every results: Results {
+    if evidence.fits(results) and result is some(premise) {
+      premise.fact.holds(results, evidence.team_count)
+    }
+  }
+
+  if evidence.entry(team, stat) is not none { return none }
+  total = try record.agreed_count(evidence, team, stat)
+  Premise { fact: Fact { scope: :team(team), stat, total }, source: :record }
+}
+
+fn from_difference(evidence: Evidence, team: Team) -> Premise? {
+  claim every results: Results {
+    if evidence.fits(results) and result is some(premise) {
+      premise.fact.holds(results, evidence.team_count)
+    }
+  }
+
+  total = (try evidence.entry(team, :scored)) - (try evidence.entry(team, :conceded))
+  Premise { fact: Fact { scope: :team(team), stat: :goal_difference, total }, source: :difference }
+}
+
+// Recovers an erased figure for goals, once it's the only one that isn't known.
+fn from_balance(evidence: Evidence, sheet: Sheet, team: Team, stat: Stat) -> Premise? {
+  require team < evidence.team_count and stat is :scored | :conceded
+  claim every results: Results {
+    if evidence.fits(results) and sheet.allows(results) and result is some(premise) {
+      premise.fact.holds(results, evidence.team_count)
+    }
+  }
+
+  if evidence.entry(team, stat) is not none { return none }
+  everyone = teams(evidence.team_count)
+  opposite = if stat == :scored { Stat.conceded } else { Stat.scored }
+  all_goals = try known_total(evidence, sheet, everyone, opposite)
+  above = try known_total(evidence, sheet, everyone[..team], stat)
+  below = try known_total(evidence, sheet, everyone[team + 1..], stat)
+  fact = Fact { scope: :team(team), stat, total: all_goals - above - below }
+  prove every results: Results {
+    if evidence.fits(results) and sheet.allows(results) { fact.holds(results, evidence.team_count) }
+  } by {
+    goals_balance(results, evidence.team_count)
+    column_in_parts(results, evidence.team_count, team, stat)
+  }
+
+  Premise { fact, source: :balance(all_goals) }
+}
+
+// Adds up a column for some teams, if each one's figure survives or can be read off the sheet.
+fn known_total(evidence: Evidence, sheet: Sheet, some_teams: [Team], stat: Stat) -> Int? {
+  claim every results: Results {
+    if evidence.fits(results) and sheet.allows(results) and result is some(total) {
+      total == some_teams.sum(team => total_of(results, evidence.team_count, :team(team), stat))
+    }
+  }
+
+  var total = 0
+  for team in some_teams {
+    if evidence.entry(team, stat) is some(entry) {
+      total += entry
+      continue
+    }
+
+    bounds = sheet.bounds(matches_of(team, evidence.team_count), stat)
+    if bounds.low != bounds.high { return none }
+    total += bounds.low
+  }
+
+  total
+}
+
+proof fn column_in_parts(results: Results, count: TeamCount, team: Team, stat: Stat) {
+  require team < count
+  claim teams(count).sum(it => total_of(results, count, :team(it), stat))
+    == teams(count)[..team].sum(it => total_of(results, count, :team(it), stat))
+      + total_of(results, count, :team(team), stat)
+      + teams(count)[team + 1..].sum(it => total_of(results, count, :team(it), stat))
+}
