@@ -29,10 +29,14 @@ pub fn Sheet.at(self, pairing: Pairing) -> Note {
 }
 
 pub fn Sheet.set(edit self, pairing: Pairing, note: Note) {
-  require note.is_possible()
+  proved require note.is_possible()
   claim @at(pairing) == note and @at(pairing.flipped()) == note.flipped()
   claim every other: Pairing {
     other == pairing or other == pairing.flipped() or @at(other) == (old self).at(other)
+  }
+
+  claim every results: Results {
+    if (old self).allows(results) and note.allows(results.at(pairing)) { @allows(results) }
   }
 
   @notes[pairing.slot()] = if pairing.is_stored_view() { note } else { note.flipped() }
