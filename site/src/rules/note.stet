@@ -48,11 +48,9 @@ pub fn Note.around(scores: [Score]) -> Note {
 // Whether the mark is open in its own row. The other rows may still leave it no score.
 pub fn Note.has(self, mark: Mark) -> Bool {
   match mark {
-    :outcome(:win) => @can_win
-    :outcome(:draw) => @can_draw
-    :outcome(:loss) => @can_lose
-    :scored(goals) => (@scored & bit(goals)) != 0
-    :conceded(goals) => (@conceded & bit(goals)) != 0
+    :outcome(outcome) => @has_outcome(outcome)
+    :scored(goals) => has_bit(@scored, goals)
+    :conceded(goals) => has_bit(@conceded, goals)
   }
 }
 
@@ -71,9 +69,17 @@ pub fn Note.set(edit self, mark: Mark, is_open: Bool) {
 }
 
 pub fn Note.allows(self, score: Score) -> Bool {
-  @has(:scored(score.scored))
-    and @has(:conceded(score.conceded))
-    and @has(:outcome(score.outcome()))
+  has_bit(@scored, score.scored)
+    and has_bit(@conceded, score.conceded)
+    and @has_outcome(score.outcome())
+}
+
+fn Note.has_outcome(self, outcome: Outcome) -> Bool {
+  match outcome {
+    :win => @can_win
+    :draw => @can_draw
+    :loss => @can_lose
+  }
 }
 
 // The same note, as the other team sees it.
@@ -149,6 +155,8 @@ pub fn Note.sure(self, stat: Stat) -> Amount? {
 }
 
 fn bit(goals: Goals) -> GoalSet { u8(1) << goals }
+
+fn has_bit(set: GoalSet, goals: Goals) -> Bool { (set & bit(goals)) != 0 }
 
 fn with_bit(set: GoalSet, goals: Goals, is_on: Bool) -> GoalSet {
   if is_on { set | bit(goals) } else { set & ~bit(goals) }
