@@ -9,17 +9,17 @@ import ./score { Score }
 import ./sheet { Bounds, Sheet }
 import ./stat { Stat }
 
-pub data Deduction {
-  premise: Premise,
-  pairing: Pairing,
-  others: List<Pairing>,
-  share: Bounds,  // What the others leave for this match.
-  note: Note,     // The match's note afterward.
+pub type Deduction {
+  pub readonly premise: Premise,
+  pub readonly pairing: Pairing,
+  pub readonly others: List<Pairing>,
+  pub readonly share: Bounds,  // What the others leave for this match.
+  pub readonly note: Note,     // The match's note afterward.
 }
+  claim @note.is_possible()
 
 // Lists all that one premise adds to the sheet.
 pub fn deductions(sheet: Sheet, count: TeamCount, premise: Premise) -> List<Deduction> {
-  claim every deduction in result { deduction.note.is_possible() }
   claim every results: Results {
     if premise.fact.holds(results, count) and sheet.allows(results) {
       every deduction in result { deduction.note.allows(results.at(deduction.pairing)) }

@@ -2,7 +2,7 @@
 import json { Json }
 import ./note { Note }
 import ./results { Results }
-import ./schedule { Pairing, TeamCount, fixtures, max_matches }
+import ./schedule { Pairing, TeamCount, fixtures, max_matches, max_teams }
 import ./stat { Stat }
 
 // There's one note for each match, so its two views can't disagree. As in Results, a small league
@@ -49,6 +49,24 @@ pub proof fn both_views_agree(sheet: Sheet, pairing: Pairing) {
 // Nothing on the sheet rules these results out.
 pub spec fn Sheet.allows(self, results: Results) -> Bool {
   every pairing: Pairing { @at(pairing).allows(results.at(pairing)) }
+}
+
+// Finds a match whose note rules out its score in these results.
+pub fn Sheet.first_conflict(self, results: Results) -> Pairing? {
+  claim if result is some(pairing) {
+    not @at(pairing).allows(results.at(pairing))
+  } else {
+    @allows(results)
+  }
+
+  matches = fixtures(max_teams)
+  prove every pairing: Pairing { matches.has(pairing) or matches.has(pairing.flipped()) }
+  prove every pairing: Pairing {
+    @at(pairing).allows(results.at(pairing))
+      == @at(pairing.flipped()).allows(results.at(pairing.flipped()))
+  }
+
+  matches.first_where(pairing => not @at(pairing).allows(results.at(pairing)))
 }
 
 pub fn Sheet.is_complete(self, count: TeamCount) -> Bool {

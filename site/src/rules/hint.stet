@@ -1,0 +1,130 @@
+// Chooses what to tell a player who is stuck.
+import ./deduction { Deduction, deductions }
+import ./evidence { Evidence }
+import ./note { Note }
+import ./premise { premises }
+import ./puzzle { Puzzle }
+import ./results { Results }
+import ./schedule { Pairing }
+import ./sheet { Sheet }
+
+pub type Hint = mistake(Pairing) | step(Deduction)
+
+// Returns none once there's nothing left to find.
+pub fn hint_for(puzzle: Puzzle, sheet: Sheet) -> Hint? {
+  // A note is only called a mistake if it is one, and no step is built on top of one.
+  claim if result is some(:mistake(pairing)) {
+    not sheet.at(pairing).allows(puzzle.answer.at(pairing))
+  }
+
+  claim if result is not some(:mistake(_)) { sheet.allows(puzzle.answer) }
+
+  // Following a hint never leads away from the answer.
+  claim if result is some(:step(step)) { step.note.allows(puzzle.answer.at(step.pairing)) }
+
+  if sheet.first_conflict(puzzle.answer) is some(pairing) { return Hint.mistake(pairing) }
+  Hint.step(try best_step(puzzle.evidence, sheet))
+}
+
+// The steps that lead from an empty sheet to the answer, each with the sheet that it starts from.
+pub fn walkthrough(evidence: Evidence) -> List<(Sheet, Deduction)> {
+  var sheet = Sheet.blank(), steps = List<(Sheet, Deduction)>()
+  while best_step(evidence, sheet) is some(step) {
+    steps.push((sheet, step))
+    sheet = after(sheet, step)
+  }
+
+  steps
+}
+
+// Prefers an easy step that settles something, or else one that leads toward such a step.
+fn best_step(evidence: Evidence, sheet: Sheet) -> Deduction? {
+  claim every results: Results {
+    if evidence.fits(results) and sheet.allows(results) and result is some(step) {
+      step.note.allows(results.at(step.pairing))
+    }
+  }
+
+  steps = open_steps(evidence, sheet)
+  for planned in plan(evidence, sheet) {
+    if steps.first_where(step => is_same_move(step, planned)) is some(step) { return step }
+  }
+
+  steps.first()
+}
+
+// Finds a few steps that end by settling something. It takes the easiest each time until one does,
+// and then goes back over them and keeps only those that were needed.
+fn plan(evidence: Evidence, start: Sheet) -> List<Deduction> {
+  var sheet = copy start, trail = List<(Sheet, Deduction)>()
+  loop {
+    step = open_steps(evidence, sheet).min_by(it => (not settles(sheet, it), effort(sheet, it)))
+      else return []
+    if settles(sheet, step) {
+      var needed: List<Deduction> = [step]
+      for _, (earlier, taken) in reverse trail {
+        if not ends_by_settling(evidence, earlier, needed) { needed.insert(0, taken) }
+      }
+
+      return needed
+    }
+
+    trail.push((sheet, step))
+    sheet = after(sheet, step)
+  }
+}
+
+// Makes the same moves again, from a sheet on which they may do less.
+fn ends_by_settling(evidence: Evidence, start: Sheet, moves: [Deduction]) -> Bool {
+  var sheet = copy start
+  for move in moves {
+    open = deductions(sheet, evidence.team_count, move.premise)
+    step = open.first_where(it => is_same_move(it, move)) else continue
+    if settles(sheet, step) { return true }
+    sheet = after(sheet, step)
+  }
+
+  false
+}
+
+fn is_same_move(a: Deduction, b: Deduction) -> Bool {
+  a.premise == b.premise and a.pairing == b.pairing
+}
+
+fn open_steps(evidence: Evidence, sheet: Sheet) -> List<Deduction> {
+  claim every results: Results {
+    if evidence.fits(results) and sheet.allows(results) {
+      every step in result { step.note.allows(results.at(step.pairing)) }
+    }
+  }
+
+  premises(evidence, sheet).flat_map(premise => deductions(sheet, evidence.team_count, premise))
+}
+
+fn settles(sheet: Sheet, step: Deduction) -> Bool {
+  settled_parts(step.note) > settled_parts(sheet.at(step.pairing))
+}
+
+fn settled_parts(note: Note) -> Int {
+  [note.sure(:points), note.sure(:scored), note.sure(:conceded)].count(part => part is not none)
+}
+
+fn after(sheet: Sheet, step: Deduction) -> Sheet {
+  var next = copy sheet
+  next.set(step.pairing, step.note)
+  next
+}
+
+// Roughly how much a person has to hold in their head. Outcomes come before goals, as they would
+// for someone with a pencil.
+fn effort(sheet: Sheet, step: Deduction) -> Int {
+  stat = step.premise.fact.stat
+  arithmetic = match step.premise.source {
+    :entry | :commentary => 0
+    :record => 1
+    :difference | :balance(_) => 6
+  }
+
+  loose_ends = step.others.count(other => sheet.at(other).sure(stat) is none)
+  arithmetic + loose_ends + if stat is :won | :drawn | :lost | :points { 0 } else { 2 }
+}

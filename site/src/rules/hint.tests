@@ -1,0 +1,36 @@
+import ./league { League }
+import ./samples { pair }
+import ./schedule { fixtures }
+import ./setter { set_puzzle }
+
+test "the walkthrough reaches every score" {
+  set_time_limit(2m)
+  puzzle = set_puzzle(each(League.all), each(1..=3))
+  (sheet, step) = walkthrough(puzzle.evidence).last() else panic("no steps")
+  done = after(sheet, step)
+  for pairing in fixtures(puzzle.evidence.team_count) {
+    expect done.at(pairing).score() == puzzle.answer.at(pairing)
+  }
+
+  expect hint_for(puzzle, done) is none
+}
+
+test "hints finish the job from wherever a player has got to" (number: u8, known: [Bool; 6]) {
+  set_time_limit(2m)
+  puzzle = set_puzzle(:county, number)
+  var sheet = Sheet.blank()
+  for at, pairing in fixtures(4) {
+    if known[at] { sheet.set(pairing, Note.around([puzzle.answer.at(pairing)])) }
+  }
+
+  while hint_for(puzzle, sheet) is some(:step(step)) { sheet = after(sheet, step) }
+  expect sheet.is_complete(4) and hint_for(puzzle, sheet) is none
+}
+
+test "a wrong note is pointed out before anything else" {
+  puzzle = set_puzzle(:county, 1)
+  var note = Note.blank(), sheet = Sheet.blank()
+  note.set(:outcome(puzzle.answer.at(pair(3, 1)).outcome()), false)
+  sheet.set(pair(3, 1), note)
+  expect hint_for(puzzle, sheet) == :mistake(pair(1, 3))
+}
