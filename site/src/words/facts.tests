@@ -1,0 +1,30 @@
+import ../rules/samples { entry, pair, score }
+
+fn of_league(stat: Stat, total: Int) -> Text { clause(Fact { scope: :league, stat, total }) }
+
+test "a team's entries read as plain clauses" {
+  expect clause(entry(1, :won, 2)) == "the Bolts won two matches"
+  expect clause(entry(1, :drawn, 0)) == "the Bolts drew no matches"
+  expect clause(entry(0, :lost, 1)) == "the Axles lost one match"
+  expect clause(entry(2, :scored, 1)) == "the Cogs scored one goal"
+  expect clause(entry(2, :conceded, 12)) == "the Cogs let in 12 goals"
+  expect clause(entry(5, :points, 4)) == "the Fuses took four points"
+  expect clause(entry(3, :goal_difference, -1)) == "the Diodes had a goal difference of −1"
+}
+
+test "the commentary says that each count is exact" {
+  expect of_league(:scoreless, 1) == "there was just one scoreless match"
+  expect of_league(:scoreless, 0) == "no match finished 0–0"
+  expect of_league(:drawn, 3) == "exactly three matches ended in a draw"
+  expect of_league(:both_scored, 2) == "exactly two matches saw both teams score"
+  expect of_league(:won_by(1), 2) == "exactly two matches were won by exactly one goal"
+  expect of_league(:won_by(3), 0) == "no match was won by exactly three goals"
+  expect of_league(:ended(score(2, 1)), 1) == "just one match finished 2–1, one way or the other"
+  expect of_league(:goals, 14) == "the whole tournament had 14 goals"
+  expect clause(entry(0, :clean_sheets, 2)) == "the Axles kept exactly two clean sheets"
+  expect clause(entry(0, :clean_sheets, 0)) == "the Axles let in a goal in every match"
+  expect clause(entry(0, :blanks, 1)) == "the Axles failed to score in just one match"
+  expect remark(entry(0, :blanks, 0)) == "The Axles scored in every match."
+  expect remark(Fact { scope: :meeting(pair(1, 2)), stat: :goals, total: 3 })
+    == "Bolts v Cogs had three goals in it."
+}
