@@ -1,0 +1,70 @@
+import ../rules/deduction { deductions }
+import ../rules/hint { walkthrough }
+import ../rules/league { League }
+import ../rules/note { Note }
+import ../rules/premise { premises }
+import ../rules/samples { entry, pair, score }
+import ../rules/score as scores { Score }
+import ../rules/setter { set_puzzle }
+
+fn in_full(explanation: Explanation) -> Text {
+  "{explanation.reasons.join(" ")} {explanation.conclusion}"
+}
+
+// Explains all that can be deduced about Axles v Bolts, in a league of four where the Axles' other
+// two matches are down to the given scores.
+fn about_first_match(entries: List<Fact>, second: [Score], third: [Score]) -> List<Text> {
+  evidence = Evidence { team_count: 4, entries, commentary: [] }
+  var sheet = Sheet.blank()
+  sheet.set(pair(0, 2), Note.around(second))
+  sheet.set(pair(0, 3), Note.around(third))
+  steps = premises(evidence, sheet).flat_map(premise => deductions(sheet, 4, premise))
+  steps
+    .filter(step => step.pairing == pair(0, 1))
+    .map(step => in_full(explain(evidence, sheet, step)))
+}
+
+test "the goals that are left over" {
+  expect about_first_match([entry(0, :scored, 5)], [score(1, 0)], [score(2, 2)]) == [
+    "The table says that the Axles scored five goals. The other matches account for 3 (1 against the Cogs and 2 against the Diodes), which leaves 2 for Axles v Bolts. So the Axles scored 2.",
+  ]
+}
+
+test "a limit from each side" {
+  expect about_first_match([entry(0, :conceded, 4)], [score(0, 1), score(0, 3)], [score(1, 0)]) == [
+    "The table says that the Axles let in four goals. The other matches account for at least 1 (1 against the Cogs), which leaves at most 3 for Axles v Bolts. The other matches account for at most 3 (3 against the Cogs), which leaves at least 1 for Axles v Bolts. So the Bolts scored from 1 to 3.",
+  ]
+}
+
+test "a count that's used up, and one that needs this match" {
+  expect about_first_match([entry(0, :drawn, 1)], [score(1, 0)], [score(2, 2)]) == [
+    "The table says that the Axles drew one match. That's used up by Axles v Diodes, so Axles v Bolts can't count too. So it wasn't a draw.",
+  ]
+  expect about_first_match([entry(0, :won, 2)], [score(1, 0)], [score(2, 2)]) == [
+    "The table says that the Axles won two matches. Of the other matches, only Axles v Cogs can count, so Axles v Bolts has to count too. So the Axles won.",
+  ]
+}
+
+test "a record that's worked out from points" {
+  expect about_first_match([entry(0, :points, 7)], [score(1, 0)], [score(2, 0)]).last()
+    == "The table gives the Axles seven points from three matches. That only adds up if the Axles lost no matches. That covers Axles v Bolts. So the Bolts didn't win."
+}
+
+test "the balance of goals" {
+  entries: List<Fact> = [
+    entry(1, :scored, 2), entry(2, :scored, 3), entry(3, :scored, 4),
+    entry(0, :conceded, 2), entry(1, :conceded, 5), entry(2, :conceded, 4), entry(3, :conceded, 3),
+  ]
+  expect about_first_match(entries, [score(1, 0)], [score(2, 2)]).last()
+    == "Every goal scored is a goal conceded. By the table and your grid, goals against add up to 14, and the other teams' goals for to 9, which means that the Axles scored five goals. The other matches account for 3 (1 against the Cogs and 2 against the Diodes), which leaves 2 for Axles v Bolts. So the Axles scored 2."
+}
+
+test "every step of a puzzle has reasons, and concludes something" {
+  set_time_limit(2m)
+  evidence = set_puzzle(each(League.all), each(1..=5)).evidence
+  for (sheet, step) in walkthrough(evidence) {
+    explanation = explain(evidence, sheet, step)
+    expect explanation.reasons.all(reason => reason.ends_with("."))
+      and explanation.conclusion != "So ."
+  }
+}
