@@ -23,7 +23,12 @@ pub fn set_puzzle(league: League, number: Int) -> Puzzle {
   var puzzle = undamaged_puzzle(league, edit rng)
   var entries = copy puzzle.evidence.entries
   rng.shuffle(edit entries)
-  for entry in entries { puzzle.erase_if_fair(entry) }
+  for entry in entries {
+    // Something survives in every column, which gives the player more than one way in.
+    if puzzle.evidence.entries.count(it => it.stat == entry.stat) > 1 {
+      puzzle.erase_if_fair(entry)
+    }
+  }
 
   puzzle
 }

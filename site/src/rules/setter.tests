@@ -8,14 +8,16 @@ test "every puzzle has a damaged table and a few lines of commentary" {
   evidence = set_puzzle(league, number).evidence
   expect evidence.team_count == league.team_count
   expect evidence.entries.size < league.team_count * columns.size
+  expect columns.all(stat => evidence.entries.any(it => it.stat == stat))
   expect min_comments <= evidence.commentary.size <= league.max_comments
 }
 
-test "the setter erases until no entry can be spared" {
+test "the setter erases until only the last entry of a column could be spared" {
   number = each(1..=6)
   evidence = set_puzzle(:county, number).evidence
   for entry in evidence.entries {
     rest = evidence.entries.filter(it => it != entry)
+    if not rest.any(it => it.stat == entry.stat) { continue }
     expect not is_deducible(Evidence { ..evidence, entries: rest })
   }
 }
