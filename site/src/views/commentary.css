@@ -1,0 +1,24 @@
+ul {
+  display: grid;
+  gap: 0.4rem;
+  margin: 0;
+  padding: 0;
+  list-style: none;
+}
+
+li {
+  display: flex;
+  gap: 0.6rem;
+  align-items: center;
+  margin: 0;
+  padding: 0.5rem 0.75rem;
+  border: 1px solid var(--border);
+  border-radius: 14px 14px 14px 3px;
+  background: var(--card);
+  line-height: 1.35;
+}
+
+li :global(svg) {
+  flex: none;
+  color: var(--muted-foreground);
+}
