@@ -1,9 +1,11 @@
-import ./rules/setter { set_puzzle }
+import ./game { game }
 import ./views/commentary { Commentary }
+import ./views/editor { Editor }
+import ./views/grid { Grid }
 import ./views/printout { Printout }
 
 view Page() {
-  live puzzle = set_puzzle(:county, 1)
+  live current = game(:county, 1)
 
   <header class="masthead">
     <hgroup>
@@ -13,8 +15,12 @@ view Page() {
   </header>
   <main class="desk">
     <div class="evidence">
-      <Printout evidence={@puzzle.evidence}/>
-      <Commentary evidence={@puzzle.evidence}/>
+      <Printout evidence={@current.evidence}/>
+      <Commentary evidence={@current.evidence}/>
+    </div>
+    <div class="play">
+      <Grid game={@current}/>
+      <Editor game={@current}/>
     </div>
   </main>
 }

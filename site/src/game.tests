@@ -1,0 +1,51 @@
+import test_tabs { css, open_tab }
+import ./playing { cell, note }
+
+with test_tabs
+
+test "a winner can be noted before the score, and both cells of the match agree" {
+  tab = open_tab("/")
+  expect cell(tab, 2, 0) == "?–?"
+  note(tab, "Cogs v Axles", ["Cogs won"])
+  expect cell(tab, 2, 0) == "won 1+–≤4" and cell(tab, 0, 2) == "lost ≤4–1+"
+  note(tab, "Axles v Cogs", ["Cogs scored 3", "Axles scored 1"])
+  expect cell(tab, 2, 0) == "won 3–1" and cell(tab, 0, 2) == "lost 1–3"
+  expect cell(tab, 0, 1) == "?–?"
+}
+
+test "a choice is taken back by pressing it again, or by a choice that contradicts it" {
+  tab = open_tab("/")
+  note(tab, "Axles v Bolts", ["Draw", "Axles scored 2"])
+  expect cell(tab, 0, 1) == "drew 2–2"
+  tab.click("Draw")
+  expect cell(tab, 0, 1) == "2–?"
+  tab.click("Bolts scored 0")
+  expect cell(tab, 0, 1) == "won 2–0"
+  tab.click("Bolts won")
+  expect cell(tab, 0, 1) == "lost ≤4–1+"
+}
+
+test "marks can be ruled out and back in, but never the last one" {
+  tab = open_tab("/")
+  note(tab, "Axles v Bolts", ["Rule out", "Axles won"])
+  expect cell(tab, 0, 1) == "no win ?–?" and cell(tab, 1, 0) == "no loss ?–?"
+  tab.click("Bolts won")
+  tab.click("Draw")
+  expect cell(tab, 0, 1) == "drew ?–?"
+  tab.click("Bolts scored 0")
+  expect cell(tab, 0, 1) == "drew 1+–1+"
+  tab.click("Axles won")
+  expect cell(tab, 0, 1) == "no loss 1+–1+"
+}
+
+test "rubbing out clears one match, and can be undone and redone" {
+  tab = open_tab("/")
+  expect tab.is_disabled("Undo") and tab.is_disabled("Rub out")
+  note(tab, "Axles v Bolts", ["Draw"])
+  note(tab, "Bolts v Cogs", ["Cogs scored 2", "Rub out"])
+  expect cell(tab, 1, 2) == "?–?" and cell(tab, 0, 1) == "drew ?–?"
+  tab.click("Undo")
+  expect cell(tab, 1, 2) == "?–2"
+  tab.click("Redo")
+  expect cell(tab, 1, 2) == "?–?" and tab.is_disabled("Redo")
+}

@@ -1,0 +1,81 @@
+h2 small {
+  margin-left: 0.4rem;
+  font-weight: 400;
+  letter-spacing: 0;
+  text-transform: none;
+}
+
+.results {
+  --cell-height: 3.4rem;
+  --score-size: 1.35rem;
+  width: 100%;
+  padding: 0.3rem 0.4rem 0.4rem;
+  border-collapse: separate;
+  border-spacing: 4px;
+  border-radius: var(--radius);
+  color: white;
+  background: var(--night);
+  table-layout: fixed;
+}
+
+.teams-3 { --cell-height: 4.2rem; --score-size: 1.6rem }
+.teams-5 { --cell-height: 3rem; --score-size: 1.15rem }
+.teams-6 { --cell-height: 2.7rem; --score-size: 1rem }
+
+tr, th, td {
+  height: auto;
+  padding: 0;
+  border: 0;
+  color: inherit;
+  background: none;
+}
+
+thead td { width: 5.2rem }
+thead th { font-size: 1rem; text-align: center }
+thead th :global(svg) { display: block; margin: 0 auto }
+thead th span { display: block; font-size: 0.68rem }
+tbody th { font-size: 0.85rem }
+
+.diagonal {
+  border-radius: 7px;
+  background: repeating-linear-gradient(135deg, #ffffff14 0 2px, #0000 2px 8px);
+}
+
+.cell {
+  display: grid;
+  gap: 0;
+  place-content: center;
+  justify-items: center;
+  width: 100%;
+  height: var(--cell-height);
+  padding: 0;
+  border-radius: 7px;
+  color: white;
+  background: var(--result, #25405e);
+  line-height: 1.15;
+  white-space: nowrap;
+  transition: background 0.2s;
+}
+
+.cell:hover { filter: brightness(1.15) }
+.win { --result: #19744a }
+.draw { --result: #5b6676 }
+.loss { --result: #9c3d38 }
+
+.cell[aria-pressed="true"] { outline: 3px solid white; outline-offset: -1px }
+.twin { outline: 2px dashed #ffffffb0; outline-offset: -1px }
+
+.outcome {
+  font-size: 0.6rem;
+  font-weight: 600;
+  letter-spacing: 0.06em;
+  text-transform: uppercase;
+}
+
+.score {
+  color: #ffffffc0;
+  font-size: var(--score-size);
+}
+
+.score :global(span) { color: white; font-weight: 700 }
+.score :global(.unsure) { color: #ffffffc0; font-size: 0.8em; font-weight: 400 }

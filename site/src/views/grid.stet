@@ -1,0 +1,74 @@
+// The grid of results. Each match has two cells, which draw the same note from opposite sides.
+import ../game { game }
+import ../rules/note { Note }
+import ../rules/schedule { Pairing, meeting, teams }
+import ../rules/score { Outcome }
+import ../words/names { match_name, team_name }
+import ../words/notes { describe, goals_label }
+import ./crest { Crest, TeamLabel }
+
+pub view Grid(game: game) {
+  live everyone = teams(game.team_count)
+
+  <section aria-labelledby="grid-title">
+    <h2 id="grid-title">"Results " <small>"read along a team's row"</small></h2>
+    <table class="results teams-{game.team_count}">
+      <thead>
+        <tr>
+          <td></td>
+          for rival in @everyone {
+            <th scope="col"><Crest team={rival}/><span>{team_name(rival)}</span></th>
+          }
+        </tr>
+      </thead>
+      <tbody>
+        for team in @everyone {
+          <tr>
+            <th scope="row"><TeamLabel team={team}/></th>
+            for rival in @everyone {
+              if meeting(team, rival) is some(pairing) {
+                <td><Cell game={game} pairing={pairing}/></td>
+              } else {
+                <td class="diagonal"></td>
+              }
+            }
+          </tr>
+        }
+      </tbody>
+    </table>
+  </section>
+}
+
+view Cell(game: game, pairing: Pairing) {
+  live note = game.sheet.at(pairing).tightened()
+
+  <button
+    id="match-{pairing.team}-{pairing.rival}"
+    class="plain cell {@note.outcome()?.name else "undecided"}"
+    class.twin={game.selected == pairing.flipped()}
+    class.settled={@note.score() is not none}
+    aria-label={match_name(pairing)}
+    aria-description={describe(pairing, @note)}
+    aria-pressed={game.selected == pairing}
+    on.click={game.select(pairing)}
+  >
+    <span class="outcome">{outcome_label(@note)}</span>
+    <span class="score"><Goals note={@note}/>"–"<Goals note={@note.flipped()}/></span>
+  </button>
+}
+
+view Goals(note: Note) {
+  <span class.unsure={note.sure(:scored) is none}>{goals_label(note)}</span>
+}
+
+fn outcome_label(note: Note) -> Str {
+  match Outcome.all.filter(outcome => note.has(:outcome(outcome))) {
+    [:win] => "won"
+    [:draw] => "drew"
+    [:loss] => "lost"
+    [:win, :draw] => "no loss"
+    [:win, :loss] => "no draw"
+    [:draw, :loss] => "no win"
+    else => ""
+  }
+}
