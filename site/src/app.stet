@@ -2,6 +2,7 @@ import ./game { game }
 import ./views/commentary { Commentary }
 import ./views/editor { Editor }
 import ./views/grid { Grid }
+import ./views/live_table { LiveTable }
 import ./views/printout { Printout }
 
 view Page() {
@@ -15,12 +16,15 @@ view Page() {
   </header>
   <main class="desk">
     <div class="evidence">
-      <Printout evidence={@current.evidence}/>
-      <Commentary evidence={@current.evidence}/>
+      <Printout game={@current}/>
+      <Commentary game={@current}/>
     </div>
     <div class="play">
       <Grid game={@current}/>
       <Editor game={@current}/>
+    </div>
+    <div class="progress">
+      <LiveTable game={@current}/>
     </div>
   </main>
 }

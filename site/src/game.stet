@@ -1,12 +1,13 @@
 // The state of one puzzle while it's being played.
 import extra/undo
+import ./rules/fact { Fact }
 import ./rules/league { League }
 import ./rules/note { Mark, Note }
 import ./rules/pencil
 import ./rules/schedule { Pairing }
 import ./rules/setter { set_puzzle }
 import ./rules/sheet { Sheet }
-import ./rules/standings
+import ./rules/standings { Verdict }
 
 pub helper game(league: League, number: Int) {
   var history = undo.History<Sheet>.new()
@@ -21,6 +22,8 @@ pub helper game(league: League, number: Int) {
   pub live is_solved = standings.is_solved(@puzzle, @sheet)
   pub live can_undo = @history.can_undo()
   pub live can_redo = @history.can_redo()
+
+  pub fn verdict(fact: Fact) -> Verdict { standings.verdict(@sheet, @team_count, fact) }
 
   pub fn select(pairing: Pairing) { @selected = pairing }
 

@@ -1,5 +1,5 @@
 import test_tabs { css, open_tab }
-import ./playing { cell, note }
+import ./playing { cell, fill_in, first_answer, note, standings }
 
 with test_tabs
 
@@ -48,4 +48,37 @@ test "rubbing out clears one match, and can be undone and redone" {
   expect cell(tab, 1, 2) == "?–2"
   tab.click("Redo")
   expect cell(tab, 1, 2) == "?–?" and tab.is_disabled("Redo")
+}
+
+test "the standings recalculate as results come in" {
+  tab = open_tab("/")
+  expect standings(tab) == ["Axles", "Bolts", "Cogs", "Diodes"].map(team => "{team} 0 0 0 0 0 0")
+  note(tab, "Axles v Diodes", ["Diodes won"])
+  note(tab, "Bolts v Cogs", ["Draw", "Cogs scored 2"])
+  expect standings(tab)
+    == ["Diodes 1 0 0 0 0 3", "Bolts 0 1 0 2 2 1", "Cogs 0 1 0 2 2 1", "Axles 0 0 1 0 0 0"]
+  expect tab.texts(css(".balance b")) == ["4", "4"]
+}
+
+test "the answer meets every clue, and gives the final standings" {
+  tab = open_tab("/")
+  fill_in(tab, first_answer)
+  expect standings(tab)
+    == ["Cogs 3 0 0 9 1 9", "Bolts 1 1 1 2 2 4", "Diodes 1 1 1 2 5 4", "Axles 0 0 3 2 7 0"]
+  expect tab.texts(css(".balance b")) == ["15", "15"]
+  expect tab.count(css(".verdict.met")) == 13 and tab.count(css(".verdict.broken")) == 0
+}
+
+test "a clue is ticked once it's certain, and crossed as soon as it can't hold" {
+  tab = open_tab("/")
+  note(tab, "Cogs v Axles", ["Cogs won"])
+  note(tab, "Cogs v Bolts", ["Cogs won"])
+  expect tab.count(css(".verdict")) == 0
+  note(tab, "Cogs v Diodes", ["Cogs won"])
+  expect tab.texts(css(".entry.met")) == ["3"]
+  note(tab, "Axles v Diodes", ["Axles scored 3"])
+  expect tab.texts(css(".entry.broken")) == ["2"]
+  note(tab, "Axles v Bolts", ["Axles scored 1"])
+  expect tab.texts(css(".commentary .broken q"))
+    == ["The Bolts kept exactly two clean sheets. Lying across the goal does work."]
 }

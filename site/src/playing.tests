@@ -11,3 +11,23 @@ pub fn note(tab: BrowserTab, match_name: Str, buttons: [Str]) {
 pub fn cell(tab: BrowserTab, team: Int, rival: Int) -> Text {
   tab.texts(css("#match-{team}-{rival} > span")).join(" ").trim()
 }
+
+pub fn standings(tab: BrowserTab) -> List<Text> {
+  tab.texts(css(".standings td")).chunks(7).map(row => row.join(" "))
+}
+
+// The scores of County League puzzle 1, worked out by hand from its table and commentary.
+pub const first_answer: List<(Text, Int, Int, Text)> = [
+  ("Axles", 0, 2, "Bolts"),
+  ("Axles", 1, 3, "Cogs"),
+  ("Axles", 1, 2, "Diodes"),
+  ("Bolts", 0, 2, "Cogs"),
+  ("Bolts", 0, 0, "Diodes"),
+  ("Cogs", 4, 0, "Diodes"),
+]
+
+pub fn fill_in(tab: BrowserTab, scores: [(Text, Int, Int, Text)]) {
+  for (team, scored, conceded, rival) in scores {
+    note(tab, "{team} v {rival}", ["{team} scored {scored}", "{rival} scored {conceded}"])
+  }
+}

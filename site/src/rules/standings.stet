@@ -1,4 +1,5 @@
 // The table that the player's own sheet adds up to, and how it compares with the evidence.
+import fields
 import ./fact { Fact, goals_balance, total_of }
 import ./puzzle { Puzzle }
 import ./results { Results }
@@ -15,6 +16,8 @@ pub data Standing {
   conceded: Int,
   points: Int,
 }
+
+pub Standing is fields.Fields
 
 // A result counts as soon as it's noted, and so do one side's goals. The leader comes first.
 pub fn standings(sheet: Sheet, count: TeamCount) -> List<Standing> {

@@ -18,7 +18,11 @@ li {
   line-height: 1.35;
 }
 
-li :global(svg) {
+li > :global(svg) {
   flex: none;
   color: var(--muted-foreground);
 }
+
+/* This leaves room for a tick, so that the words don't move when one appears. */
+q { flex: 0 1 calc(100% - 3.2rem) }
+li.broken { border-color: var(--destructive) }

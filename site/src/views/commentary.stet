@@ -1,14 +1,20 @@
 // The commentator's few lines.
 import icons { Icon }
-import ../rules/evidence { Evidence }
+import ../game { game }
 import ../words/facts { remark }
+import ./verdict { VerdictMark }
 
-pub view Commentary(evidence: Evidence) {
+pub view Commentary(game: game) {
   <section class="commentary" aria-labelledby="commentary-title">
     <h2 id="commentary-title">"From the commentary box"</h2>
     <ul>
-      for i, fact in evidence.commentary key i {
-        <li><Icon name={icons.mic_vocal}/><q>{remark(fact)}</q></li>
+      for i, fact in game.evidence.commentary key i {
+        verdict = game.verdict(fact)
+        <li class={verdict.name}>
+          <Icon name={icons.mic_vocal}/>
+          <q>{remark(fact)}</q>
+          <VerdictMark verdict={verdict}/>
+        </li>
       }
     </ul>
   </section>

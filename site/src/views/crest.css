@@ -8,7 +8,7 @@
 .emblem { fill: white }
 
 .team-label {
-  display: inline-flex;
+  display: flex;
   gap: 0.45em;
   align-items: center;
   font-weight: 600;

@@ -26,7 +26,7 @@ h2 { margin: 0 }
 }
 
 .goals .mark { font-size: 1.05rem }
-.ruling-out .mark { border-style: dashed; border-color: var(--destructive) }
+.ruling-out .mark { border: 1px dashed var(--destructive) }
 
 .unlikely {
   color: var(--muted-foreground);

@@ -36,6 +36,10 @@ h2 {
   font-size: 1.2rem;
 }
 
+.entry.met { color: #17683f }
+.entry.broken { color: #b3261e; background: #f9d4cc }
+.entry :global(.verdict) { position: absolute; top: 0; right: 0 }
+
 .stain {
   width: 2.4rem;
   max-width: 100%;

@@ -1,9 +1,12 @@
 // What survives of the scorekeeper's table.
 import fields
 import extra/data_table
-import ../rules/evidence { Evidence, columns }
+import ../game { game }
+import ../rules/evidence { columns }
+import ../rules/fact { Fact }
 import ../rules/schedule { Team, teams }
 import ./crest { TeamLabel }
+import ./verdict { VerdictMark }
 
 data Line { team: Team }
 
@@ -13,8 +16,8 @@ Line is fields.Fields
 const headings: List<Text> = ["Won", "Drew", "For", "Agst", "Pts"]
 
 // The rows are in alphabetical order, since an order by points would be one more clue.
-pub view Printout(evidence: Evidence) {
-  live lines = teams(evidence.team_count).map(team => Line { team })
+pub view Printout(game: game) {
+  live lines = teams(game.team_count).map(team => Line { team })
   live table = data_table.table(@lines, line => "{line.team}", table_columns())
 
   <section class="printout" aria-labelledby="printout-title">
@@ -22,7 +25,7 @@ pub view Printout(evidence: Evidence) {
     <data_table.Table table={@table} label="The damaged table" cards={false}>
       view cell(line, field) {
         if headings.find(field) is some(column) {
-          <Entry evidence={evidence} team={line.team} column={column}/>
+          <Entry game={game} team={line.team} column={column}/>
         } else {
           <TeamLabel team={line.team}/>
         }
@@ -40,14 +43,15 @@ fn table_columns() -> List<data_table.Column> {
   [data_table.column("team", "Team", sortable: false)] + figures
 }
 
-view Entry(evidence: Evidence, team: Team, column: Size) {
-  <span class="entry">
-    if evidence.entry(team, columns[column]) is some(total) {
-      <b>"{total}"</b>
-    } else {
-      <OilStain variety={team * 7 + column * 3}/>
-    }
-  </span>
+view Entry(game: game, team: Team, column: Size) {
+  stat = columns[column]
+
+  if game.evidence.entry(team, stat) is some(total) {
+    verdict = game.verdict(Fact { scope: :team(team), stat, total })
+    <span class="entry {verdict.name}"><b>"{total}"</b><VerdictMark verdict={verdict}/></span>
+  } else {
+    <span class="entry"><OilStain variety={team * 7 + column * 3}/></span>
+  }
 }
 
 const stains: List<Text> = [
