@@ -42,7 +42,7 @@ pub helper game(league: League, number: Int) {
 
   pub fn rule_out(mark: Mark) { write(pencil.toggle(@note, mark)) }
 
-  pub fn rub_out() { write(Note.blank()) }
+  pub fn clear_match() { write(Note.blank()) }
 
   pub fn undo() { @history.undo(edit @sheet) }
 

@@ -7,7 +7,7 @@ test "a winner can be noted before the score, and both cells of the match agree"
   tab = open_tab("/")
   expect cell(tab, 2, 0) == "?–?"
   note(tab, "Cogs v Axles", ["Cogs won"])
-  expect cell(tab, 2, 0) == "won 1+–≤4" and cell(tab, 0, 2) == "lost ≤4–1+"
+  expect cell(tab, 2, 0) == "won ?–?" and cell(tab, 0, 2) == "lost ?–?"
   note(tab, "Axles v Cogs", ["Cogs scored 3", "Axles scored 1"])
   expect cell(tab, 2, 0) == "won 3–1" and cell(tab, 0, 2) == "lost 1–3"
   expect cell(tab, 0, 1) == "?–?"
@@ -22,7 +22,7 @@ test "a choice is taken back by pressing it again, or by a choice that contradic
   tab.click("Bolts scored 0")
   expect cell(tab, 0, 1) == "won 2–0"
   tab.click("Bolts won")
-  expect cell(tab, 0, 1) == "lost ≤4–1+"
+  expect cell(tab, 0, 1) == "lost ?–?"
 }
 
 test "marks can be ruled out and back in, but never the last one" {
@@ -38,11 +38,11 @@ test "marks can be ruled out and back in, but never the last one" {
   expect cell(tab, 0, 1) == "no loss 1+–1+"
 }
 
-test "rubbing out clears one match, and can be undone and redone" {
+test "one match can be cleared, and that can be undone and redone" {
   tab = open_tab("/")
-  expect tab.is_disabled("Undo") and tab.is_disabled("Rub out")
+  expect tab.is_disabled("Undo") and tab.is_disabled("Clear")
   note(tab, "Axles v Bolts", ["Draw"])
-  note(tab, "Bolts v Cogs", ["Cogs scored 2", "Rub out"])
+  note(tab, "Bolts v Cogs", ["Cogs scored 2", "Clear"])
   expect cell(tab, 1, 2) == "?–?" and cell(tab, 0, 1) == "drew ?–?"
   tab.click("Undo")
   expect cell(tab, 1, 2) == "?–2"

@@ -21,8 +21,12 @@ pub view Editor(game: game) {
       <button class="small" aria-pressed={game.is_ruling_out} on.click={game.toggle_ruling_out()}>
         <Icon name={icons.pencil_off}/>"Rule out"
       </button>
-      <button class="ghost small" disabled={game.note == Note.blank()} on.click={game.rub_out()}>
-        <Icon name={icons.eraser}/>"Rub out"
+      <button
+        class="ghost small"
+        disabled={game.note == Note.blank()}
+        on.click={game.clear_match()}
+      >
+        <Icon name={icons.eraser}/>"Clear"
       </button>
       <button
         class="ghost small end"

@@ -77,5 +77,5 @@ tbody th { font-size: 0.85rem }
   font-size: var(--score-size);
 }
 
-.score :global(span) { color: white; font-weight: 700 }
+.score :global(span) { margin-inline: 0.08em; color: white; font-weight: 700 }
 .score :global(.unsure) { color: #ffffffc0; font-size: 0.8em; font-weight: 400 }

@@ -1,6 +1,6 @@
 // Puts what a note says into words.
 import ../rules/note { Note }
-import ../rules/pencil { Row, loosened, open_marks }
+import ../rules/pencil { Row, loosened, open_marks, reopen }
 import ../rules/schedule { Pairing, Team }
 import ../rules/score { Goals, all_goals, max_goals }
 import ./names { listed, scoreline, the }
@@ -20,12 +20,13 @@ pub fn describe_change(pairing: Pairing, before: Note, after: Note) -> Text {
   listed(rows.map(row => row_clause(pairing, now, row)))
 }
 
-// The goals that the first team may have scored, as short as a cell of the grid needs them.
+// The goals that the first team may have scored, as short as a cell of the grid needs them. It's
+// just "?" if no more is known than the outcome implies.
 pub fn goals_label(note: Note) -> Text {
   goals = open_goals(note)
   (low, high) = (goals[0], goals[goals.size - 1])
   if low == high { return "{low}" }
-  if low == 0 and high == max_goals { return "?" }
+  if goals == open_goals(reopen(reopen(note, :scored), :conceded).tightened()) { return "?" }
   if high == max_goals { "{low}+" } else if low == 0 { "≤{high}" } else { "{low}…{high}" }
 }
 

@@ -13,6 +13,7 @@ test "a note is described from the side that it's read from" {
 
 test "a cell shows the range of goals that's left" {
   expect goals_label(Note.blank()) == "?"
+  expect goals_label(choose(Note.blank(), :outcome(:win)).tightened()) == "?"
   expect goals_label(Note.around([score(2, 0)])) == "2"
   expect goals_label(Note.around([score(2, 0), score(5, 0)])) == "2+"
   expect goals_label(Note.around([score(0, 0), score(3, 0)])) == "≤3"
