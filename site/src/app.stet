@@ -4,6 +4,7 @@ import ./views/editor { Editor }
 import ./views/grid { Grid }
 import ./views/live_table { LiveTable }
 import ./views/printout { Printout }
+import ./views/referee { Referee }
 
 view Page() {
   live current = game(:county, 1)
@@ -24,6 +25,7 @@ view Page() {
       <Editor game={@current}/>
     </div>
     <div class="progress">
+      <Referee game={@current}/>
       <LiveTable game={@current}/>
     </div>
   </main>

@@ -1,6 +1,7 @@
 // The state of one puzzle while it's being played.
 import extra/undo
 import ./rules/fact { Fact }
+import ./rules/hint { Hint, hint_for }
 import ./rules/league { League }
 import ./rules/note { Mark, Note }
 import ./rules/pencil
@@ -9,11 +10,16 @@ import ./rules/setter { set_puzzle }
 import ./rules/sheet { Sheet }
 import ./rules/standings { Verdict }
 
+// A hint, and the sheet that it was given for.
+pub data Advice { hint: Hint, sheet: Sheet, is_explained: Bool = false }
+
 pub helper game(league: League, number: Int) {
   var history = undo.History<Sheet>.new()
   pub var sheet = Sheet.blank()
   pub var selected = Pairing { team: 0, rival: 1 }
   pub var is_ruling_out = false
+  pub var advice: Advice? = none
+  pub var hints_taken = 0
 
   pub live puzzle = set_puzzle(league, number)
   pub live evidence = @puzzle.evidence
@@ -24,6 +30,12 @@ pub helper game(league: League, number: Int) {
   pub live can_redo = @history.can_redo()
 
   pub fn verdict(fact: Fact) -> Verdict { standings.verdict(@sheet, @team_count, fact) }
+
+  pub fn is_cited(clue: Fact) -> Bool {
+    @advice?.hint is some(:step(step)) and step.premise.cites(clue)
+  }
+
+  pub fn is_hinted(pairing: Pairing) -> Bool { @advice?.hint.pairing() == pairing }
 
   pub fn select(pairing: Pairing) { @selected = pairing }
 
@@ -44,9 +56,33 @@ pub helper game(league: League, number: Int) {
 
   pub fn clear_match() { write(Note.blank()) }
 
-  pub fn undo() { @history.undo(edit @sheet) }
+  pub fn undo() {
+    var earlier = copy @sheet
+    if @history.undo(edit earlier) { show(earlier) }
+  }
 
-  pub fn redo() { @history.redo(edit @sheet) }
+  pub fn redo() {
+    var later = copy @sheet
+    if @history.redo(edit later) { show(later) }
+  }
+
+  // Moves on to the next stage of the hint, or asks for a new one.
+  pub fn take_hint() {
+    given = @advice else return ask_for_hint()
+    @selected = given.hint.pairing()
+    match given.hint {
+      :mistake(_) => clear_match()
+      :step(step) if given.is_explained => write(pencil.loosened(step.note))
+      :step(_) => @advice = Advice { ..given, is_explained: true }
+    }
+  }
+
+  fn ask_for_hint() {
+    hint = hint_for(@puzzle, @sheet) else return
+    @advice = Advice { hint, sheet: @sheet }
+    @selected = hint.pairing()
+    @hints_taken += 1
+  }
 
   // A note that would leave the match with no score at all is refused.
   fn write(changed: Note) {
@@ -59,6 +95,11 @@ pub helper game(league: League, number: Int) {
   fn replace_sheet(next: Sheet) {
     if next == @sheet { return }
     @history.record(@sheet)
+    show(next)
+  }
+
+  fn show(next: Sheet) {
     @sheet = next
+    if @advice is some(given) and not given.hint.still_applies(given.sheet, next) { @advice = none }
   }
 }

@@ -10,6 +10,23 @@ import ./sheet { Sheet }
 
 pub type Hint = mistake(Pairing) | step(Deduction)
 
+pub fn Hint.pairing(self) -> Pairing {
+  match self {
+    :mistake(pairing) => pairing
+    :step(step) => step.pairing
+  }
+}
+
+// Whether a hint for the sheet `given` is still of use on the sheet `now`. A step lasts while the
+// player is partway through writing it down, and nothing else that it rests on has changed.
+pub fn Hint.still_applies(self, given: Sheet, now: Sheet) -> Bool {
+  :step(step) = self else return given == now
+  note = now.at(step.pairing)
+  var rest = copy now
+  rest.set(step.pairing, given.at(step.pairing))
+  rest == given and note.is_within(given.at(step.pairing)) and not note.is_within(step.note)
+}
+
 // Returns none once there's nothing left to find.
 pub fn hint_for(puzzle: Puzzle, sheet: Sheet) -> Hint? {
   // A note is only called a mistake if it is one, and no step is built on top of one.

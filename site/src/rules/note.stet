@@ -111,6 +111,9 @@ pub fn Note.is_possible(self) -> Bool {
   not @scores().is_empty()
 }
 
+// Whether it says all that the other note does.
+pub fn Note.is_within(self, other: Note) -> Bool { @scores().all(score => other.allows(score)) }
+
 // The note with everything crossed out that its rows rule out between them.
 pub fn Note.tightened(self) -> Note { Note.around(@scores()) }
 

@@ -17,6 +17,17 @@ pub type Source =
 
 pub data Premise { fact: Fact, source: Source }
 
+// Whether the premise is, or is worked out from, this entry or line of commentary.
+pub fn Premise.cites(self, clue: Fact) -> Bool {
+  is_same_team = clue.scope == @fact.scope
+  match @source {
+    :entry | :commentary => clue == @fact
+    :record => is_same_team and clue.stat is :won | :drawn | :points
+    :difference => is_same_team and clue.stat is :scored | :conceded
+    :balance(_) => clue.stat is :scored | :conceded
+  }
+}
+
 // The plainest come first.
 pub fn premises(evidence: Evidence, sheet: Sheet) -> List<Premise> {
   claim every results: Results {

@@ -26,3 +26,9 @@ li > :global(svg) {
 /* This leaves room for a tick, so that the words don't move when one appears. */
 q { flex: 0 1 calc(100% - 3.2rem) }
 li.broken { border-color: var(--destructive) }
+
+li.cited {
+  border-color: var(--spotlight);
+  background: color-mix(in srgb, var(--spotlight) 25%, var(--card));
+  box-shadow: inset 0 0 0 1px var(--spotlight);
+}

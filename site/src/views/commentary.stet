@@ -10,7 +10,7 @@ pub view Commentary(game: game) {
     <ul>
       for i, fact in game.evidence.commentary key i {
         verdict = game.verdict(fact)
-        <li class={verdict.name}>
+        <li class={verdict.name} class.cited={game.is_cited(fact)}>
           <Icon name={icons.mic_vocal}/>
           <q>{remark(fact)}</q>
           <VerdictMark verdict={verdict}/>

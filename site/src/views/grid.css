@@ -64,6 +64,7 @@ tbody th { font-size: 0.85rem }
 
 .cell[aria-pressed="true"] { outline: 3px solid white; outline-offset: -1px }
 .twin { outline: 2px dashed #ffffffb0; outline-offset: -1px }
+.cell.hinted { outline: 3px solid var(--spotlight); outline-offset: -1px }
 
 .outcome {
   font-size: 0.6rem;

@@ -46,7 +46,7 @@ view Cell(game: game, pairing: Pairing) {
     id="match-{pairing.team}-{pairing.rival}"
     class="plain cell {@note.outcome()?.name else "undecided"}"
     class.twin={game.selected == pairing.flipped()}
-    class.settled={@note.score() is not none}
+    class.hinted={game.is_hinted(pairing)}
     aria-label={match_name(pairing)}
     aria-description={describe(pairing, @note)}
     aria-pressed={game.selected == pairing}

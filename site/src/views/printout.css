@@ -38,6 +38,7 @@ h2 {
 
 .entry.met { color: #17683f }
 .entry.broken { color: #b3261e; background: #f9d4cc }
+.entry.cited { background: #ffe07a; box-shadow: inset 0 0 0 2px var(--spotlight) }
 .entry :global(.verdict) { position: absolute; top: 0; right: 0 }
 
 .stain {

@@ -47,8 +47,11 @@ view Entry(game: game, team: Team, column: Size) {
   stat = columns[column]
 
   if game.evidence.entry(team, stat) is some(total) {
-    verdict = game.verdict(Fact { scope: :team(team), stat, total })
-    <span class="entry {verdict.name}"><b>"{total}"</b><VerdictMark verdict={verdict}/></span>
+    fact = Fact { scope: :team(team), stat, total }
+    verdict = game.verdict(fact)
+    <span class="entry {verdict.name}" class.cited={game.is_cited(fact)}>
+      <b>"{total}"</b><VerdictMark verdict={verdict}/>
+    </span>
   } else {
     <span class="entry"><OilStain variety={team * 7 + column * 3}/></span>
   }

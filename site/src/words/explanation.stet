@@ -13,6 +13,20 @@ import ./notes { describe, describe_change }
 
 pub data Explanation { reasons: List<Text>, conclusion: Text }
 
+// Says where to look, without saying what's to be found there.
+pub fn nudge(step: Deduction) -> Text {
+  question = match step.premise.source {
+    :entry => "What does the marked figure in the table"
+    :commentary => "What does the marked line of commentary"
+    :record => "Work out the marked team's wins, draws and defeats. What do they"
+    :difference => "Work out the marked team's goal difference. What does it"
+    :balance(_) =>
+      "Goals for and against have to balance, so work out a missing figure. What does it"
+  }
+
+  "{question} tell you about {match_name(step.pairing)}?"
+}
+
 // `sheet` is as it was before the deduction.
 pub fn explain(evidence: Evidence, sheet: Sheet, step: Deduction) -> Explanation {
   before = sheet.at(step.pairing)

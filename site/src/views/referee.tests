@@ -1,0 +1,65 @@
+import test_tabs { BrowserTab, css, open_tab }
+import ../playing { cell, fill_in, first_answer, note, standings }
+
+with test_tabs
+
+fn advice(tab: BrowserTab) -> List<Text> { tab.texts(css(".advice p")) }
+
+test "a hint points at a clue, then explains, and then writes itself in" {
+  tab = open_tab("/")
+  tab.click("Give me a hint")
+  expect advice(tab) == ["What does the marked figure in the table tell you about Cogs v Axles?"]
+  expect tab.texts(css(".cited")) == ["3"] and tab.count(css("#match-2-0.hinted")) == 1
+  tab.click("Explain")
+  expect advice(tab) == [
+    "The table says that the Cogs won three matches.",
+    "That's all of them, including Cogs v Axles.",
+    "So the Cogs won.",
+  ]
+  expect cell(tab, 2, 0) == "?–?"
+
+  // Looking at another match doesn't send the note there.
+  tab.click("Bolts v Diodes")
+  tab.click("Write it in")
+  expect cell(tab, 2, 0) == "won ?–?" and cell(tab, 1, 3) == "?–?"
+  expect tab.count(css(".cited")) == 0 and tab.is_visible("Give me a hint")
+}
+
+test "a hint stays until it has been written down, or the grid moves on" {
+  tab = open_tab("/")
+  tab.click("Give me a hint")
+  tab.right_click("Draw")
+  expect tab.is_visible("Explain")
+  tab.click("Cogs won")
+  tab.click("Give me a hint")
+  tab.click("Undo")
+  expect tab.is_visible("Give me a hint")
+}
+
+test "a mistake is pointed out, even one that breaks no clue yet" {
+  tab = open_tab("/")
+  note(tab, "Cogs v Axles", ["Cogs won"])
+  note(tab, "Diodes v Axles", ["Draw"])
+  expect tab.count(css(".verdict.broken")) == 0
+  tab.click("Give me a hint")
+  expect advice(tab) == ["Peep! Something that you've noted for Axles v Diodes isn't right."]
+  tab.click("Clear that match")
+  expect cell(tab, 0, 3) == "?–?" and cell(tab, 2, 0) == "won ?–?"
+}
+
+test "a full grid that's wrong is told so" {
+  tab = open_tab("/")
+  fill_in(tab, first_answer[..5] + [("Cogs", 5, 0, "Diodes")])
+  expect advice(tab) == ["Every score is in, but they don't fit. Look for the red crosses."]
+  expect tab.texts(css(".entry.broken")) == ["9", "5"]
+}
+
+test "hints alone solve the puzzle" {
+  tab = open_tab("/")
+  for _ in 0..18 {
+    for stage in ["Give me a hint", "Explain", "Write it in"] { tab.click(stage) }
+  }
+
+  expect standings(tab)
+    == ["Cogs 3 0 0 9 1 9", "Bolts 1 1 1 2 2 4", "Diodes 1 1 1 2 5 4", "Axles 0 0 3 2 7 0"]
+}
