@@ -29,30 +29,6 @@ h2 {
   text-transform: uppercase;
 }
 
-.masthead {
-  display: flex;
-  flex-wrap: wrap;
-  gap: 0.75rem 2rem;
-  align-items: center;
-  justify-content: space-between;
-  padding: 0.8rem max(1.25rem, 50vw - 41rem) 0.4rem;
-  color: white;
-  background: var(--night);
-
-  h1 {
-    margin: 0;
-    color: inherit;
-    font-size: 1.6rem;
-    font-weight: 800;
-  }
-
-  p {
-    margin: 0;
-    color: #b9cbe0;
-    font-size: 0.9rem;
-  }
-}
-
 /* The evidence, the grid and the help stand side by side where there's room. */
 .desk {
   display: grid;

@@ -1,20 +1,36 @@
+import calls { CallError }
+import router
 import ./game { game }
+import ./rules/league { League }
+import ./shelf { PuzzleId, PuzzleNumber }
 import ./views/commentary { Commentary }
 import ./views/editor { Editor }
 import ./views/grid { Grid }
 import ./views/live_table { LiveTable }
+import ./views/masthead { Masthead }
 import ./views/printout { Printout }
 import ./views/referee { Referee }
 
-view Page() {
-  live current = game(:county, 1)
+// A puzzle is set from its league and number, so its address is all that a friend needs.
+view Home(league: League? = none, number: PuzzleNumber? = none) at "/" {
+  live bookmarked = shelf.latest_in(league else shelf.latest_league())
+  live id = PuzzleId { ..@bookmarked, number: number else @bookmarked.number }
 
-  <header class="masthead">
-    <hgroup>
-      <h1>"The Robot League Table"</h1>
-      <p>"The scorekeeper fell over, and so did everyone else. Can you recover every score?"</p>
-    </hgroup>
-  </header>
+  task keep_place {
+    restart on @id
+
+    if league is none or number is none { router.replace(@id.address()) }
+    shelf.bookmark(@id)
+  }
+
+  <title>"{@id.league.title} {@id.number} · The Robot League Table"</title>
+  <Masthead id={@id}/>
+  <Desk id={@id} key={@id}/>
+}
+
+view Desk(id: PuzzleId) {
+  live current = game(id)
+
   <main class="desk">
     <div class="evidence">
       <Printout game={@current}/>
@@ -28,5 +44,13 @@ view Page() {
       <Referee game={@current}/>
       <LiveTable game={@current}/>
     </div>
+  </main>
+}
+
+view Lost(_error: CallError) at else {
+  <title>"The Robot League Table"</title>
+  <main class="flow narrow">
+    <h1>"There's no such puzzle"</h1>
+    <p><a href="/">"Back to the league"</a></p>
   </main>
 }

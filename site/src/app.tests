@@ -1,4 +1,5 @@
 import test_tabs { css, open_tab }
+import ./playing { cell, note }
 
 with test_tabs
 
@@ -12,4 +13,61 @@ test "the page shows what survives of the table, and the commentary" {
     "There was just one scoreless match. I may have powered down.",
     "The Bolts kept exactly two clean sheets. Lying across the goal does work.",
   ]
+}
+
+test "each league has its own size, and remembers its own puzzle" {
+  tab = open_tab("/")
+  expect tab.address() == "/?league=county&number=1" and not tab.is_visible("Previous puzzle")
+  tab.click("Next puzzle")
+  expect tab.title() == "County League 2 · The Robot League Table"
+    and tab.is_visible("Previous puzzle")
+  tab.click("World Series")
+  expect tab.address() == "/?league=world&number=1" and tab.count(css(".cell")) == 30
+  tab.click("County League")
+  expect tab.address() == "/?league=county&number=2" and tab.count(css(".cell")) == 12
+  tab.click("Garage Cup")
+  tab.visit("/")
+  expect tab.address() == "/?league=garage&number=1" and tab.count(css(".cell")) == 6
+}
+
+test "a friend who is sent the address gets the same puzzle, without the notes" {
+  mine = open_tab("/?league=national&number=77")
+  note(mine, "Axles v Bolts", ["Draw"])
+  theirs = open_tab(mine.address(), browser: "friend")
+  expect theirs.texts(css(".entry, q")) == mine.texts(css(".entry, q"))
+  expect cell(theirs, 0, 1) == "?–?"
+}
+
+test "notes belong to their puzzle, and outlast a reload" {
+  tab = open_tab("/?league=world&number=1")
+  note(tab, "Engines v Fuses", ["Draw"])
+  tab.click("Give me a hint")
+  tab.click("Garage Cup")
+  expect tab.is_disabled("Undo") and tab.is_visible("Give me a hint") and cell(tab, 0, 1) == "?–?"
+  tab.back()
+  tab.reload()
+  expect cell(tab, 5, 4) == "drew ?–?"
+}
+
+test "two tabs share a grid, and neither can undo the other's work" {
+  (first, second) = (open_tab("/"), open_tab("/"))
+  note(first, "Axles v Bolts", ["Bolts won"])
+  first.click("Give me a hint")
+  note(second, "Cogs v Diodes", ["Cogs won"])
+  expect cell(first, 2, 3) == "won ?–?" and cell(second, 1, 0) == "won ?–?"
+  expect first.is_disabled("Undo") and first.is_visible("Give me a hint")
+}
+
+test "saved notes that can't be read give an empty grid" {
+  tab = open_tab("/")
+  tab.store(:local, "robot-league.county.1", `{"sheet":7}`)
+  tab.reload()
+  note(tab, "Axles v Bolts", ["Draw"])
+  expect cell(tab, 0, 1) == "drew ?–?"
+}
+
+test "a mangled address still leads to a puzzle" {
+  tab = open_tab(each("/?league=moon", "/?league=county&number=0", "/?number=x", "/nowhere"))
+  if tab.is_visible("Back to the league") { tab.click("Back to the league") }
+  expect tab.address() == "/?league=county&number=1"
 }

@@ -1,29 +1,41 @@
 // The state of one puzzle while it's being played.
+import json { Json }
+import storage
 import extra/undo
 import ./rules/fact { Fact }
 import ./rules/hint { Hint, hint_for }
-import ./rules/league { League }
 import ./rules/note { Mark, Note }
 import ./rules/pencil
 import ./rules/schedule { Pairing }
 import ./rules/setter { set_puzzle }
 import ./rules/sheet { Sheet }
 import ./rules/standings { Verdict }
+import ./shelf { PuzzleId }
+
+data Progress { sheet: Sheet = Sheet.blank(), hints_taken: Size = 0 }
+
+Progress is Json
 
 // A hint, and the sheet that it was given for.
 pub data Advice { hint: Hint, sheet: Sheet, is_explained: Bool = false }
 
-pub helper game(league: League, number: Int) {
+pub helper game(id: PuzzleId) {
   var history = undo.History<Sheet>.new()
-  pub var sheet = Sheet.blank()
   pub var selected = Pairing { team: 0, rival: 1 }
   pub var is_ruling_out = false
   pub var advice: Advice? = none
-  pub var hints_taken = 0
 
-  pub live puzzle = set_puzzle(league, number)
+  live saved = storage.slot(
+    "robot-league.{id.league.name}.{id.number}",
+    Progress {},
+    on.outside_change: catch_up(),
+  )
+
+  pub live sheet = @saved.value.sheet
+  pub live hints_taken = @saved.value.hints_taken
+  pub live puzzle = set_puzzle(id.league, id.number)
   pub live evidence = @puzzle.evidence
-  pub live team_count = league.team_count
+  pub live team_count = id.league.team_count
   pub live note = @sheet.at(@selected)
   pub live is_solved = standings.is_solved(@puzzle, @sheet)
   pub live can_undo = @history.can_undo()
@@ -81,7 +93,7 @@ pub helper game(league: League, number: Int) {
     hint = hint_for(@puzzle, @sheet) else return
     @advice = Advice { hint, sheet: @sheet }
     @selected = hint.pairing()
-    @hints_taken += 1
+    @saved.change(it => it.hints_taken += 1)
   }
 
   // A note that would leave the match with no score at all is refused.
@@ -99,7 +111,13 @@ pub helper game(league: League, number: Int) {
   }
 
   fn show(next: Sheet) {
-    @sheet = next
+    @saved.change(it => it.sheet = copy next)
     if @advice is some(given) and not given.hint.still_applies(given.sheet, next) { @advice = none }
+  }
+
+  // Another tab has changed this puzzle. Undo would wipe out its work, and a hint may be stale.
+  fn catch_up() {
+    @history.clear()
+    @advice = none
   }
 }
