@@ -8,6 +8,7 @@ import ./views/editor { Editor }
 import ./views/grid { Grid }
 import ./views/live_table { LiveTable }
 import ./views/masthead { Masthead }
+import ./views/pitch { Pitch }
 import ./views/printout { Printout }
 import ./views/referee { Referee }
 
@@ -31,6 +32,7 @@ view Home(league: League? = none, number: PuzzleNumber? = none) at "/" {
 view Desk(id: PuzzleId) {
   live current = game(id)
 
+  <Pitch game={@current}/>
   <main class="desk">
     <div class="evidence">
       <Printout game={@current}/>

@@ -6,7 +6,7 @@ import ./rules/fact { Fact }
 import ./rules/hint { Hint, hint_for }
 import ./rules/note { Mark, Note }
 import ./rules/pencil
-import ./rules/schedule { Pairing }
+import ./rules/schedule { Pairing, Team }
 import ./rules/setter { set_puzzle }
 import ./rules/sheet { Sheet }
 import ./rules/standings { Verdict }
@@ -38,6 +38,13 @@ pub helper game(id: PuzzleId) {
   pub live team_count = id.league.team_count
   pub live note = @sheet.at(@selected)
   pub live is_solved = standings.is_solved(@puzzle, @sheet)
+
+  pub live champions: List<Team> = if @is_solved {
+    standings.leaders(standings.standings(@sheet, @team_count))
+  } else {
+    []
+  }
+
   pub live can_undo = @history.can_undo()
   pub live can_redo = @history.can_redo()
 

@@ -14,7 +14,7 @@ pub view TeamLabel(team: Team) {
 }
 
 // Each team has a shape as well as a color, for players who can't tell the colors apart.
-table emblem(team: Team) -> Str {
+pub table emblem(team: Team) -> Str {
   0    => "M4 5.5h3v3h6v-3h3v8h-3v-3H7v3H4z"
   1    => "M12 3l-7 8h4l-1 6 7-8h-4z"
   2    => "M8.5 4h3v2l2-1 1.5 2.5L13.5 9.5l1.5 2L13.5 14l-2-1v2h-3v-2l-2 1L5 11.5l1.5-2L5 7.5 6.5 5l2 1z"
