@@ -5,6 +5,7 @@ import ./rules/league { League }
 import ./shelf { PuzzleId, PuzzleNumber }
 import ./views/commentary { Commentary }
 import ./views/editor { Editor }
+import ./views/full_time { FullTime }
 import ./views/grid { Grid }
 import ./views/live_table { LiveTable }
 import ./views/masthead { Masthead }
@@ -40,10 +41,14 @@ view Desk(id: PuzzleId) {
     </div>
     <div class="play">
       <Grid game={@current}/>
-      <Editor game={@current}/>
+      if @current.is_solved {
+        <FullTime game={@current} id={id}/>
+      } else {
+        <Editor game={@current}/>
+      }
     </div>
     <div class="progress">
-      <Referee game={@current}/>
+      if not @current.is_solved { <Referee game={@current}/> }
       <LiveTable game={@current}/>
     </div>
   </main>

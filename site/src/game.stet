@@ -75,6 +75,8 @@ pub helper game(id: PuzzleId) {
 
   pub fn clear_match() { write(Note.blank()) }
 
+  pub fn start_again() { replace_sheet(Sheet.blank()) }
+
   pub fn undo() {
     var earlier = copy @sheet
     if @history.undo(edit earlier) { show(earlier) }
@@ -103,9 +105,9 @@ pub helper game(id: PuzzleId) {
     @saved.change(it => it.hints_taken += 1)
   }
 
-  // A note that would leave the match with no score at all is refused.
+  // A solved grid is left alone, and so is a match that would have no score left.
   fn write(changed: Note) {
-    if not changed.is_possible() { return }
+    if @is_solved or not changed.is_possible() { return }
     var next = copy @sheet
     next.set(@selected, changed)
     replace_sheet(next)

@@ -1,3 +1,11 @@
+header {
+  display: flex;
+  align-items: baseline;
+  justify-content: space-between;
+}
+
+header button { font-size: 0.8rem }
+
 h2 small {
   margin-left: 0.4rem;
   font-weight: 400;

@@ -3,6 +3,7 @@ import ../game { game }
 import ../rules/note { Note }
 import ../rules/schedule { Pairing, meeting, teams }
 import ../rules/score { Outcome }
+import ../rules/sheet { Sheet }
 import ../words/names { match_name, team_name }
 import ../words/notes { describe, goals_label }
 import ./crest { Crest, TeamLabel }
@@ -11,7 +12,12 @@ pub view Grid(game: game) {
   live everyone = teams(game.team_count)
 
   <section aria-labelledby="grid-title">
-    <h2 id="grid-title">"Results " <small>"read along a team's row"</small></h2>
+    <header>
+      <h2 id="grid-title">"Results " <small>"read along a team's row"</small></h2>
+      <button class="link" disabled={game.sheet == Sheet.blank()} on.click={game.start_again()}>
+        "Start again"
+      </button>
+    </header>
     <table class="results teams-{game.team_count}">
       <thead>
         <tr>

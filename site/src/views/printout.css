@@ -39,6 +39,7 @@ h2 {
 .entry.met { color: #17683f }
 .entry.broken { color: #b3261e; background: #f9d4cc }
 .entry.cited { background: #ffe07a; box-shadow: inset 0 0 0 2px var(--spotlight) }
+.entry.recovered { color: #2456b8; font-style: italic; animation: wipe 1.4s ease-out }
 .entry :global(.verdict) { position: absolute; top: 0; right: 0 }
 
 .stain {
@@ -60,4 +61,8 @@ h2 {
   color: #5d594d;
   font-size: 0.72rem;
   text-align: center;
+}
+
+@keyframes wipe {
+  from { color: #2d2838; filter: blur(7px); scale: 1.8 }
 }

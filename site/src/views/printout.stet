@@ -3,7 +3,7 @@ import fields
 import extra/data_table
 import ../game { game }
 import ../rules/evidence { columns }
-import ../rules/fact { Fact }
+import ../rules/fact { Fact, total_of }
 import ../rules/schedule { Team, teams }
 import ./crest { TeamLabel }
 import ./verdict { VerdictMark }
@@ -52,6 +52,9 @@ view Entry(game: game, team: Team, column: Size) {
     <span class="entry {verdict.name}" class.cited={game.is_cited(fact)}>
       <b>"{total}"</b><VerdictMark verdict={verdict}/>
     </span>
+  } else if game.is_solved {
+    recovered = total_of(game.puzzle.answer, game.team_count, :team(team), stat)
+    <span class="entry recovered"><b>"{recovered}"</b></span>
   } else {
     <span class="entry"><OilStain variety={team * 7 + column * 3}/></span>
   }

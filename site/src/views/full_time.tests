@@ -1,0 +1,50 @@
+import test_tabs { css, open_tab }
+import ../playing { cell, fill_in, first_answer }
+
+with test_tabs
+
+test "the last right score names the champion and cleans the table" {
+  tab = open_tab("/")
+  tab.click("Give me a hint")
+  fill_in(tab, first_answer[..5])
+  expect not tab.is_visible("Full time")
+  fill_in(tab, first_answer[5..])
+  expect tab.is_visible("Full time") and tab.is_focused(css(".full-time"))
+  expect tab.texts(css(".full-time p")) == [
+    "The Cogs lift the cup.",
+    "You recovered every score with one hint, and the scorekeeper is back on its feet.",
+  ]
+  expect tab.texts(css(".printout td")).chunks(6).map(row => row.join(" "))
+    == ["Axles 0 0 2 7 0", "Bolts 1 1 2 2 4", "Cogs 3 0 9 1 9", "Diodes 1 1 2 5 4"]
+  tab.click("Play the next one")
+  expect tab.address() == "/?league=county&number=2" and not tab.is_visible("Full time")
+  tab.click("Previous puzzle")
+  expect tab.is_visible("Full time")
+}
+
+test "the working explains every score" {
+  tab = open_tab("/")
+  fill_in(tab, first_answer)
+  tab.click("See the referee's working")
+  expect tab.is_visible("From an empty grid, in 18 steps")
+  expect tab.texts(css(".working b")).filter(it => it.starts_with("So it finished")) == [
+    "So it finished Diodes 0–0 Bolts.",
+    "So it finished Diodes 2–1 Axles.",
+    "So it finished Cogs 3–1 Axles.",
+    "So it finished Axles 0–2 Bolts.",
+    "So it finished Bolts 0–2 Cogs.",
+    "So it finished Cogs 4–0 Diodes.",
+  ]
+  tab.click("Close")
+  expect tab.count(css(".working")) == 0
+}
+
+test "starting again empties the grid, and can be undone" {
+  tab = open_tab("/")
+  expect tab.is_disabled("Start again")
+  fill_in(tab, first_answer)
+  tab.click("Start again")
+  expect cell(tab, 2, 3) == "?–?" and tab.count(css(".recovered")) == 0
+  tab.click("Undo")
+  expect cell(tab, 2, 3) == "won 4–0" and tab.count(css(".recovered")) == 9
+}
