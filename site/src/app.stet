@@ -1,6 +1,7 @@
 import calls { CallError }
 import router
 import ./game { game }
+import ./keys { keyboard }
 import ./rules/league { League }
 import ./shelf { PuzzleId, PuzzleNumber }
 import ./views/commentary { Commentary }
@@ -26,32 +27,35 @@ view Home(league: League? = none, number: PuzzleNumber? = none) at "/" {
   }
 
   <title>"{@id.league.title} {@id.number} · The Robot League Table"</title>
-  <Masthead id={@id}/>
-  <Desk id={@id} key={@id}/>
+  <PuzzlePage id={@id} key={@id}/>
 }
 
-view Desk(id: PuzzleId) {
+view PuzzlePage(id: PuzzleId) {
   live current = game(id)
+  live keys = keyboard(@current)
 
-  <Pitch game={@current}/>
-  <main class="desk">
-    <div class="evidence">
-      <Printout game={@current}/>
-      <Commentary game={@current}/>
-    </div>
-    <div class="play">
-      <Grid game={@current}/>
-      if @current.is_solved {
-        <FullTime game={@current} id={id}/>
-      } else {
-        <Editor game={@current}/>
-      }
-    </div>
-    <div class="progress">
-      if not @current.is_solved { <Referee game={@current}/> }
-      <LiveTable game={@current}/>
-    </div>
-  </main>
+  <div on.keydown={@keys.press(event)} on.click={@keys.interrupt()}>
+    <Masthead id={id}/>
+    <Pitch game={@current}/>
+    <main class="desk">
+      <div class="evidence">
+        <Printout game={@current}/>
+        <Commentary game={@current}/>
+      </div>
+      <div class="play">
+        <Grid game={@current}/>
+        if @current.is_solved {
+          <FullTime game={@current} id={id}/>
+        } else {
+          <Editor game={@current}/>
+        }
+      </div>
+      <div class="progress">
+        if not @current.is_solved { <Referee game={@current}/> }
+        <LiveTable game={@current}/>
+      </div>
+    </main>
+  </div>
 }
 
 view Lost(_error: CallError) at else {

@@ -67,9 +67,11 @@ pub helper game(id: PuzzleId) {
     } else if pencil.is_chosen(@note, mark) {
       write(pencil.reopen(@note, pencil.row_of(mark)))
     } else {
-      write(pencil.choose(@note, mark))
+      choose(mark)
     }
   }
+
+  pub fn choose(mark: Mark) { write(pencil.choose(@note, mark)) }
 
   pub fn rule_out(mark: Mark) { write(pencil.toggle(@note, mark)) }
 

@@ -11,4 +11,4 @@
 }
 
 p { margin: 0 0 0.5rem; line-height: 1.4 }
-button { margin-top: 0.2rem }
+.row { margin-top: 0.7rem }

@@ -6,6 +6,7 @@ import ../rules/schedule { Pairing }
 import ../rules/sheet { Sheet }
 import ../words/explanation { Explanation, explain, nudge }
 import ../words/names { match_name }
+import ./help { Help }
 
 pub view Referee(game: game) {
   <section class="referee" class.speaking={game.advice is not none} aria-labelledby="referee-title">
@@ -30,9 +31,12 @@ pub view Referee(game: game) {
       }
     </div>
     // One button serves every stage, so that it keeps the focus.
-    <button class="primary" on.click={game.take_hint()}>
-      <Icon name={icons.lightbulb}/>{button_label(game)}
-    </button>
+    <div class="row">
+      <button class="primary" on.click={game.take_hint()}>
+        <Icon name={icons.lightbulb}/>{button_label(game)}
+      </button>
+      <Help/>
+    </div>
   </section>
 }
 

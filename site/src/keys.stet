@@ -1,0 +1,89 @@
+// Playing from the keyboard.
+import widgets/shortcuts
+import ./game { game }
+import ./rules/schedule { Pairing, Team, TeamCount, meeting }
+import ./rules/score { Goals, Outcome, all_goals }
+
+pub type Move =
+  | step(down: Int, across: Int)
+  | outcome(Outcome)
+  | goals(Goals)
+  | rule_out
+  | clear
+  | hint
+  | undo
+  | redo
+
+// These are the ones that the help lists one by one.
+pub const listed_commands: List<shortcuts.Command<Move>> = [
+  command(:outcome(:win), "The row's team won", "w"),
+  command(:outcome(:draw), "It was a draw", "d"),
+  command(:outcome(:loss), "The row's team lost", "l"),
+  command(:rule_out, "Start or stop ruling out", "x"),
+  command(:clear, "Clear the match", "backspace"),
+  command(:hint, "Take a hint", "h"),
+  command(:undo, "Undo", "mod+z"),
+  command(:redo, "Redo", "mod+shift+z"),
+]
+
+const arrow_commands: List<shortcuts.Command<Move>> = [
+  command(:step(-1, 0), "Up", "up"),
+  command(:step(1, 0), "Down", "down"),
+  command(:step(0, -1), "Left", "left"),
+  command(:step(0, 1), "Right", "right"),
+]
+
+const all_commands = listed_commands
+  + arrow_commands
+  + [command(:clear, "Clear the match", "delete")]
+  + all_goals.map(goals => command(:goals(goals), "{goals} goals", "{goals}"))
+
+fn command(id: Move, label: Str, keys: shortcuts.Keys) -> shortcuts.Command<Move> {
+  shortcuts.Command { id, label, keys }
+}
+
+pub helper keyboard(game: game) {
+  var listener = shortcuts.Listener()
+
+  // A score is typed as two digits. This is the match whose first digit has just been typed.
+  var half_typed: Pairing? = none
+
+  pub fn press(event: KeyEvent) {
+    move = @listener.press(event, all_commands) else return
+    is_second_digit = @half_typed.take() == game.selected
+    match move {
+      :step(down, across) => go_to(neighbor(game.selected, down, across, game.team_count))
+      :outcome(outcome) => game.press(:outcome(outcome))
+      :goals(goals) => type_digit(goals, is_second_digit)
+      :rule_out => game.toggle_ruling_out()
+      :clear => game.clear_match()
+      :hint => game.take_hint()
+      :undo => game.undo()
+      :redo => game.redo()
+    }
+  }
+
+  // Any click ends a score that's half typed.
+  pub fn interrupt() { @half_typed = none }
+
+  fn go_to(pairing: Pairing) {
+    game.select(pairing)
+    Window.focus("match-{pairing.team}-{pairing.rival}")
+  }
+
+  fn type_digit(goals: Goals, is_second: Bool) {
+    game.choose(if is_second { :conceded(goals) } else { :scored(goals) })
+    if not is_second { @half_typed = game.selected }
+  }
+}
+
+// The next cell in that direction, skipping the diagonal and stopping at the edge.
+fn neighbor(from: Pairing, down: Int, across: Int, count: TeamCount) -> Pairing {
+  for distance in 1..=2 {
+    team = Team.of(from.team + down * distance) else break
+    rival = Team.of(from.rival + across * distance) else break
+    if max(team, rival) < count and meeting(team, rival) is some(pairing) { return pairing }
+  }
+
+  from
+}

@@ -1,0 +1,47 @@
+// How to play.
+import icons { Icon }
+import widgets/dialog
+import widgets/shortcuts
+import ../keys { listed_commands }
+import ../rules/score { max_goals }
+
+pub view Help() {
+  var is_open = false
+
+  <button class="ghost" on.click={@is_open = true}>
+    <Icon name={icons.circle_help}/>"How to play"
+  </button>
+  if @is_open {
+    <dialog.Dialog class="help" aria-labelledby="help-title" on.close={@is_open = false}>
+      <header class="row">
+        <h2 id="help-title">"How to play"</h2>
+        <button class="ghost icon end" aria-label="Close" on.click={@is_open = false}>
+          <Icon name={icons.x}/>
+        </button>
+      </header>
+      <p>
+        "The scorekeeper fell over and leaked oil on the final table. Use what's left of it, and the commentary, to find the score of every match."
+      </p>
+      <ul>
+        <li>"Every pair of teams met once. A win is worth three points, and a draw one."</li>
+        <li>
+          "“For” is the goals that a team scored, and “Agst” those that it let in. The two columns add up to the same total."
+        </li>
+        <li>"Batteries being what they are, no team scored more than {max_goals} in a match."</li>
+        <li>"There's one answer, and you can reach it without guessing."</li>
+      </ul>
+      <h3>"Making notes"</h3>
+      <p>
+        "Pick a match, and note as much as you know. You can say who won before you know by how much. To cross off something that can't be right, turn on "
+        <b>"Rule out"</b>
+        " or right-click it."
+      </p>
+      <p>
+        "A clue gets a tick once your grid is sure to meet it, and a cross as soon as it can't."
+      </p>
+      <h3>"Keys"</h3>
+      <p>"The arrows move round the grid, and two digits type a score."</p>
+      <shortcuts.Sheet commands={listed_commands}/>
+    </dialog.Dialog>
+  }
+}
