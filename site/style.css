@@ -1,6 +1,6 @@
 @import "stet/look";
 
-@palette { color: #1c7a4d; gray: warm }
+@palette { color: #1c7a4d }
 
 :root {
   --background: light-dark(#e9ece2, #121a17);
@@ -43,6 +43,25 @@ h2 {
     display: grid;
     grid-template-columns: minmax(0, 1fr);
     gap: 1rem;
+  }
+}
+
+@media (width < 70rem) {
+  .desk {
+    grid-template-columns: minmax(0, 10fr) minmax(0, 12fr);
+    gap: 1rem;
+    max-width: 58rem;
+
+    > .progress { grid-column: 1 / -1; grid-template-columns: subgrid; align-items: start }
+    .standings:only-child { grid-column: 1 / -1 }
+  }
+}
+
+@media (width < 48rem) {
+  .desk {
+    grid-template-columns: minmax(0, 1fr);
+    max-width: 32rem;
+    padding-inline: 0.6rem;
   }
 }
 

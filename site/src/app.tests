@@ -71,3 +71,23 @@ test "a mangled address still leads to a puzzle" {
   if tab.is_visible("Back to the league") { tab.click("Back to the league") }
   expect tab.address() == "/?league=county&number=1"
 }
+
+test "the largest league fits a small phone, a tablet and a laptop" {
+  set_time_limit(2m)
+  tab = open_tab("/?league=world&number=999999")
+  for width in [340, 780, 1130] {
+    tab.resize(width, 800)
+    expect not tab.overflows_horizontally(css("html"))
+  }
+}
+
+test "a phone repeats the two teams' rows beside the buttons" {
+  set_time_limit(2m)
+  tab = open_tab("/")
+  tab.resize(390, 800)
+  tab.click("Diodes v Axles")
+  expect tab.texts(css(".reminder")) == [
+    "They won one match, drew one match and let in five goals.",
+    "They scored two goals and let in seven goals.",
+  ]
+}

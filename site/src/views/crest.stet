@@ -10,7 +10,9 @@ pub view Crest(team: Team) {
 }
 
 pub view TeamLabel(team: Team) {
-  <span class="team-label"><Crest team={team}/>{team_name(team)}</span>
+  <span class="team-label">
+    <Crest team={team}/><span class="team-name">{team_name(team)}</span>
+  </span>
 }
 
 // Each team has a shape as well as a color, for players who can't tell the colors apart.

@@ -61,3 +61,9 @@ footer {
 
 footer [aria-pressed="true"] { color: white; background: #b3261e }
 .end { margin-inline-start: auto }
+
+.reminder { display: none; grid-column: 1 / -1; color: var(--muted-foreground) }
+
+@media (width < 48rem) {
+  .reminder { display: block }
+}

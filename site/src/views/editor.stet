@@ -4,6 +4,7 @@ import ../game { game }
 import ../rules/note { Mark, Note }
 import ../rules/pencil { Row, is_chosen }
 import ../rules/schedule { Pairing, Team }
+import ../words/facts { table_row }
 import ../words/names { match_name, team_name }
 import ./crest { TeamLabel }
 
@@ -54,6 +55,8 @@ view GoalButtons(game: game, team: Team, row: Row) {
     for mark in row.marks() key mark {
       <MarkButton game={game} mark={mark}/>
     }
+    // On a phone the table has scrolled out of sight by now, so the team's row is repeated here.
+    <small class="reminder">{table_row(game.evidence, team)}</small>
   </div>
 }
 

@@ -28,7 +28,7 @@ h2 small {
 
 .teams-3 { --cell-height: 4.2rem; --score-size: 1.6rem }
 .teams-5 { --cell-height: 3rem; --score-size: 1.15rem }
-.teams-6 { --cell-height: 2.7rem; --score-size: 1rem }
+.teams-6 { --cell-height: 2.7rem; --score-size: 0.95rem }
 
 tr, th, td {
   height: auto;
@@ -77,7 +77,6 @@ tbody th { font-size: 0.85rem }
 .outcome {
   font-size: 0.6rem;
   font-weight: 600;
-  letter-spacing: 0.06em;
   text-transform: uppercase;
 }
 
@@ -88,3 +87,12 @@ tbody th { font-size: 0.85rem }
 
 .score :global(span) { margin-inline: 0.08em; color: white; font-weight: 700 }
 .score :global(.unsure) { color: #ffffffc0; font-size: 0.8em; font-weight: 400 }
+
+/* On a phone, the larger grids go by the crests and initials. */
+@media (width < 48rem) {
+  .results { padding-inline: 0.2rem; border-spacing: 3px }
+  :is(.teams-5, .teams-6) thead td { width: 2.2rem }
+  :is(.teams-5, .teams-6) thead th span { font-size: 0.6rem }
+  :is(.teams-5, .teams-6) tbody :global(.team-name) { width: 1ch; visibility: hidden; white-space: nowrap }
+  :is(.teams-5, .teams-6) tbody :global(.team-name)::first-letter { visibility: visible }
+}

@@ -56,3 +56,20 @@ small { color: inherit; font-size: 0.68rem; font-weight: 400; opacity: 0.8 }
 .pager { font-weight: 600; white-space: nowrap }
 .pager a, .no-link { height: 2.35rem; font-size: 1rem }
 .no-link { opacity: 0.3 }
+
+@media (width < 48rem) {
+  .masthead { padding-inline: 0.6rem }
+  h1 { font-size: 1.4rem }
+  nav { flex: 1 1 100%; flex-wrap: nowrap }
+  .leagues { flex: 1 }
+  .leagues a { flex: 1; height: 2.35rem; padding-inline: 0.2rem }
+  .pager a, .no-link { padding-inline: 0.3rem }
+
+  /* There's only room for each league's size. */
+  .league-title { display: none }
+  small { font-size: 0.75rem; font-weight: 600; white-space: nowrap; opacity: 1 }
+}
+
+@media (width < 24rem) {
+  nav { flex-wrap: wrap }
+}

@@ -17,7 +17,8 @@ pub view Masthead(id: PuzzleId) {
             aria-label={league.title}
             aria-current={if league == id.league { "page" }}
           >
-            {league.title}<small>"{league.team_count} teams"</small>
+            <span class="league-title">{league.title}</span>
+            <small>"{league.team_count} teams"</small>
           </a>
         }
       </div>

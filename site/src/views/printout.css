@@ -9,7 +9,7 @@
     var(--holes) 3px 4px / 16px 22px repeat-y,
     var(--holes) right 3px top 4px / 16px 22px repeat-y,
     var(--paper);
-  mask: conic-gradient(from -45deg at bottom, #0000, #000 1deg 89deg, #0000 90deg) 50% / 14px 100%;
+  mask: conic-gradient(from -45deg at bottom, #0000, #000 1deg 89deg, #0000 90deg) 50% / 14px 100% repeat-x;
 }
 
 h2 {

@@ -1,7 +1,9 @@
 // Puts a fact into words, for the commentary and for explanations.
+import ../rules/evidence { Evidence }
 import ../rules/fact { Fact }
+import ../rules/schedule { Team }
 import ../rules/stat { Stat }
-import ./names { counted, match_name, sentence, signed, the }
+import ./names { counted, listed, match_name, sentence, signed, the }
 
 // As in "the Bolts won two matches".
 pub fn clause(fact: Fact) -> Text {
@@ -24,6 +26,12 @@ pub fn remark(fact: Fact) -> Text {
   }
 
   sentence(clause(fact)) + patter
+}
+
+// All that survives of one team's row of the table.
+pub fn table_row(evidence: Evidence, team: Team) -> Text {
+  deeds = evidence.entries.filter(it => it.scope == :team(team)).map(it => deed(it.stat, it.total))
+  if deeds.is_empty() { "Nothing survives of their row." } else { "They {listed(deeds)}." }
 }
 
 fn deed(stat: Stat, total: Int) -> Text {
