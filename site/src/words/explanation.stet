@@ -92,34 +92,36 @@ fn count_text(sheet: Sheet, step: Deduction) -> Text {
 
 // For a stat such as goals, of which a match can have several.
 fn amount_text(sheet: Sheet, step: Deduction) -> Text {
-  fact = step.premise.fact
-  span = sheet.at(step.pairing).span(fact.stat)
-  this = match_name(step.pairing)
+  stat = step.premise.fact.stat
   if step.share.low == step.share.high {
-    return "{others_text(sheet, step, "", it => it.low)}, which leaves {figure(fact.stat, step.share.low)} for {this}."
+    return leaving(others_text(sheet, step, "", it => it.low), figure(stat, step.share.low), step)
   }
 
+  span = sheet.at(step.pairing).span(stat)
   var sentences = List<Text>()
-  if step.share.high < span.high {
-    most = figure(fact.stat, step.share.high)
-    is_untouched = step.others.all(other => sheet.at(other).span(fact.stat).low == 0)
-    sentences.push(
-      if is_untouched {
-        "That leaves at most {most} for {this}."
-      } else {
-        "{others_text(sheet, step, "at least ", it => it.low)}, which leaves at most {most} for {this}."
-      }
-    )
-  }
-
-  if step.share.low > span.low {
-    least = figure(fact.stat, step.share.low)
-    sentences.push(
-      "{others_text(sheet, step, "at most ", it => it.high)}, which leaves at least {least} for {this}."
-    )
-  }
-
+  if step.share.high < span.high { sentences.push(ceiling_text(sheet, step)) }
+  if step.share.low > span.low { sentences.push(floor_text(sheet, step)) }
   sentences.join(" ")
+}
+
+fn ceiling_text(sheet: Sheet, step: Deduction) -> Text {
+  stat = step.premise.fact.stat
+  is_nothing = step.share.high == 0 and stat != :goal_difference
+  most = if is_nothing { "none" } else { "at most {figure(stat, step.share.high)}" }
+  if step.others.all(other => sheet.at(other).span(stat).low == 0) and stat != :goal_difference {
+    return "That means {most} for {match_name(step.pairing)}."
+  }
+
+  leaving(others_text(sheet, step, "at least ", it => it.low), most, step)
+}
+
+fn floor_text(sheet: Sheet, step: Deduction) -> Text {
+  least = "at least {figure(step.premise.fact.stat, step.share.low)}"
+  leaving(others_text(sheet, step, "at most ", it => it.high), least, step)
+}
+
+fn leaving(others: Str, share: Str, step: Deduction) -> Text {
+  "{others}, which leaves {share} for {match_name(step.pairing)}."
 }
 
 // As in "The other matches account for at least 3 (1 against the Axles and 2 against the Cogs)".
@@ -128,13 +130,15 @@ fn others_text(sheet: Sheet, step: Deduction, limit: Str, end: fn(Span) -> Int) 
   amounts = step.others.map(other => (other, end(sheet.at(other).span(fact.stat))))
   total = "{limit}{figure(fact.stat, amounts.sum(it => it.1))}"
   if step.others.size == 1 { return "{match_name(step.others[0])} accounts for {total}" }
-  parts = amounts
-    .filter(it => it.1 != 0)
-    .map(((other, amount)) => "{figure(fact.stat, amount)} {place(fact, other)}")
+  "The other matches account for {total}{breakdown(fact, amounts.filter(it => it.1 != 0))}"
+}
 
+fn breakdown(fact: Fact, amounts: [(Pairing, Int)]) -> Text {
   // A whole league's matches are too many to list.
-  working = if 0 < parts.size <= 5 { " ({listed(parts)})" } else { "" }
-  "The other matches account for {total}{working}"
+  if amounts.is_empty() or amounts.size > 5 { return "" }
+  if amounts is [(only, _)] { return " ({place(fact, only)})" }
+  parts = amounts.map(((other, amount)) => "{figure(fact.stat, amount)} {place(fact, other)}")
+  " ({listed(parts)})"
 }
 
 fn place(fact: Fact, pairing: Pairing) -> Text {

@@ -32,7 +32,7 @@ test "the goals that are left over" {
 
 test "a limit from each side" {
   expect about_first_match([entry(0, :conceded, 4)], [score(0, 1), score(0, 3)], [score(1, 0)]) == [
-    "The table says that the Axles let in four goals. The other matches account for at least 1 (1 against the Cogs), which leaves at most 3 for Axles v Bolts. The other matches account for at most 3 (3 against the Cogs), which leaves at least 1 for Axles v Bolts. So the Bolts scored from 1 to 3.",
+    "The table says that the Axles let in four goals. The other matches account for at least 1 (against the Cogs), which leaves at most 3 for Axles v Bolts. The other matches account for at most 3 (against the Cogs), which leaves at least 1 for Axles v Bolts. So the Bolts scored from 1 to 3.",
   ]
 }
 
@@ -48,6 +48,21 @@ test "a count that's used up, and one that needs this match" {
 test "a record that's worked out from points" {
   expect about_first_match([entry(0, :points, 7)], [score(1, 0)], [score(2, 0)]).last()
     == "The table gives the Axles seven points from three matches. That only adds up if the Axles lost no matches. That covers Axles v Bolts. So the Bolts didn't win."
+}
+
+test "goals that are used up, and goals that no other match has taken" {
+  expect about_first_match([entry(0, :scored, 1)], [score(1, 0)], [score(0, 2), score(1, 2)]) == [
+    "The table says that the Axles scored one goal. The other matches account for at least 1 (against the Cogs), which leaves none for Axles v Bolts. So the Axles scored 0.",
+  ]
+  expect about_first_match([entry(0, :scored, 2)], [score(0, 0)], [score(0, 2), score(3, 2)]) == [
+    "The table says that the Axles scored two goals. That means at most 2 for Axles v Bolts. So the Axles scored at most 2.",
+  ]
+}
+
+test "a goal difference" {
+  entries: List<Fact> = [entry(0, :scored, 4), entry(0, :conceded, 8)]
+  expect about_first_match(entries, [score(1, 0)], [score(2, 4)]).last()
+    == "Goals for, less goals against, shows that the Axles had a goal difference of −4. The other matches account for −1 (+1 against the Cogs and −2 against the Diodes), which leaves −3 for Axles v Bolts. So the Bolts won, the Axles scored at most 2 and the Bolts scored at least 3."
 }
 
 test "the balance of goals" {

@@ -27,7 +27,9 @@ pub fn goals_label(note: Note) -> Text {
   (low, high) = (goals[0], goals[goals.size - 1])
   if low == high { return "{low}" }
   if goals == open_goals(reopen(reopen(note, :scored), :conceded).tightened()) { return "?" }
-  if high == max_goals { "{low}+" } else if low == 0 { "≤{high}" } else { "{low}…{high}" }
+  if goals.size == 2 { return "{low}/{high}" }
+  if low == 0 and high == max_goals { return "?" }
+  if high == max_goals { "{low}+" } else if low == 0 { "≤{high}" } else { "{low}..{high}" }
 }
 
 fn row_clause(pairing: Pairing, note: Note, row: Row) -> Text {
