@@ -91,3 +91,9 @@ test "a phone repeats the two teams' rows beside the buttons" {
     "They scored two goals and let in seven goals.",
   ]
 }
+
+test "random clicking never breaks the page" {
+  set_time_limit(2m)
+  tab = open_tab("/?league=garage&number=1")
+  tab.run_random_steps(60)
+}

@@ -43,3 +43,20 @@ test "a search of every three-team tournament finds only the answer" {
 
   expect fitting == [puzzle.answer]
 }
+
+// Saved grids and shared links only name a puzzle, so a change to these would spoil them.
+test "a league and a number keep their puzzle" {
+  set_time_limit(2m)
+  answers = League.all.map(league => {
+    puzzle = set_puzzle(league, 1)
+    scores = fixtures(league.team_count).map(pairing => puzzle.answer.at(pairing).text())
+    "{puzzle.evidence.entries.size} entries: {scores.join(" ")}"
+  })
+
+  expect answers == [
+    "6 entries: 2–1 1–1 2–0",
+    "11 entries: 0–2 1–3 1–2 0–2 0–0 4–0",
+    "12 entries: 1–1 1–1 1–1 1–2 2–0 0–1 0–2 0–1 3–1 1–1",
+    "17 entries: 0–1 0–0 0–0 1–1 3–3 1–0 0–1 0–2 1–3 1–2 2–0 0–1 0–0 3–1 0–1",
+  ]
+}

@@ -63,3 +63,19 @@ test "hints alone solve the puzzle" {
   expect standings(tab)
     == ["Cogs 3 0 0 9 1 9", "Bolts 1 1 1 2 2 4", "Diodes 1 1 1 2 5 4", "Axles 0 0 3 2 7 0"]
 }
+
+test "a hint marks the clues that it rests on" {
+  tab = open_tab("/")
+  var marked = List<List<Text>>()
+  for _ in 0..12 {
+    tab.click("Give me a hint")
+    marked.push(tab.texts(css(".cited")))
+    for stage in ["Explain", "Write it in"] { tab.click(stage) }
+  }
+
+  expect marked[3] == ["The Bolts kept exactly two clean sheets. Lying across the goal does work."]
+  expect marked[7] == ["4"]
+
+  // The twelfth step balances the two columns of goals.
+  expect marked[11] == ["2", "7", "2", "2", "9", "1", "5"]
+}
