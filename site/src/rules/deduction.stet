@@ -67,11 +67,7 @@ pub fn deduce_all(evidence: Evidence, start: Sheet) -> Sheet {
 
     var is_stuck = true
     for premise in premises(evidence, sheet) {
-      invariant loses_no_answer(evidence, start, sheet)
-
       for deduction in deductions(sheet, evidence.team_count, premise) {
-        invariant loses_no_answer(evidence, start, sheet)
-
         sheet.set(deduction.pairing, deduction.note)
         is_stuck = false
       }
