@@ -82,3 +82,23 @@ test "a clue is ticked once it's certain, and crossed as soon as it can't hold" 
   expect tab.texts(css(".commentary .broken q"))
     == ["The Bolts kept exactly two clean sheets. Lying across the goal does work."]
 }
+
+test "the grid and the standings are labeled in the order that they're filled" {
+  tab = open_tab("/?league=garage&number=1")
+  expect tab.texts(css(".results thead th")) == ["Axles", "Bolts", "Cogs"]
+  expect tab.texts(css(".results tbody th")) == ["Axles", "Bolts", "Cogs"]
+  expect tab.texts(css(".standings th")) == ["Team", "Won", "Drew", "Lost", "For", "Agst", "Pts"]
+  tab.click("Cogs v Bolts")
+  expect tab.name_of(css(`.cell[aria-pressed="true"]`)) == "Cogs v Bolts"
+  expect tab.name_of(css(".twin")) == "Bolts v Cogs"
+}
+
+test "the buttons show what's chosen, what's crossed off and what follows" {
+  tab = open_tab("/")
+  tab.right_click("Draw")
+  expect cell(tab, 0, 1) == "no draw ?–?" and tab.texts(css(".crossed")) == ["Draw"]
+  tab.click("Bolts scored 0")
+  expect tab.name_of(css(`.mark[aria-pressed="true"]`)) == "Bolts scored 0"
+  expect tab.texts(css(".outcomes .implied")) == ["Axles won"]
+  expect tab.texts(css(".outcomes .unlikely")) == ["Draw", "Bolts won"]
+}

@@ -48,3 +48,10 @@ test "starting again empties the grid, and can be undone" {
   tab.click("Undo")
   expect cell(tab, 2, 3) == "won 4–0" and tab.count(css(".recovered")) == 9
 }
+
+test "teams that can't be split share the cup" {
+  tab = open_tab("/?league=garage&number=60")
+  fill_in(tab, [("Axles", 1, 1, "Bolts"), ("Axles", 0, 0, "Cogs"), ("Bolts", 0, 0, "Cogs")])
+  expect tab.texts(css(".winner")) == ["The Axles and the Bolts share the cup."]
+  expect tab.count(css(".trophy")) == 2
+}

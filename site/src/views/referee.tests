@@ -79,3 +79,17 @@ test "a hint marks the clues that it rests on" {
   // The twelfth step balances the two columns of goals.
   expect marked[11] == ["2", "7", "2", "2", "9", "1", "5"]
 }
+
+test "a record that's worked out marks only that team's entries" {
+  tab = open_tab("/?league=county&number=4")
+  tab.click("Give me a hint")
+  expect tab.texts(css(".cited")) == ["5"]
+  tab.click("Explain")
+  expect advice(tab).last() == "So the Cogs didn't win."
+}
+
+test "a winner that a hint wrote in can be taken back with one press" {
+  tab = open_tab("/")
+  for button in ["Give me a hint", "Explain", "Write it in", "Cogs won"] { tab.click(button) }
+  expect cell(tab, 2, 0) == "?–?"
+}
