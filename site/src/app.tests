@@ -97,3 +97,10 @@ test "random clicking never breaks the page" {
   tab = open_tab("/?league=garage&number=1")
   tab.run_random_steps(60)
 }
+
+test "the puzzle can still be played when the browser won't save it" {
+  tab = open_tab("/")
+  tab.set_storage_full(true)
+  note(tab, "Axles v Bolts", ["Draw", "Axles scored 1"])
+  expect cell(tab, 0, 1) == "drew 1–1"
+}

@@ -22,15 +22,17 @@ h2 { margin: 0 }
   min-width: 0;
   height: 2.4rem;
   padding: 0;
+  background: color-mix(in srgb, var(--foreground) 11%, var(--card));
   font-weight: 600;
 }
 
+.mark:hover { filter: brightness(0.94) }
 .goals .mark { font-size: 1.05rem }
 .ruling-out .mark { border: 1px dashed var(--destructive) }
 
 .unlikely {
   color: var(--muted-foreground);
-  background: var(--muted);
+  background: color-mix(in srgb, var(--foreground) 3%, var(--card));
   font-weight: 400;
   box-shadow: none;
 }
@@ -39,7 +41,7 @@ h2 { margin: 0 }
 div:not(:has([aria-pressed="true"])) > .crossed {
   background:
     linear-gradient(to top left, #0000 calc(50% - 1px), var(--destructive) 0 calc(50% + 1px), #0000 0),
-    var(--muted);
+    color-mix(in srgb, var(--foreground) 3%, var(--card));
 }
 
 .implied {

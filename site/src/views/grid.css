@@ -63,6 +63,7 @@ tbody th { font-size: 0.85rem }
   line-height: 1.15;
   white-space: nowrap;
   transition: background 0.2s;
+  container-type: inline-size;
 }
 
 .cell:hover { filter: brightness(1.15) }
@@ -86,7 +87,7 @@ tbody th { font-size: 0.85rem }
 }
 
 .score :global(span) { margin-inline: 0.08em; color: white; font-weight: 700 }
-.score :global(.unsure) { color: #ffffffc0; font-size: 0.8em; font-weight: 400 }
+.score :global(.unsure) { color: #ffffffc0; font-size: min(0.8em, 21cqi); font-weight: 400 }
 
 /* On a phone, the larger grids go by the crests and initials. */
 @media (width < 48rem) {

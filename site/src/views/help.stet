@@ -34,7 +34,7 @@ pub view Help() {
       <p>
         "Pick a match, and note as much as you know. You can say who won before you know by how much. To cross off something that can't be right, turn on "
         <b>"Rule out"</b>
-        " or right-click it."
+        " or right-click it. The grid then shows the goals that are left, as in 2+, ≤3 or 1/2."
       </p>
       <p>
         "A clue gets a tick once your grid is sure to meet it, and a cross as soon as it can't."

@@ -21,7 +21,7 @@ pub fn remark(fact: Fact) -> Text {
     :clean_sheets if fact.total > 0 => " Lying across the goal does work."
     :blanks if fact.total > 0 => " Has anyone shown them the goal?"
     :both_scored if fact.total > 0 => " Some of it on purpose!"
-    :goals if fact.scope == :league => " I counted them twice."
+    :goals if fact.scope == :league => " What a day for robotics."
     else => ""
   }
 
