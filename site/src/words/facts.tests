@@ -1,4 +1,9 @@
+import ../rules/evidence { columns }
+import ../rules/fact { Scope }
 import ../rules/samples { entry, pair, score }
+import ../rules/schedule { fixtures, teams }
+import ../rules/score as scores { all_scores }
+import ./reader { gaps, read_fact, read_list, read_remark }
 
 fn of_league(stat: Stat, total: Int) -> Text { clause(Fact { scope: :league, stat, total }) }
 
@@ -27,4 +32,38 @@ test "the commentary says that each count is exact" {
   expect remark(entry(0, :blanks, 0)) == "The Axles scored in every match."
   expect remark(Fact { scope: :meeting(pair(1, 2)), stat: :goals, total: 3 })
     == "Bolts v Cogs had three goals in it."
+}
+
+// Every kind of thing that a table, a commentator or an explanation adds up.
+fn all_topics() -> List<(Scope, Stat)> {
+  of_a_team = columns + [:lost, :goal_difference, :clean_sheets, :blanks]
+  var of_the_league: List<Stat> = [
+    :scoreless, :both_scored, :drawn, :goals, :won_by(1), :won_by(2), :won_by(3),
+  ]
+  for final in all_scores {
+    if final != score(0, 0) { of_the_league.push(:ended(final)) }
+  }
+
+  teams(6).flat_map(team => of_a_team.map(stat => (Scope.team(team), stat)))
+    + fixtures(6).map(pairing => (Scope.meeting(pairing), Stat.goals))
+    + of_the_league.map(stat => (Scope.league, stat))
+}
+
+test "every fact reads back from its words" {
+  for (scope, stat) in all_topics() {
+    least = if stat == :goal_difference { -25 } else { 0 }
+    for total in least..=25 {
+      fact = Fact { scope, stat, total }
+      expect read_fact(clause(fact)) == fact
+      expect read_remark(remark(fact)) == fact
+    }
+  }
+}
+
+test "a team's row is repeated with all of its own entries, and nobody else's" {
+  own = [entry(1, :won, 2), entry(1, :drawn, 0), entry(1, :scored, 11), entry(1, :points, 6)]
+  evidence = Evidence { team_count: 4, entries: [entry(0, :conceded, 3)] + own, commentary: [] }
+  some([deeds]) = gaps(table_row(evidence, 1), "They _.") else panic("not a row")
+  expect read_list(deeds).map(it => read_fact("the Bolts {it}")) == own
+  expect table_row(evidence, 2) == "Nothing survives of their row."
 }
