@@ -1,5 +1,6 @@
 import ../rules/pencil { choose, toggle }
 import ../rules/samples { pair, score }
+import ./reader { read_goals, read_note }
 
 test "a note is described from the side that it's read from" {
   note = choose(choose(Note.blank(), :outcome(:win)), :scored(3))
@@ -23,3 +24,31 @@ test "a cell shows the range of goals that's left" {
 }
 
 fn label_for(goals: [Goals]) -> Text { goals_label(Note.around(goals.map(it => score(it, 0)))) }
+
+// All that a player can write about a match, which is any set of crossings-out that leaves a score.
+fn all_notes() -> List<Note> {
+  var notes: List<Note> = [Note.blank()]
+  for mark in Row.all.flat_map(row => row.marks()) {
+    notes.append(notes.map(note => toggle(note, mark)).filter(note => note.is_possible()))
+  }
+
+  notes
+}
+
+test "every note's description allows just the scores that the note does" {
+  set_time_limit(2m)
+  for note in all_notes() {
+    expect read_note(pair(4, 1), describe(pair(4, 1), note)) == note.scores()
+  }
+}
+
+test "a cell never hides a number of goals that's left, and shows one alone only if it's sure" {
+  set_time_limit(2m)
+  for note in all_notes() {
+    shown = read_goals(goals_label(note.tightened()))
+    left = note.scores().map(it => it.scored)
+    expect left.all(goals => shown.has(goals))
+    expect (shown.size == 1) == (left.min() == left.max())
+    expect shown == all_goals or (shown.first() == left.min() and shown.last() == left.max())
+  }
+}

@@ -3,7 +3,7 @@
 import ../rules/fact { Fact, Scope }
 import ../rules/samples { pair, score }
 import ../rules/schedule { Pairing, Team }
-import ../rules/score as scores { Goals, Score }
+import ../rules/score as scores { Goals, Score, all_goals, all_scores }
 import ../rules/stat { Stat }
 
 // What fills each _ of the pattern, if the text has that form.
@@ -136,4 +136,58 @@ pub fn read_remark(line: Str) -> Fact {
   ]
   if not harmless.any(it => patter == it) { panic("patter that may mislead: {line}") }
   read_fact(if sentence.contains(" v ") { "{sentence}" } else { sentence[..1].lower_ascii() + sentence[1..] })
+}
+
+// The scores that fit a description such as "the Bolts won and the Cogs scored 1, 2 or 4".
+pub fn read_note(pairing: Pairing, text: Str) -> List<Score> {
+  var fitting = copy all_scores
+  if text.is_empty() { return fitting }
+  for clause in text.replace(", the ", " and the ").split_text(" and ") {
+    allowed = read_result(pairing, clause)
+    fitting.retain(it => allowed.has(it))
+  }
+
+  fitting
+}
+
+fn read_result(pairing: Pairing, clause: Str) -> List<Score> {
+  if clause == "it was a draw" { return all_scores.filter(it => it.scored == it.conceded) }
+  if clause == "it wasn't a draw" { return all_scores.filter(it => it.scored != it.conceded) }
+  if gaps(clause, "it finished _ _ _") is some([team, final, rival]) {
+    if read_match("{team} v {rival}") != pairing { panic("another match: {clause}") }
+    return [read_score(final)]
+  }
+
+  some([name, deed]) = gaps(clause, "the _ _") else panic("not a result: {clause}")
+  theirs = read_deed(deed)
+  if read_team(name) == pairing.team { return theirs }
+  if read_team(name) != pairing.rival { panic("another team: {clause}") }
+  theirs.map(it => score(it.conceded, it.scored))
+}
+
+// The scores that fit what a team did, with its own goals first.
+fn read_deed(deed: Str) -> List<Score> {
+  if deed == "won" { return all_scores.filter(it => it.scored > it.conceded) }
+  if deed == "didn't win" { return all_scores.filter(it => it.scored <= it.conceded) }
+  some([amount]) = gaps(deed, "scored _") else panic("not a deed: {deed}")
+  goals = read_goals(amount)
+  all_scores.filter(it => goals.has(it.scored))
+}
+
+// Reads a number of goals from a sentence, or from a cell of the grid.
+pub fn read_goals(text: Str) -> List<Goals> {
+  if text == "?" { return all_goals }
+  if (gaps(text, "at most _") else gaps(text, "≤_")) is some([most]) {
+    return all_goals.filter(it => it <= read_number(most))
+  }
+
+  if (gaps(text, "at least _") else gaps(text, "_+")) is some([least]) {
+    return all_goals.filter(it => it >= read_number(least))
+  }
+
+  if (gaps(text, "from _ to _") else gaps(text, "_.._")) is some([least, most]) {
+    return all_goals.filter(it => read_number(least) <= it <= read_number(most))
+  }
+
+  read_list(text.replace(" or ", ", ").replace("/", ", ")).map(it => Goals(read_number(it)))
 }
