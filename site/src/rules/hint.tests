@@ -1,7 +1,9 @@
 import ./league { League }
-import ./samples { pair }
+import ./pencil { loosened }
+import ./samples { half_done, pair }
 import ./schedule { fixtures }
 import ./setter { set_puzzle }
+import ./standings { is_solved }
 
 test "the walkthrough reaches every score" {
   set_time_limit(2m)
@@ -25,6 +27,22 @@ test "hints finish the job from wherever a player has got to" (number: u8, known
 
   while hint_for(puzzle, sheet) is some(:step(step)) { sheet = after(sheet, step) }
   expect sheet.is_complete(4) and hint_for(puzzle, sheet) is none
+}
+
+test "hints finish the job from partial notes, in every league" {
+  set_time_limit(2m)
+  number = each(1..=5)
+  puzzle = set_puzzle(each(League.all), number)
+  for seed in 0..4 {
+    var sheet = half_done(puzzle, number * 4 + seed)
+    while hint_for(puzzle, sheet) is some(:step(step)) {
+      before = sheet.at(step.pairing)
+      expect step.note.is_within(before) and not before.is_within(step.note)
+      sheet.set(step.pairing, loosened(step.note))
+    }
+
+    expect is_solved(puzzle, sheet) and hint_for(puzzle, sheet) is none
+  }
 }
 
 test "a wrong note is pointed out before anything else" {

@@ -1,8 +1,13 @@
 // A small league that the tests share, and short ways to write its parts.
+import random
 import ./fact { Fact }
+import ./note { Note }
+import ./pencil { Row, choose, toggle }
+import ./puzzle { Puzzle }
 import ./results { Results }
-import ./schedule { Pairing, Team }
+import ./schedule { Pairing, Team, fixtures }
 import ./score { Goals, Score }
+import ./sheet { Sheet }
 import ./stat { Stat }
 
 pub fn pair(team: Team, rival: Team) -> Pairing { Pairing { team, rival } }
@@ -27,4 +32,26 @@ pub fn sample_results() -> Results {
   results.set(pair(1, 3), score(0, 1))
   results.set(pair(2, 3), score(2, 1))
   results
+}
+
+// A grid as a player might leave it, with no mistakes. Some marks are chosen and others are crossed
+// off, from either side of a match. The seed also decides how far they've got.
+pub fn half_done(puzzle: Puzzle, seed: Int) -> Sheet {
+  var rng = random.new(seed), sheet = Sheet.blank()
+  (choosing, crossing) = (rng.float() * 0.5, rng.float() * 0.7)
+  for fixture in fixtures(puzzle.evidence.team_count) {
+    pairing = if rng.chance(0.5) { fixture } else { fixture.flipped() }
+    var note = Note.blank()
+    for mark in Row.all.flat_map(row => row.marks()) {
+      if mark.fits(puzzle.answer.at(pairing)) {
+        if rng.chance(choosing) { note = choose(note, mark) }
+      } else if note.has(mark) and rng.chance(crossing) {
+        note = toggle(note, mark)
+      }
+    }
+
+    if note.is_possible() { sheet.set(pairing, note) }
+  }
+
+  sheet
 }
