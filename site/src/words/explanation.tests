@@ -3,9 +3,11 @@ import ../rules/hint { walkthrough }
 import ../rules/league { League }
 import ../rules/note { Note }
 import ../rules/premise { premises }
-import ../rules/samples { entry, pair, score }
+import ../rules/samples { entry, half_done, pair, score }
 import ../rules/score as scores { Score }
 import ../rules/setter { set_puzzle }
+import ./auditor { audited }
+import ./reader { gaps, read_match }
 
 fn in_full(explanation: Explanation) -> Text {
   "{explanation.reasons.join(" ")} {explanation.conclusion}"
@@ -81,5 +83,63 @@ test "every step of a puzzle has reasons, and concludes something" {
     explanation = explain(evidence, sheet, step)
     expect explanation.reasons.all(reason => reason.ends_with("."))
       and explanation.conclusion != "So ."
+  }
+}
+
+test "every sentence of a walkthrough is true, and each conclusion follows and gives the note" {
+  set_time_limit(2m)
+  evidence = set_puzzle(each(League.all), each(1..=5)).evidence
+  for (sheet, step) in walkthrough(evidence) {
+    words = explain(evidence, sheet, step)
+    expect audited(evidence, sheet, step.pairing, words) == step.note.scores()
+  }
+}
+
+// This takes every deduction that's open, since the one that a hint picks is seldom a rare kind.
+test "so is every sentence that a player's own grid could be given" {
+  set_time_limit(2m)
+  var said = ""
+  for league in League.all {
+    for number in 1..=12 {
+      puzzle = set_puzzle(league, number)
+      evidence = puzzle.evidence
+      for seed in 0..8 {
+        sheet = half_done(puzzle, number * 8 + seed)
+        for step in premises(evidence, sheet)
+            .flat_map(it => deductions(sheet, league.team_count, it)) {
+          words = explain(evidence, sheet, step)
+          expect audited(evidence, sheet, step.pairing, words) == step.note.scores()
+          said.add(in_full(words))
+        }
+      }
+    }
+  }
+
+  for phrase in rare_phrases { expect said.contains(phrase) }
+}
+
+// The test above has to meet each of these, or it says nothing about them.
+const rare_phrases: List<Text> = [
+  "The commentary says", "wins from", "one win and", "one draw and", "points from",
+  "less goals against", "goals for add up", "goals against add up", "That covers", "all of them",
+  "used up by", "No other match", "Of the other matches", "That means at most", "That means none",
+  "accounts for", "leaves none", "leaves at most", "leaves at least", "(against the", " (1 in ",
+]
+
+test "a nudge names the match, and the kind of clue that the explanation starts from" {
+  set_time_limit(2m)
+  kinds = [
+    ("The table says", "figure in the table"),
+    ("The commentary says", "line of commentary"),
+    ("The table gives", "wins, draws and defeats"),
+    ("Goals for, less goals against", "goal difference"),
+    ("Every goal scored", "have to balance"),
+  ]
+  evidence = set_puzzle(:national, each(1..=5)).evidence
+  for (sheet, step) in walkthrough(evidence) {
+    some([question, name]) = gaps(nudge(step), "_ tell you about _?") else panic("not a nudge")
+    premise = explain(evidence, sheet, step).reasons[0]
+    expect read_match(name) == step.pairing
+    expect kinds.all(((start, clue)) => premise.starts_with(start) == question.contains(clue))
   }
 }
