@@ -5,6 +5,7 @@ import ../game { game }
 import ../rules/evidence { columns }
 import ../rules/fact { Fact, total_of }
 import ../rules/schedule { Team, teams }
+import ../rules/score { Outcome, max_goals }
 import ./crest { TeamLabel }
 import ./verdict { VerdictMark }
 
@@ -32,7 +33,7 @@ pub view Printout(game: game) {
       }
     </data_table.Table>
     <p class="small-print">
-      "Win 3, draw 1. Every pair met once. No team scored more than 5 in a match."
+      "Win {Outcome.win.points}, draw {Outcome.draw.points}. Every pair met once. No team scored more than {max_goals} in a match."
     </p>
   </section>
 }

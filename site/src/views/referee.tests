@@ -1,5 +1,11 @@
 import test_tabs { BrowserTab, css, open_tab }
 import ../playing { cell, fill_in, first_answer, note, standings }
+import ../rules/hint { hint_for }
+import ../rules/league { League }
+import ../rules/pencil { loosened }
+import ../rules/setter { set_puzzle }
+import ../words/auditor { audited }
+import ../words/reader { read_note }
 
 with test_tabs
 
@@ -92,4 +98,26 @@ test "a winner that a hint wrote in can be taken back with one press" {
   tab = open_tab("/")
   for button in ["Give me a hint", "Explain", "Write it in", "Cogs won"] { tab.click(button) }
   expect cell(tab, 2, 0) == "?–?"
+}
+
+test "what the referee says on the page is true, and is what gets written in" {
+  set_time_limit(2m)
+  league = each(League.all)
+  puzzle = set_puzzle(league, 2)
+  tab = open_tab("/?league={league.name}&number=2")
+  var sheet = Sheet.blank()
+  for _ in 0..12 {
+    some(:step(step)) = hint_for(puzzle, sheet) else break
+    for stage in ["Give me a hint", "Explain"] { tab.click(stage) }
+    said = advice(tab)
+    words = Explanation { reasons: said[..said.size - 1], conclusion: said[said.size - 1] }
+    expect audited(puzzle.evidence, sheet, step.pairing, words) == step.note.scores()
+    expect tab.name_of(css(".hinted")) == match_name(step.pairing)
+    tab.click("Write it in")
+    sheet.set(step.pairing, loosened(step.note))
+    for pairing in [step.pairing, step.pairing.flipped()] {
+      shown = tab.attribute(match_name(pairing), "aria-description") else ""
+      expect read_note(pairing, shown) == sheet.at(pairing).scores()
+    }
+  }
 }
