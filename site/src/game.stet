@@ -95,7 +95,7 @@ pub helper game(id: PuzzleId) {
     @selected = given.hint.pairing()
     match given.hint {
       :mistake(_) => clear_match()
-      :step(step) if given.is_explained => write(pencil.loosened(step.note))
+      :step(step) if given.is_explained => write(pencil.write_in(@note, step.note))
       :step(_) => @advice = Advice { ..given, is_explained: true }
     }
   }

@@ -53,6 +53,12 @@ pub fn toggle(note: Note, mark: Mark) -> Note {
   toggled
 }
 
+// Adds what a hint found to a note. What the player had is only rubbed out if the two clash.
+pub fn write_in(note: Note, found: Note) -> Note {
+  both = Note.around(note.scores().filter(score => found.allows(score)))
+  loosened(if both.is_possible() { both } else { found })
+}
+
 // The same scores, without the crossings-out that go without saying. A winner's 0 is one of those.
 pub fn loosened(note: Note) -> Note {
   claim every score: Score { result.allows(score) == note.allows(score) }

@@ -42,6 +42,14 @@ test "a hint stays until it has been written down, or the grid moves on" {
   expect tab.is_visible("Give me a hint")
 }
 
+test "a hint that's written in keeps what the player has noted since, unless the two clash" {
+  tab = open_tab("/")
+  for button in ["Give me a hint", "Cogs scored 3", "Explain", "Write it in"] { tab.click(button) }
+  expect cell(tab, 2, 0) == "won 3–≤2"
+  for button in ["Give me a hint", "Draw", "Explain", "Write it in"] { tab.click(button) }
+  expect cell(tab, 2, 1) == "won ?–?"
+}
+
 test "a mistake is pointed out, even one that breaks no clue yet" {
   tab = open_tab("/")
   note(tab, "Cogs v Axles", ["Cogs won"])
