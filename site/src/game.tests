@@ -83,6 +83,14 @@ test "a clue is ticked once it's certain, and crossed as soon as it can't hold" 
     == ["The Bolts kept exactly two clean sheets. Lying across the goal does work."]
 }
 
+test "four points are crossed after two draws, since no match is worth the other two" {
+  tab = open_tab("/")
+  note(tab, "Bolts v Axles", ["Draw"])
+  expect tab.count(css(".entry.broken")) == 0
+  note(tab, "Bolts v Diodes", ["Draw"])
+  expect tab.texts(css(".entry.broken")) == ["4"]
+}
+
 test "the grid and the standings are labeled in the order that they're filled" {
   tab = open_tab("/?league=garage&number=1")
   expect tab.texts(css(".results thead th")) == ["Axles", "Bolts", "Cogs"]

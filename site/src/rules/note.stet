@@ -151,6 +151,11 @@ pub fn Note.span(self, stat: Stat) -> Span {
   Span { low, high }
 }
 
+// Each amount that the match can add to a stat.
+pub fn Note.amounts(self, stat: Stat) -> Set<Int> {
+  Set.of(@scores().map(score => Int(stat.of(score))))
+}
+
 // What the match adds to a stat, if that's the same for every score that's left.
 pub fn Note.sure(self, stat: Stat) -> Amount? {
   span = @span(stat)

@@ -90,6 +90,24 @@ pub fn Sheet.bounds(self, matches: [Pairing], stat: Stat) -> Bounds {
   Bounds { low, high }
 }
 
+// Every total that the matches can still come to. There may be gaps between the bounds, since no
+// match is worth two points.
+pub fn Sheet.totals(self, matches: [Pairing], stat: Stat) -> Set<Int> {
+  var totals = Set.of([0])
+  for pairing in matches { totals = sums(totals, @at(pairing).amounts(stat)) }
+
+  totals
+}
+
+fn sums(totals: Set<Int>, amounts: Set<Int>) -> Set<Int> {
+  var found = Set<Int>()
+  for total in totals {
+    for amount in amounts { found.add(total + amount) }
+  }
+
+  found
+}
+
 // Adds up a stat over those of the matches that are sure of it.
 pub fn Sheet.tally(self, matches: [Pairing], stat: Stat) -> Int {
   matches.sum(pairing => Int(@at(pairing).sure(stat) else 0))

@@ -86,9 +86,9 @@ pub fn verdict(sheet: Sheet, count: TeamCount, fact: Fact) -> Verdict {
     if sheet.allows(results) and result != :open { fact.holds(results, count) == (result == :met) }
   }
 
-  bounds = sheet.bounds(fact.scope.matches(count), fact.stat)
-  if not (bounds.low <= fact.total <= bounds.high) { return :broken }
-  if bounds.low == bounds.high { :met } else { :open }
+  totals = sheet.totals(fact.scope.matches(count), fact.stat)
+  if not totals.has(fact.total) { return :broken }
+  if totals.all(total => total == fact.total) { :met } else { :open }
 }
 
 pub fn is_solved(puzzle: Puzzle, sheet: Sheet) -> Bool {
