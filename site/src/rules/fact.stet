@@ -1,7 +1,7 @@
 // Every entry of the table and every line of commentary says the same kind of thing: that a stat,
 // added up over some matches, comes to a certain total.
 import ./results { Results }
-import ./schedule { Pairing, Team, TeamCount, fixtures, matches_of, meeting, teams }
+import ./schedule { Pairing, Team, TeamCount, are_distinct, fixtures, matches_of, meeting, teams }
 import ./stat { Stat }
 
 pub type Scope = team(Team) | meeting(Pairing) | league
@@ -9,6 +9,8 @@ pub type Scope = team(Team) | meeting(Pairing) | league
 pub data Fact { scope: Scope, stat: Stat, total: Int }
 
 pub fn Scope.matches(self, count: TeamCount) -> List<Pairing> {
+  claim are_distinct(result)
+
   match self {
     :team(team) => matches_of(team, count)
     :meeting(pairing) => [pairing]

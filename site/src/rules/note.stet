@@ -153,6 +153,10 @@ pub fn Note.span(self, stat: Stat) -> Span {
 
 // Each amount that the match can add to a stat.
 pub fn Note.amounts(self, stat: Stat) -> Set<Int> {
+  claim every amount: Int {
+    result.has(amount) == any score: Score { @allows(score) and stat.of(score) == amount }
+  }
+
   Set.of(@scores().map(score => Int(stat.of(score))))
 }
 

@@ -24,6 +24,17 @@ pub fn Results.set(edit self, pairing: Pairing, score: Score) {
   @scores[pairing.slot()] = if pairing.is_stored_view() { score } else { score.flipped() }
 }
 
+pub spec fn Results.changed(self, pairing: Pairing, score: Score) -> Results {
+  claim result.at(pairing) == score and result.at(pairing.flipped()) == score.flipped()
+  claim every other: Pairing {
+    other.slot() == pairing.slot() or result.at(other) == @at(other)
+  }
+
+  var results = self
+  results.set(pairing, score)
+  results
+}
+
 pub proof fn both_views_agree(results: Results, pairing: Pairing) {
   claim results.at(pairing.flipped()) == results.at(pairing).flipped()
 }

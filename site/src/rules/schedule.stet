@@ -33,6 +33,13 @@ pub proof fn one_slot_for_each_match(a: Pairing, b: Pairing) {
   claim (a.slot() == b.slot()) == (a == b or a == b.flipped())
 }
 
+// No match is listed twice, from either side.
+pub spec fn are_distinct(matches: [Pairing]) -> Bool {
+  every later in 0..matches.size {
+    every earlier in 0..later { matches[earlier].slot() != matches[later].slot() }
+  }
+}
+
 // Returns none if the two are the same team.
 pub fn meeting(team: Team, rival: Team) -> Pairing? {
   if team == rival { none } else { Pairing { team, rival } }
@@ -42,6 +49,7 @@ pub fn meeting(team: Team, rival: Team) -> Pairing? {
 pub fn matches_of(team: Team, count: TeamCount) -> List<Pairing> {
   claim result == teams(count).filter_map(rival => meeting(team, rival))
   claim if team < count { result.size == count - 1 }
+  claim are_distinct(result)
   claim every pairing: Pairing {
     result.count(it => it == pairing)
       == if pairing.team == team and pairing.rival < count { 1 } else { 0 }
@@ -55,6 +63,8 @@ pub fn fixtures(count: TeamCount) -> List<Pairing> {
   claim every pairing: Pairing {
     result.count(it => it == pairing) == if pairing.team < pairing.rival < count { 1 } else { 0 }
   }
+
+  claim are_distinct(result)
 
   var pairings = List<Pairing>()
   for team in teams(count) {

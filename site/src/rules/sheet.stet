@@ -2,8 +2,11 @@
 import json { Json }
 import ./note { Note }
 import ./results { Results }
-import ./schedule { Pairing, TeamCount, fixtures, max_matches, max_teams }
+import ./schedule { Pairing, TeamCount, are_distinct, fixtures, max_matches, max_teams }
+import ./score { Score }
 import ./stat { Stat }
+
+part proofs/sheet
 
 // There's one note for each match, so its two views can't disagree. As in Results, a small league
 // leaves some unused.
@@ -93,19 +96,70 @@ pub fn Sheet.bounds(self, matches: [Pairing], stat: Stat) -> Bounds {
 // Every total that the matches can still come to. There may be gaps between the bounds, since no
 // match is worth two points.
 pub fn Sheet.totals(self, matches: [Pairing], stat: Stat) -> Set<Int> {
+  proved require are_distinct(matches)
+  claim every results: Results {
+    if @allows(results) {
+      result.has(matches.sum(pairing => stat.of(results.at(pairing))))
+    }
+  }
+
+  claim every total in result { @can_total(matches, stat, total) }
+
   var totals = Set.of([0])
-  for pairing in matches { totals = sums(totals, @at(pairing).amounts(stat)) }
+  proof can_be_finished(self)
+  for at, pairing in matches {
+    invariant every results: Results {
+      if @allows(results) { totals.has(matches[..at].sum(it => stat.of(results.at(it)))) }
+    }
+
+    invariant every total in totals { @can_total(matches[..at], stat, total) }
+
+    amounts = @at(pairing).amounts(stat)
+    prove every total in totals {
+      every amount in amounts { @can_total(matches[..at + 1], stat, total + amount) }
+    } by {
+      one_more_match(self, matches, at, stat, total)
+    }
+
+    prove every results: Results {
+      if @allows(results) { amounts.has(stat.of(results.at(pairing))) }
+    }
+
+    prove every results: Results {
+      matches[..at + 1].sum(it => stat.of(results.at(it)))
+        == matches[..at].sum(it => stat.of(results.at(it))) + stat.of(results.at(pairing))
+    }
+
+    totals = sums(totals, amounts)
+  }
 
   totals
 }
 
 fn sums(totals: Set<Int>, amounts: Set<Int>) -> Set<Int> {
+  claim every total in totals {
+    every amount in amounts { result.has(total + amount) }
+  }
+
+  claim every sum in result {
+    any total in totals {
+      any amount in amounts { sum == total + amount }
+    }
+  }
+
   var found = Set<Int>()
   for total in totals {
     for amount in amounts { found.add(total + amount) }
   }
 
   found
+}
+
+// Some way of finishing the sheet gives the matches this total.
+pub spec fn Sheet.can_total(self, matches: [Pairing], stat: Stat, total: Int) -> Bool {
+  any results: Results {
+    @allows(results) and matches.sum(pairing => stat.of(results.at(pairing))) == total
+  }
 }
 
 // Adds up a stat over those of the matches that are sure of it.

@@ -86,6 +86,12 @@ pub fn verdict(sheet: Sheet, count: TeamCount, fact: Fact) -> Verdict {
     if sheet.allows(results) and result != :open { fact.holds(results, count) == (result == :met) }
   }
 
+  // Neither is held back: a fact is only open while the sheet can still be finished either way.
+  claim if result == :open {
+    (any results: Results { sheet.allows(results) and fact.holds(results, count) })
+      and (any results: Results { sheet.allows(results) and not fact.holds(results, count) })
+  }
+
   totals = sheet.totals(fact.scope.matches(count), fact.stat)
   if not totals.has(fact.total) { return :broken }
   if totals.all(total => total == fact.total) { :met } else { :open }

@@ -1,5 +1,5 @@
-// Checks an explanation as a wary player would. It's given the words, the evidence and the grid, but
-// not the deduction, and expects each sentence to be true and the conclusion to follow.
+// Checks an explanation as a wary player would. It's given the words, the evidence and the grid,
+// but not the deduction, and expects each sentence to be true and the conclusion to follow.
 import ../rules/evidence { Evidence }
 import ../rules/fact { Fact, Scope }
 import ../rules/schedule { Pairing, Team, teams }
@@ -7,7 +7,9 @@ import ../rules/score { Score, all_scores }
 import ../rules/sheet { Sheet }
 import ../rules/stat { Stat }
 import ./explanation { Explanation }
-import ./reader { gaps, read_fact, read_list, read_match, read_note, read_number, read_team, singular }
+import ./reader {
+  gaps, read_fact, read_list, read_match, read_note, read_number, read_team, singular,
+}
 
 // What the sentences so far have established about one match.
 type Audit {
@@ -20,7 +22,12 @@ type Audit {
 }
 
 // Returns the scores that are left for the match, once the player has taken in the conclusion.
-pub fn audited(evidence: Evidence, sheet: Sheet, pairing: Pairing, words: Explanation) -> List<Score> {
+pub fn audited(
+  evidence: Evidence,
+  sheet: Sheet,
+  pairing: Pairing,
+  words: Explanation,
+) -> List<Score> {
   fact = audit_premise(evidence, sheet, words.reasons[0])
   var audit = Audit { evidence, sheet, pairing, fact }
   expect fact.scope.matches(evidence.team_count).has(pairing)
@@ -80,7 +87,10 @@ fn audit_record(evidence: Evidence, text: Str) -> Fact {
   for won in 0..=matches {
     for drawn in 0..=matches - won {
       record: List<(Stat, Int)> = [
-        (:won, won), (:drawn, drawn), (:lost, matches - won - drawn), (:points, 3 * won + drawn),
+        (:won, won),
+        (:drawn, drawn),
+        (:lost, matches - won - drawn),
+        (:points, 3 * won + drawn),
       ]
       if figures.all(it => record.has(it)) { expect record.has((fact.stat, fact.total)) }
     }
@@ -113,9 +123,9 @@ fn audit_balance(evidence: Evidence, sheet: Sheet, text: Str) -> Fact {
 }
 
 table read_column(word: Str) -> Stat {
-  "for" => :scored
+  "for"     => :scored
   "against" => :conceded
-  else => panic("not a column")
+  else      => panic("not a column")
 }
 
 fn column_total(evidence: Evidence, sheet: Sheet, some_teams: [Team], stat: Stat) -> Int {
@@ -172,7 +182,8 @@ fn Audit.check_share(edit self, text: Str) {
   } else if gaps(text, "No other match can count, so it has to be _.") is some([this]) {
     expect read_match(this) == @pairing and is_count and @fact.total == 1 and able.is_empty()
     @limit("", 1)
-  } else if gaps(text, "Of the other matches, only _ can count, so _ has to count too.") is some([named, this]) {
+  } else if gaps(text, "Of the other matches, only _ can count, so _ has to count too.")
+      is some([named, this]) {
     expect read_match(this) == @pairing and is_count and @fact.total == able.size + 1
     expect read_list(named).map(read_match) == able
     @limit("", 1)
@@ -187,8 +198,8 @@ fn Audit.check_share(edit self, text: Str) {
 
 fn Audit.check_subtraction(edit self, text: Str) {
   form = "_ account for _, which leaves _ for _."
-  some([subject, taken, share, this]) = gaps(text.replace("accounts", "account"), form)
-    else panic("unknown: {text}")
+  some([subject, taken, share, this]) =
+    gaps(text.replace("accounts", "account"), form) else panic("unknown: {text}")
   expect read_match(this) == @pairing
   expect subject == "The other matches" or @others() == [read_match(subject)]
   (figure, breakdown) = taken.cut_text(" (")
@@ -205,9 +216,15 @@ fn Audit.check_subtraction(edit self, text: Str) {
   @limit(share_bound, left)
 }
 
-// Reads "2 against the Cogs" or "2 in Axles v Cogs". A match that has the whole total has no number.
+// Reads "2 against the Cogs" or "2 in Axles v Cogs". A match that has the whole total has no
+// number.
 fn Audit.read_part(self, text: Str, total: Int) -> (Pairing, Int) {
-  numbered = if text.starts_with("against ") or text.starts_with("in ") { "{total} {text}" } else { "{text}" }
+  numbered = if text.starts_with("against ") or text.starts_with("in ") {
+    "{total} {text}"
+  } else {
+    "{text}"
+  }
+
   if gaps(numbered, "_ against the _") is some([amount, rival]) {
     return (Pairing { team: team_of(@fact), rival: read_team(rival) }, read_number(amount))
   }

@@ -9,7 +9,10 @@ import ../rules/stat { Stat }
 // What fills each _ of the pattern, if the text has that form.
 pub fn gaps(text: Str, pattern: Str) -> List<Text>? {
   fixed = pattern.split('_').list()
-  if fixed.size == 1 { return if text == pattern { List<Text>() } else { none } }
+  if fixed.size == 1 {
+    return if text == pattern { List<Text>() } else { none }
+  }
+
   var rest: Text = try (try text.strip_prefix(fixed[0])).strip_suffix(fixed[fixed.size - 1])
   var found = List<Text>()
   for between in fixed[1..fixed.size - 1] {
@@ -135,7 +138,13 @@ pub fn read_remark(line: Str) -> Fact {
     " Has anyone shown them the goal?", " Some of it on purpose!", " What a day for robotics.",
   ]
   if not harmless.any(it => patter == it) { panic("patter that may mislead: {line}") }
-  read_fact(if sentence.contains(" v ") { "{sentence}" } else { sentence[..1].lower_ascii() + sentence[1..] })
+  read_fact(
+    if sentence.contains(" v ") {
+      "{sentence}"
+    } else {
+      sentence[..1].lower_ascii() + sentence[1..]
+    }
+  )
 }
 
 // The scores that fit a description such as "the Bolts won and the Cogs scored 1, 2 or 4".
