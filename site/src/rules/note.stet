@@ -102,6 +102,8 @@ pub fn Note.scores(self) -> List<Score> {
     if @allows(score) { result.has(score) }
   }
 
+  claim every score: Score { result.count(it => it == score) <= 1 }
+
   all_scores.filter(score => @allows(score))
 }
 
@@ -117,10 +119,16 @@ pub fn Note.is_within(self, other: Note) -> Bool { @scores().all(score => other.
 // The note with everything crossed out that its rows rule out between them.
 pub fn Note.tightened(self) -> Note { Note.around(@scores()) }
 
+// It allows this score, and no other.
+pub spec fn Note.is_only(self, only: Score) -> Bool {
+  every score: Score { @allows(score) == (score == only) }
+}
+
 // The score, once only one is left.
 pub fn Note.score(self) -> Score? {
-  claim if result is some(only) {
-    every score: Score { @allows(score) == (score == only) }
+  claim if result is some(only) { @is_only(only) }
+  claim every only: Score {
+    if @is_only(only) { result == only }
   }
 
   scores = @scores()
@@ -138,10 +146,24 @@ pub fn Note.span(self, stat: Stat) -> Span {
     if @allows(score) { result.low <= stat.of(score) <= result.high }
   }
 
+  claim if @is_possible() {
+    any score: Score { @allows(score) and stat.of(score) == result.low }
+  }
+
+  claim if @is_possible() {
+    any score: Score { @allows(score) and stat.of(score) == result.high }
+  }
+
   scores = @scores()
   var low: Amount = 10, high: Amount = -5
   for at, score in scores {
     invariant every seen in scores[..at] { low <= stat.of(seen) <= high }
+    invariant if at == 0 {
+      low == 10 and high == -5
+    } else {
+      (any seen in scores[..at] { stat.of(seen) == low })
+        and (any seen in scores[..at] { stat.of(seen) == high })
+    }
 
     amount = stat.of(score)
     low = min(low, amount)
@@ -162,6 +184,14 @@ pub fn Note.amounts(self, stat: Stat) -> Set<Int> {
 
 // What the match adds to a stat, if that's the same for every score that's left.
 pub fn Note.sure(self, stat: Stat) -> Amount? {
+  claim if @is_possible() {
+    every amount: Amount {
+      (result == amount) == every score: Score {
+        if @allows(score) { stat.of(score) == amount }
+      }
+    }
+  }
+
   span = @span(stat)
   if span.low == span.high { span.low } else { none }
 }

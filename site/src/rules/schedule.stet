@@ -20,6 +20,9 @@ pub fn teams(count: TeamCount) -> [Team] {
 
 pub fn Pairing.flipped(self) -> Pairing { Pairing { team: @rival, rival: @team } }
 
+// Whether a league of this size has both teams.
+pub spec fn Pairing.is_in(self, count: TeamCount) -> Bool { @team < count and @rival < count }
+
 // A match is stored once, as the earlier of its two teams sees it.
 pub fn Pairing.is_stored_view(self) -> Bool { @team < @rival }
 
@@ -72,6 +75,12 @@ pub fn fixtures(count: TeamCount) -> List<Pairing> {
   }
 
   pairings
+}
+
+pub proof fn each_cell_has_a_fixture(count: TeamCount) {
+  claim every pairing: Pairing {
+    pairing.is_in(count) == (fixtures(count).has(pairing) or fixtures(count).has(pairing.flipped()))
+  }
 }
 
 expect fixtures(3).map(it => (it.team, it.rival)) == [(0, 1), (0, 2), (1, 2)]

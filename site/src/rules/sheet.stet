@@ -47,6 +47,9 @@ pub fn Sheet.set(edit self, pairing: Pairing, note: Note) {
 
 pub proof fn both_views_agree(sheet: Sheet, pairing: Pairing) {
   claim sheet.at(pairing.flipped()) == sheet.at(pairing).flipped()
+  claim every score: Score {
+    sheet.at(pairing.flipped()).allows(score) == sheet.at(pairing).allows(score.flipped())
+  }
 }
 
 // Nothing on the sheet rules these results out.

@@ -1,11 +1,12 @@
 // The table that the player's own sheet adds up to, and how it compares with the evidence.
 import fields
 import ./fact { Fact, goals_balance, total_of }
+import ./note { Note }
 import ./puzzle { Puzzle }
 import ./results { Results }
-import ./schedule { Team, TeamCount, fixtures, matches_of, teams }
-import ./score { Goals, Score }
-import ./sheet { Sheet }
+import ./schedule { Pairing, Team, TeamCount, each_cell_has_a_fixture, fixtures, matches_of, teams }
+import ./score { Goals, Outcome, Score }
+import ./sheet { Sheet, both_views_agree }
 
 pub data Standing {
   team: Team,
@@ -19,9 +20,47 @@ pub data Standing {
 
 pub Standing is fields.Fields
 
+// Each figure is the sum of what the team's own row of the grid is sure of.
+pub spec fn Standing.adds_up(self, sheet: Sheet, count: TeamCount) -> Bool {
+  matches = matches_of(@team, count)
+  @team < count
+    and @won == matches.count(it => is_sure_of(sheet.at(it), :win))
+    and @drawn == matches.count(it => is_sure_of(sheet.at(it), :draw))
+    and @lost == matches.count(it => is_sure_of(sheet.at(it), :loss))
+    and @scored == matches.sum(it => Int(sheet.at(it).sure(:scored) else 0))
+    and @conceded == matches.sum(it => Int(sheet.at(it).sure(:conceded) else 0))
+}
+
+spec fn is_sure_of(note: Note, outcome: Outcome) -> Bool {
+  every score: Score {
+    if note.allows(score) { score.outcome() == outcome }
+  }
+}
+
+pub spec fn Standing.is_ahead_of(self, other: Standing) -> Bool {
+  if @points != other.points { return @points > other.points }
+  if @scored - @conceded != other.scored - other.conceded {
+    return @scored - @conceded > other.scored - other.conceded
+  }
+
+  @scored > other.scored
+}
+
+pub spec fn is_ranked(rows: [Standing]) -> Bool {
+  every lower in 0..rows.size {
+    every higher in 0..lower { not rows[lower].is_ahead_of(rows[higher]) }
+  }
+}
+
 // A result counts as soon as it's noted, and so do one side's goals. The leader comes first.
 pub fn standings(sheet: Sheet, count: TeamCount) -> List<Standing> {
   claim result.size == count
+  claim every team in teams(count) {
+    any row in result { row.team == team }
+  }
+
+  claim every row in result { row.adds_up(sheet, count) }
+  claim is_ranked(result)
   claim every row in result { row.points == 3 * row.won + row.drawn }
   claim result.sum(row => row.scored) == result.sum(row => row.conceded)
 
@@ -37,10 +76,33 @@ pub fn standings(sheet: Sheet, count: TeamCount) -> List<Standing> {
 }
 
 fn standing(sheet: Sheet, goals: Results, count: TeamCount, team: Team) -> Standing {
+  claim if team < count
+      and (every pairing: Pairing {
+        if pairing.is_in(count) { has_sure_goals(goals, sheet, pairing) }
+      }) {
+    result.adds_up(sheet, count)
+  }
+
   claim result.scored == total_of(goals, count, :team(team), :scored)
   claim result.conceded == total_of(goals, count, :team(team), :conceded)
 
   matches = matches_of(team, count)
+  prove every it in matches {
+    Int(sheet.at(it).sure(:won) else 0) == if is_sure_of(sheet.at(it), :win) { 1 } else { 0 }
+  }
+
+  prove every it in matches {
+    Int(sheet.at(it).sure(:drawn) else 0) == if is_sure_of(sheet.at(it), :draw) { 1 } else { 0 }
+  }
+
+  prove every it in matches {
+    Int(sheet.at(it).sure(:lost) else 0) == if is_sure_of(sheet.at(it), :loss) { 1 } else { 0 }
+  }
+
+  prove every it in matches {
+    if team < count { it.is_in(count) }
+  }
+
   won = sheet.tally(matches, :won)
   drawn = sheet.tally(matches, :drawn)
   Standing {
@@ -56,20 +118,51 @@ fn standing(sheet: Sheet, goals: Results, count: TeamCount, team: Team) -> Stand
 
 // The goals on the sheet, with 0 for those that aren't settled.
 fn sure_goals(sheet: Sheet, count: TeamCount) -> Results {
+  claim every pairing: Pairing {
+    if pairing.is_in(count) { has_sure_goals(result, sheet, pairing) }
+  }
+
   var goals = Results()
-  for pairing in fixtures(count) {
+  matches = fixtures(count)
+  for at, pairing in matches {
+    invariant every done in matches[..at] {
+      has_sure_goals(goals, sheet, done) and has_sure_goals(goals, sheet, done.flipped())
+    }
+
     note = sheet.at(pairing)
+    proof sure_from_both_sides(sheet, pairing)
     goals.set(pairing, Score {
       scored: Goals(note.sure(:scored) else 0),
       conceded: Goals(note.sure(:conceded) else 0),
     })
   }
 
+  proof each_cell_has_a_fixture(count)
   goals
+}
+
+spec fn has_sure_goals(goals: Results, sheet: Sheet, pairing: Pairing) -> Bool {
+  goals.at(pairing).scored == (sheet.at(pairing).sure(:scored) else 0)
+    and goals.at(pairing).conceded == (sheet.at(pairing).sure(:conceded) else 0)
+}
+
+proof fn sure_from_both_sides(sheet: Sheet, pairing: Pairing) {
+  claim sheet.at(pairing.flipped()).sure(:scored) == sheet.at(pairing).sure(:conceded)
+  claim sheet.at(pairing.flipped()).sure(:conceded) == sheet.at(pairing).sure(:scored)
+
+  both_views_agree(sheet, pairing)
+  both_views_agree(sheet, pairing.flipped())
 }
 
 // The teams that nobody is ahead of, on points, then goal difference, then goals scored.
 pub fn leaders(rows: [Standing]) -> List<Team> {
+  proved require is_ranked(rows)
+  claim every team: Team {
+    result.has(team) == any row in rows {
+      row.team == team and every other in rows { not other.is_ahead_of(row) }
+    }
+  }
+
   top = rows.first() else return []
   level = rows.filter(
     row => (row.points, row.scored, row.conceded) == (top.points, top.scored, top.conceded)
@@ -98,6 +191,22 @@ pub fn verdict(sheet: Sheet, count: TeamCount, fact: Fact) -> Verdict {
 }
 
 pub fn is_solved(puzzle: Puzzle, sheet: Sheet) -> Bool {
+  // Every cell of the grid shows the answer's score, and allows no other.
+  claim result == every pairing: Pairing {
+    if pairing.is_in(puzzle.evidence.team_count) {
+      sheet.at(pairing).is_only(puzzle.answer.at(pairing))
+    }
+  }
+
+  proof each_cell_has_a_fixture(puzzle.evidence.team_count)
+  prove every pairing: Pairing {
+    if sheet.at(pairing).is_only(puzzle.answer.at(pairing)) {
+      sheet.at(pairing.flipped()).is_only(puzzle.answer.at(pairing.flipped()))
+    }
+  } by {
+    both_views_agree(sheet, pairing)
+  }
+
   fixtures(puzzle.evidence.team_count)
     .all(pairing => sheet.at(pairing).score() == puzzle.answer.at(pairing))
 }

@@ -1,4 +1,3 @@
-import ./note { Note }
 import ./pencil { choose }
 import ./samples { entry, pair, sample_results, score }
 import ./setter { set_puzzle }
