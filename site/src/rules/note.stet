@@ -34,6 +34,9 @@ pub fn Note.blank() -> Note {
 // The narrowest note that allows all of these scores.
 pub fn Note.around(scores: [Score]) -> Note {
   claim every score in scores { result.allows(score) }
+  claim every mark: Mark {
+    result.has(mark) == any score in scores { mark.fits(score) }
+  }
 
   var note = Note { can_win: false, can_draw: false, can_lose: false, scored: 0, conceded: 0 }
   for score in scores {
@@ -69,6 +72,11 @@ pub fn Note.set(edit self, mark: Mark, is_open: Bool) {
 }
 
 pub fn Note.allows(self, score: Score) -> Bool {
+  claim result
+    == (@has(:outcome(score.outcome()))
+      and @has(:scored(score.scored))
+      and @has(:conceded(score.conceded)))
+
   has_bit(@scored, score.scored)
     and has_bit(@conceded, score.conceded)
     and @has_outcome(score.outcome())
@@ -115,6 +123,21 @@ pub fn Note.is_possible(self) -> Bool {
 
 // Whether it says all that the other note does.
 pub fn Note.is_within(self, other: Note) -> Bool { @scores().all(score => other.allows(score)) }
+
+// What the two notes say between them.
+pub fn Note.narrowed_to(self, other: Note) -> Note {
+  claim every score: Score {
+    result.allows(score) == (@allows(score) and other.allows(score))
+  }
+
+  Note {
+    can_win: @can_win and other.can_win,
+    can_draw: @can_draw and other.can_draw,
+    can_lose: @can_lose and other.can_lose,
+    scored: @scored & other.scored,
+    conceded: @conceded & other.conceded,
+  }
+}
 
 // The note with everything crossed out that its rows rule out between them.
 pub fn Note.tightened(self) -> Note { Note.around(@scores()) }

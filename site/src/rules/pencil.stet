@@ -35,8 +35,11 @@ pub fn choose(note: Note, mark: Mark) -> Note {
     if note.allows(score) and mark.fits(score) { result.allows(score) }
   }
 
+  claim if note.is_possible() { result.is_possible() }
+
   chosen = with_row(note, row_of(mark), mark)
   if chosen.is_possible() { return chosen }
+  proof stays_possible(note, mark)
   if mark is :outcome(_) {
     with_row(Note.blank(), :outcome, mark)
   } else {
@@ -48,6 +51,8 @@ pub fn reopen(note: Note, row: Row) -> Note { with_row(note, row, none) }
 
 // Rules a mark out, or back in.
 pub fn toggle(note: Note, mark: Mark) -> Note {
+  claim every other: Mark { (result.has(other) == note.has(other)) == (other != mark) }
+
   var toggled = note
   toggled.set(mark, not note.has(mark))
   toggled
@@ -55,7 +60,12 @@ pub fn toggle(note: Note, mark: Mark) -> Note {
 
 // Adds what a hint found to a note. What the player had is only rubbed out if the two clash.
 pub fn write_in(note: Note, found: Note) -> Note {
-  both = Note.around(note.scores().filter(score => found.allows(score)))
+  spec do_agree = any score: Score { note.allows(score) and found.allows(score) }
+  claim every score: Score {
+    result.allows(score) == (found.allows(score) and (note.allows(score) or not do_agree))
+  }
+
+  both = note.narrowed_to(found)
   loosened(if both.is_possible() { both } else { found })
 }
 
@@ -83,4 +93,24 @@ fn with_row(note: Note, row: Row, only: Mark?) -> Note {
   for mark in row.marks() { changed.set(mark, only is none or only == mark) }
 
   changed
+}
+
+// Any outcome has a score, and so do any goals for one side once the outcome is open again.
+proof fn stays_possible(note: Note, mark: Mark) {
+  claim if mark is :outcome(_) { with_row(Note.blank(), :outcome, mark).is_possible() }
+  claim if note.is_possible() and mark is not :outcome(_) {
+    reopen(with_row(note, row_of(mark), mark), :outcome).is_possible()
+  }
+
+  spec result_note = reopen(with_row(note, row_of(mark), mark), :outcome)
+  spec kept = note.scores().first() else Score { scored: 0, conceded: 0 }
+  match mark {
+    :outcome(outcome) => prove with_row(Note.blank(), :outcome, mark).allows(Score { scored: if outcome == :win { 1 } else { 0 }, conceded: if outcome == :loss { 1 } else { 0 } })
+    :scored(goals) => prove if note.is_possible() {
+      result_note.allows(Score { ..kept, scored: goals })
+    }
+    :conceded(goals) => prove if note.is_possible() {
+      result_note.allows(Score { ..kept, conceded: goals })
+    }
+  }
 }

@@ -76,6 +76,10 @@ pub fn Sheet.first_conflict(self, results: Results) -> Pairing? {
 }
 
 pub fn Sheet.is_complete(self, count: TeamCount) -> Bool {
+  claim result == every pairing in fixtures(count) {
+    any score: Score { @at(pairing).is_only(score) }
+  }
+
   fixtures(count).all(pairing => @at(pairing).score() is not none)
 }
 

@@ -1,12 +1,13 @@
 // The table that the player's own sheet adds up to, and how it compares with the evidence.
 import fields
-import ./fact { Fact, goals_balance, total_of }
+import ./fact { Fact, goals_balance, three_for_a_win_and_one_for_a_draw, total_of }
 import ./note { Note }
 import ./puzzle { Puzzle }
 import ./results { Results }
 import ./schedule { Pairing, Team, TeamCount, each_cell_has_a_fixture, fixtures, matches_of, teams }
 import ./score { Goals, Outcome, Score }
 import ./sheet { Sheet, both_views_agree }
+import ./stat { Stat }
 
 pub data Standing {
   team: Team,
@@ -209,4 +210,47 @@ pub fn is_solved(puzzle: Puzzle, sheet: Sheet) -> Bool {
 
   fixtures(puzzle.evidence.team_count)
     .all(pairing => sheet.at(pairing).score() == puzzle.answer.at(pairing))
+}
+
+// At full time, the standings are the table that the scorekeeper had before it fell over.
+pub proof fn final_standings_are_true(puzzle: Puzzle, sheet: Sheet, row: Standing) {
+  spec count = puzzle.evidence.team_count
+
+  require is_solved(puzzle, sheet) and standings(sheet, count).has(row)
+
+  claim row.won == total_of(puzzle.answer, count, :team(row.team), :won)
+  claim row.drawn == total_of(puzzle.answer, count, :team(row.team), :drawn)
+  claim row.lost == total_of(puzzle.answer, count, :team(row.team), :lost)
+  claim row.scored == total_of(puzzle.answer, count, :team(row.team), :scored)
+  claim row.conceded == total_of(puzzle.answer, count, :team(row.team), :conceded)
+  claim row.points == total_of(puzzle.answer, count, :team(row.team), :points)
+
+  spec matches = matches_of(row.team, count)
+  prove row.adds_up(sheet, count)
+  prove every it in matches { it.is_in(count) }
+  prove every it in matches { sheet.at(it).is_only(puzzle.answer.at(it)) }
+  true_figures(sheet, puzzle.answer, matches)
+  three_for_a_win_and_one_for_a_draw(puzzle.answer, count, row.team)
+}
+
+proof fn true_figures(sheet: Sheet, answer: Results, matches: [Pairing]) {
+  require every it in matches { sheet.at(it).is_only(answer.at(it)) }
+  claim matches.count(it => is_sure_of(sheet.at(it), :win))
+    == matches.sum(it => Stat.won.of(answer.at(it)))
+  claim matches.count(it => is_sure_of(sheet.at(it), :draw))
+    == matches.sum(it => Stat.drawn.of(answer.at(it)))
+  claim matches.count(it => is_sure_of(sheet.at(it), :loss))
+    == matches.sum(it => Stat.lost.of(answer.at(it)))
+  claim matches.sum(it => Int(sheet.at(it).sure(:scored) else 0))
+    == matches.sum(it => Stat.scored.of(answer.at(it)))
+  claim matches.sum(it => Int(sheet.at(it).sure(:conceded) else 0))
+    == matches.sum(it => Stat.conceded.of(answer.at(it)))
+
+  prove every it in matches { sheet.at(it).sure(:scored) == answer.at(it).scored }
+  prove every it in matches { sheet.at(it).sure(:conceded) == answer.at(it).conceded }
+  prove every it in matches {
+    every outcome: Outcome {
+      is_sure_of(sheet.at(it), outcome) == (answer.at(it).outcome() == outcome)
+    }
+  }
 }

@@ -45,7 +45,7 @@ proof fn with_last_score(sheet: Sheet, matches: [Pairing], at: Int, stat: Stat, 
   }
 }
 
-proof fn can_be_finished(sheet: Sheet) {
+pub proof fn can_be_finished(sheet: Sheet) {
   claim any results: Results { sheet.allows(results) }
 
   spec matches = fixtures(max_teams)
