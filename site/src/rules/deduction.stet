@@ -1,7 +1,8 @@
 // There's one kind of deduction. A premise gives a total for some matches. The others among them
 // must account for at least so much and at most so much, which leaves this match the rest.
 import ./evidence { Evidence }
-import ./note { Note }
+import ./fact { Fact }
+import ./note { Mark, Note }
 import ./premise { Premise, premises }
 import ./results { Results }
 import ./schedule { Pairing, TeamCount }
@@ -18,6 +19,40 @@ pub type Deduction {
 }
   claim @note.is_possible()
 
+// All that the explanation quotes is true of the sheet, and the note is just what that leaves.
+pub spec fn Deduction.follows_from(self, sheet: Sheet, count: TeamCount) -> Bool {
+  fact = @premise.fact
+  matches = fact.scope.matches(count)
+  (any at in 0..matches.size { @pairing == matches[at] and @others == matches.without(at) })
+    and @share.low == fact.total - sheet.most(@others, fact.stat)
+    and @share.high == fact.total - sheet.least(@others, fact.stat)
+    and every mark: Mark {
+      @note.has(mark) == survives(mark, sheet, fact, @pairing, @others)
+    }
+}
+
+// Some score with this mark is open on the sheet, and lets the other matches make up the total.
+spec fn survives(
+  mark: Mark,
+  sheet: Sheet,
+  fact: Fact,
+  pairing: Pairing,
+  others: [Pairing],
+) -> Bool {
+  any score: Score {
+    mark.fits(score)
+      and sheet.at(pairing).allows(score)
+      and sheet.least(others, fact.stat)
+        <= fact.total - fact.stat.of(score)
+        <= sheet.most(others, fact.stat)
+  }
+}
+
+// It rules out at least one score, and lets none back in.
+pub spec fn Deduction.narrows(self, sheet: Sheet) -> Bool {
+  @note.is_within(sheet.at(@pairing)) and not sheet.at(@pairing).is_within(@note)
+}
+
 // Lists all that one premise adds to the sheet.
 pub fn deductions(sheet: Sheet, count: TeamCount, premise: Premise) -> List<Deduction> {
   claim every results: Results {
@@ -25,6 +60,12 @@ pub fn deductions(sheet: Sheet, count: TeamCount, premise: Premise) -> List<Dedu
       every deduction in result { deduction.note.allows(results.at(deduction.pairing)) }
     }
   }
+
+  claim every deduction in result {
+    deduction.premise == premise and deduction.follows_from(sheet, count)
+  }
+
+  claim every deduction in result { deduction.narrows(sheet) }
 
   fact = premise.fact
   matches = fact.scope.matches(count)
@@ -41,7 +82,7 @@ pub fn deductions(sheet: Sheet, count: TeamCount, premise: Premise) -> List<Dedu
     taken = sheet.bounds(others, fact.stat)
     share = Bounds { low: fact.total - taken.high, high: fact.total - taken.low }
     note = narrowed(before, fact.stat, share)
-    if note.is_possible() and note != before.tightened() {
+    if note.is_possible() and not before.is_within(note) {
       found.push(Deduction { premise, pairing, others, share, note })
     }
   }
@@ -53,6 +94,14 @@ fn narrowed(note: Note, stat: Stat, share: Bounds) -> Note {
   claim every score: Score {
     if note.allows(score) and share.low <= stat.of(score) <= share.high { result.allows(score) }
   }
+
+  claim every mark: Mark {
+    result.has(mark) == any score: Score {
+      mark.fits(score) and note.allows(score) and share.low <= stat.of(score) <= share.high
+    }
+  }
+
+  claim result.is_within(note)
 
   Note.around(note.scores().filter(score => share.low <= stat.of(score) <= share.high))
 }

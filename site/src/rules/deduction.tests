@@ -1,4 +1,3 @@
-import ./fact { Fact }
 import ./samples { entry, pair, score }
 import ./schedule { fixtures }
 

@@ -27,6 +27,13 @@ pub fn Hint.still_applies(self, given: Sheet, now: Sheet) -> Bool {
   rest == given and note.is_within(given.at(step.pairing)) and not note.is_within(step.note)
 }
 
+// The player could have made this step from what's on the page, and it gets them somewhere.
+pub spec fn is_fair(step: Deduction, evidence: Evidence, sheet: Sheet) -> Bool {
+  step.premise.is_backed_by(evidence, sheet)
+    and step.follows_from(sheet, evidence.team_count)
+    and step.narrows(sheet)
+}
+
 // Returns none once there's nothing left to find.
 pub fn hint_for(puzzle: Puzzle, sheet: Sheet) -> Hint? {
   // A note is only called a mistake if it is one, and no step is built on top of one.
@@ -38,6 +45,8 @@ pub fn hint_for(puzzle: Puzzle, sheet: Sheet) -> Hint? {
 
   // Following a hint never leads away from the answer.
   claim if result is some(:step(step)) { step.note.allows(puzzle.answer.at(step.pairing)) }
+
+  claim if result is some(:step(step)) { is_fair(step, puzzle.evidence, sheet) }
 
   if sheet.first_conflict(puzzle.answer) is some(pairing) { return Hint.mistake(pairing) }
   Hint.step(try best_step(puzzle.evidence, sheet))
@@ -61,6 +70,8 @@ fn best_step(evidence: Evidence, sheet: Sheet) -> Deduction? {
       step.note.allows(results.at(step.pairing))
     }
   }
+
+  claim if result is some(step) { is_fair(step, evidence, sheet) }
 
   steps = open_steps(evidence, sheet)
   for planned in plan(evidence, sheet) {
@@ -114,6 +125,8 @@ fn open_steps(evidence: Evidence, sheet: Sheet) -> List<Deduction> {
       every step in result { step.note.allows(results.at(step.pairing)) }
     }
   }
+
+  claim every step in result { is_fair(step, evidence, sheet) }
 
   premises(evidence, sheet).flat_map(premise => deductions(sheet, evidence.team_count, premise))
 }

@@ -122,7 +122,13 @@ pub fn Note.is_possible(self) -> Bool {
 }
 
 // Whether it says all that the other note does.
-pub fn Note.is_within(self, other: Note) -> Bool { @scores().all(score => other.allows(score)) }
+pub fn Note.is_within(self, other: Note) -> Bool {
+  claim result == every score: Score {
+    if @allows(score) { other.allows(score) }
+  }
+
+  @scores().all(score => other.allows(score))
+}
 
 // What the two notes say between them.
 pub fn Note.narrowed_to(self, other: Note) -> Note {

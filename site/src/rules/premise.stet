@@ -28,6 +28,62 @@ pub fn Premise.cites(self, clue: Fact) -> Bool {
   }
 }
 
+// The premise comes from where its source says, so the player can find it on the page.
+pub spec fn Premise.is_backed_by(self, evidence: Evidence, sheet: Sheet) -> Bool {
+  if @source == :entry { return evidence.entries.has(@fact) }
+  if @source == :commentary { return evidence.commentary.has(@fact) }
+  :team(team) = @fact.scope else return false
+  if team >= evidence.team_count { return false }
+  match @source {
+    :record => @fact.stat is :won | :drawn | :lost
+      and evidence.entry(team, @fact.stat) is none
+      and record.agreed_count(evidence, team, @fact.stat) == @fact.total
+    :balance(all_goals) => balances(evidence, sheet, team, @fact.stat, @fact.total, all_goals)
+    else => @fact.stat == :goal_difference
+      and evidence.entry(team, :scored) is some(scored)
+      and evidence.entry(team, :conceded) is some(conceded)
+      and @fact.total == scored - conceded
+  }
+}
+
+// Every other figure for goals is known, and with this one both columns add up to `all_goals`.
+spec fn balances(
+  evidence: Evidence,
+  sheet: Sheet,
+  team: Team,
+  stat: Stat,
+  total: Int,
+  all_goals: Int,
+) -> Bool {
+  require team < evidence.team_count
+
+  everyone = teams(evidence.team_count)
+  (above, below) = (everyone[..team], everyone[team + 1..])
+  opposite = if stat == :scored { Stat.conceded } else { Stat.scored }
+  stat is :scored | :conceded
+    and evidence.entry(team, stat) is none
+    and are_known(evidence, sheet, everyone, opposite)
+    and are_known(evidence, sheet, above, stat)
+    and are_known(evidence, sheet, below, stat)
+    and all_goals == figures(evidence, sheet, everyone, opposite)
+    and all_goals
+      == figures(evidence, sheet, above, stat) + total + figures(evidence, sheet, below, stat)
+}
+
+spec fn are_known(evidence: Evidence, sheet: Sheet, some_teams: [Team], stat: Stat) -> Bool {
+  every team in some_teams {
+    evidence.entry(team, stat) is not none
+      or sheet.least(matches_of(team, evidence.team_count), stat)
+        == sheet.most(matches_of(team, evidence.team_count), stat)
+  }
+}
+
+spec fn figures(evidence: Evidence, sheet: Sheet, some_teams: [Team], stat: Stat) -> Int {
+  some_teams.sum(
+    team => evidence.entry(team, stat) else sheet.least(matches_of(team, evidence.team_count), stat)
+  )
+}
+
 // The plainest come first.
 pub fn premises(evidence: Evidence, sheet: Sheet) -> List<Premise> {
   claim every results: Results {
@@ -35,6 +91,8 @@ pub fn premises(evidence: Evidence, sheet: Sheet) -> List<Premise> {
       every premise in result { premise.fact.holds(results, evidence.team_count) }
     }
   }
+
+  claim every premise in result { premise.is_backed_by(evidence, sheet) }
 
   var found = evidence.entries.map(fact => Premise { fact, source: :entry })
   found.append(evidence.commentary.map(fact => Premise { fact, source: :commentary }))
@@ -85,6 +143,8 @@ fn from_balance(evidence: Evidence, sheet: Sheet, team: Team, stat: Stat) -> Pre
     }
   }
 
+  claim if result is some(premise) { premise.is_backed_by(evidence, sheet) }
+
   if evidence.entry(team, stat) is not none { return none }
   everyone = teams(evidence.team_count)
   opposite = if stat == :scored { Stat.conceded } else { Stat.scored }
@@ -109,6 +169,9 @@ fn known_total(evidence: Evidence, sheet: Sheet, some_teams: [Team], stat: Stat)
       total == some_teams.sum(team => total_of(results, evidence.team_count, :team(team), stat))
     }
   }
+
+  claim (result is not none) == are_known(evidence, sheet, some_teams, stat)
+  claim if result is some(total) { total == figures(evidence, sheet, some_teams, stat) }
 
   var total = 0
   for team in some_teams {

@@ -24,6 +24,19 @@ pub fn agreed_count(evidence: Evidence, team: Team, stat: Stat) -> Int? {
     }
   }
 
+  // The row alone forces it, without the other teams' rows or the commentary.
+  claim every record: Record {
+    if result is some(count)
+        and record.fits(
+          evidence.team_count - 1,
+          evidence.entry(team, :won),
+          evidence.entry(team, :drawn),
+          evidence.entry(team, :points),
+        ) {
+      record.count_of(stat, evidence.team_count - 1) == count
+    }
+  }
+
   played = evidence.team_count - 1
   fitting = records_for(
     played,

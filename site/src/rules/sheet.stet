@@ -83,12 +83,22 @@ pub fn Sheet.is_complete(self, count: TeamCount) -> Bool {
   fixtures(count).all(pairing => @at(pairing).score() is not none)
 }
 
+pub spec fn Sheet.least(self, matches: [Pairing], stat: Stat) -> Int {
+  matches.sum(pairing => @at(pairing).span(stat).low)
+}
+
+pub spec fn Sheet.most(self, matches: [Pairing], stat: Stat) -> Int {
+  matches.sum(pairing => @at(pairing).span(stat).high)
+}
+
 pub fn Sheet.bounds(self, matches: [Pairing], stat: Stat) -> Bounds {
   claim every results: Results {
     if @allows(results) {
       result.low <= matches.sum(pairing => stat.of(results.at(pairing))) <= result.high
     }
   }
+
+  claim result.low == @least(matches, stat) and result.high == @most(matches, stat)
 
   var low = 0, high = 0
   for pairing in matches {
