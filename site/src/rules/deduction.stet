@@ -7,7 +7,7 @@ import ./premise { Premise, premises }
 import ./results { Results }
 import ./schedule { Pairing, TeamCount }
 import ./score { Score }
-import ./sheet { Bounds, Sheet }
+import ./sheet { Bounds, Sheet, narrower_has_less_doubt }
 import ./stat { Stat }
 
 pub type Deduction {
@@ -109,17 +109,29 @@ fn narrowed(note: Note, stat: Stat, share: Bounds) -> Note {
 // Makes deductions until there are no more.
 pub fn deduce_all(evidence: Evidence, start: Sheet) -> Sheet {
   claim loses_no_answer(evidence, start, result)
+  claim terminates
 
   var sheet = copy start
   loop {
     invariant loses_no_answer(evidence, start, sheet)
 
+    decreases sheet.doubt()
+
+    spec round = sheet
     var is_stuck = true
     for premise in premises(evidence, sheet) {
+      invariant sheet.doubt() <= round.doubt() and (is_stuck or sheet.doubt() < round.doubt())
+
+      spec before = sheet
+      spec was_stuck = is_stuck
       for deduction in deductions(sheet, evidence.team_count, premise) {
+        invariant sheet.is_within(before) and (is_stuck == was_stuck or not before.is_within(sheet))
+
         sheet.set(deduction.pairing, deduction.note)
         is_stuck = false
       }
+
+      proof narrower_has_less_doubt(sheet, before)
     }
 
     if is_stuck { return sheet }

@@ -6,7 +6,7 @@ import ./premise { premises }
 import ./puzzle { Puzzle }
 import ./results { Results }
 import ./schedule { Pairing }
-import ./sheet { Sheet }
+import ./sheet { Sheet, narrower_has_less_doubt }
 
 pub type Hint = mistake(Pairing) | step(Deduction)
 
@@ -48,14 +48,20 @@ pub fn hint_for(puzzle: Puzzle, sheet: Sheet) -> Hint? {
 
   claim if result is some(:step(step)) { is_fair(step, puzzle.evidence, sheet) }
 
+  claim terminates
+
   if sheet.first_conflict(puzzle.answer) is some(pairing) { return Hint.mistake(pairing) }
   Hint.step(try best_step(puzzle.evidence, sheet))
 }
 
 // The steps that lead from an empty sheet to the answer, each with the sheet that it starts from.
 pub fn walkthrough(evidence: Evidence) -> List<(Sheet, Deduction)> {
+  claim terminates
+
   var sheet = Sheet.blank(), steps = List<(Sheet, Deduction)>()
   while best_step(evidence, sheet) is some(step) {
+    decreases sheet.doubt()
+
     steps.push((sheet, step))
     sheet = after(sheet, step)
   }
@@ -86,6 +92,8 @@ fn best_step(evidence: Evidence, sheet: Sheet) -> Deduction? {
 fn plan(evidence: Evidence, start: Sheet) -> List<Deduction> {
   var sheet = copy start, trail = List<(Sheet, Deduction)>()
   loop {
+    decreases sheet.doubt()
+
     step = open_steps(evidence, sheet).min_by(it => (not settles(sheet, it), effort(sheet, it)))
       else return []
     if settles(sheet, step) {
@@ -140,8 +148,14 @@ fn settled_parts(note: Note) -> Int {
 }
 
 fn after(sheet: Sheet, step: Deduction) -> Sheet {
+  claim if step.narrows(sheet) { result.doubt() < sheet.doubt() }
+
   var next = copy sheet
   next.set(step.pairing, step.note)
+  prove if step.narrows(sheet) { next.doubt() < sheet.doubt() } by {
+    narrower_has_less_doubt(next, sheet)
+  }
+
   next
 }
 

@@ -21,6 +21,8 @@ pub fn Puzzle.of(evidence: Evidence, answer: Results) -> Puzzle? {
 
 // Takes away an entry or a line of commentary, unless a score would then be out of reach.
 pub fn Puzzle.erase_if_fair(edit self, fact: Fact) {
+  claim terminates
+
   rest = Evidence {
     ..@evidence,
     entries: @evidence.entries.filter(it => it != fact),

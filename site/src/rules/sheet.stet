@@ -2,8 +2,10 @@
 import json { Json }
 import ./note { Note }
 import ./results { Results }
-import ./schedule { Pairing, TeamCount, are_distinct, fixtures, max_matches, max_teams }
-import ./score { Score }
+import ./schedule {
+  Pairing, TeamCount, are_distinct, each_cell_has_a_fixture, fixtures, max_matches, max_teams,
+}
+import ./score { Score, all_scores }
 import ./stat { Stat }
 
 part proofs/sheet
@@ -42,6 +44,10 @@ pub fn Sheet.set(edit self, pairing: Pairing, note: Note) {
     if (old self).allows(results) and note.allows(results.at(pairing)) { @allows(results) }
   }
 
+  claim every wider: Sheet {
+    if (old self).is_within(wider) and note.is_within(wider.at(pairing)) { @is_within(wider) }
+  }
+
   @notes[pairing.slot()] = if pairing.is_stored_view() { note } else { note.flipped() }
 }
 
@@ -55,6 +61,22 @@ pub proof fn both_views_agree(sheet: Sheet, pairing: Pairing) {
 // Nothing on the sheet rules these results out.
 pub spec fn Sheet.allows(self, results: Results) -> Bool {
   every pairing: Pairing { @at(pairing).allows(results.at(pairing)) }
+}
+
+// It says all that the other sheet does.
+pub spec fn Sheet.is_within(self, other: Sheet) -> Bool {
+  every pairing: Pairing {
+    every score: Score {
+      if @at(pairing).allows(score) { other.at(pairing).allows(score) }
+    }
+  }
+}
+
+// How many scores are still open. Every deduction lowers it, which is why they come to an end.
+pub spec fn Sheet.doubt(self) -> Int {
+  claim result >= 0
+
+  fixtures(max_teams).sum(pairing => all_scores.count(score => @at(pairing).allows(score)))
 }
 
 // Finds a match whose note rules out its score in these results.

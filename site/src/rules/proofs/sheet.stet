@@ -62,3 +62,44 @@ spec fn first_scores(sheet: Sheet, matches: [Pairing]) -> Results {
   last = matches.last() else return Results()
   first_scores(sheet, matches[..matches.size - 1]).changed(last, sheet.at(last).scores()[0])
 }
+
+pub proof fn narrower_has_less_doubt(narrow: Sheet, wide: Sheet) {
+  require narrow.is_within(wide)
+  claim narrow.doubt() <= wide.doubt()
+  claim wide.is_within(narrow) or narrow.doubt() < wide.doubt()
+
+  spec matches = fixtures(max_teams)
+  each_cell_has_a_fixture(max_teams)
+  less_doubt_in(narrow, wide, matches)
+  prove every pairing: Pairing {
+    if wide.at(pairing).is_within(narrow.at(pairing)) {
+      wide.at(pairing.flipped()).is_within(narrow.at(pairing.flipped()))
+    }
+  } by {
+    both_views_agree(narrow, pairing)
+    both_views_agree(wide, pairing)
+  }
+}
+
+proof fn less_doubt_in(narrow: Sheet, wide: Sheet, matches: [Pairing]) {
+  require narrow.is_within(wide)
+
+  spec less = matches.sum(it => all_scores.count(score => narrow.at(it).allows(score)))
+  spec more = matches.sum(it => all_scores.count(score => wide.at(it).allows(score)))
+  claim less <= more
+  claim less < more or every it in matches { wide.at(it).is_within(narrow.at(it)) }
+
+  if matches.last() is some(last) {
+    less_doubt_in(narrow, wide, matches[..matches.size - 1])
+    fewer_scores(narrow.at(last), wide.at(last), all_scores)
+  }
+}
+
+proof fn fewer_scores(narrow: Note, wide: Note, scores: [Score]) {
+  require narrow.is_within(wide)
+
+  spec less = scores.count(score => narrow.allows(score))
+  spec more = scores.count(score => wide.allows(score))
+  claim less <= more
+  claim less < more or every score in scores { wide.allows(score) == narrow.allows(score) }
+}
