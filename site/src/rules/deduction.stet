@@ -3,12 +3,14 @@
 import ./evidence { Evidence }
 import ./fact { Fact }
 import ./note { Mark, Note }
-import ./premise { Premise, premises }
+import ./premise { Premise, premises, stays_backed }
 import ./results { Results }
 import ./schedule { Pairing, TeamCount }
 import ./score { Score }
-import ./sheet { Bounds, Sheet, narrower_has_less_doubt }
+import ./sheet { Bounds, Sheet, narrower_has_less_doubt, narrower_has_tighter_bounds }
 import ./stat { Stat }
+
+part proofs/deduction
 
 pub type Deduction {
   pub readonly premise: Premise,
@@ -53,6 +55,33 @@ pub spec fn Deduction.narrows(self, sheet: Sheet) -> Bool {
   @note.is_within(sheet.at(@pairing)) and not sheet.at(@pairing).is_within(@note)
 }
 
+// The fact has nothing more to say about any of its matches.
+pub spec fn is_spent(fact: Fact, sheet: Sheet, count: TeamCount) -> Bool {
+  matches = fact.scope.matches(count)
+  every at in 0..matches.size { keeps_all(sheet, fact, matches[at], matches.without(at)) }
+}
+
+spec fn keeps_all(sheet: Sheet, fact: Fact, pairing: Pairing, others: [Pairing]) -> Bool {
+  every score: Score {
+    every mark: Mark {
+      if sheet.at(pairing).allows(score) and mark.fits(score) {
+        survives(mark, sheet, fact, pairing, others)
+      }
+    }
+  }
+}
+
+pub spec fn can_hold(fact: Fact, sheet: Sheet, count: TeamCount) -> Bool {
+  any results: Results { sheet.allows(results) and fact.holds(results, count) }
+}
+
+// No deduction is left to make.
+pub spec fn is_dead_end(sheet: Sheet, evidence: Evidence) -> Bool {
+  every premise: Premise {
+    if premise.is_backed_by(evidence, sheet) { is_spent(premise.fact, sheet, evidence.team_count) }
+  }
+}
+
 // Lists all that one premise adds to the sheet.
 pub fn deductions(sheet: Sheet, count: TeamCount, premise: Premise) -> List<Deduction> {
   claim every results: Results {
@@ -67,6 +96,10 @@ pub fn deductions(sheet: Sheet, count: TeamCount, premise: Premise) -> List<Dedu
 
   claim every deduction in result { deduction.narrows(sheet) }
 
+  claim if result.is_empty() and can_hold(premise.fact, sheet, count) {
+    is_spent(premise.fact, sheet, count)
+  }
+
   fact = premise.fact
   matches = fact.scope.matches(count)
   whole = sheet.bounds(matches, fact.stat)
@@ -75,13 +108,27 @@ pub fn deductions(sheet: Sheet, count: TeamCount, premise: Premise) -> List<Dedu
   room = min(fact.total - whole.low, whole.high - fact.total)
   var found = List<Deduction>()
   for at, pairing in matches {
+    invariant if found.is_empty() and can_hold(fact, sheet, count) {
+      every done in 0..at { keeps_all(sheet, fact, matches[done], matches.without(done)) }
+    }
+
     before = sheet.at(pairing)
     span = before.span(fact.stat)
-    if span.high - span.low <= room { continue }
+    if span.high - span.low <= room {
+      proof with_room_to_spare(sheet, fact, matches, at)
+      continue
+    }
+
     others = matches[..at] + matches[at + 1..]
     taken = sheet.bounds(others, fact.stat)
     share = Bounds { low: fact.total - taken.high, high: fact.total - taken.low }
     note = narrowed(before, fact.stat, share)
+    prove if can_hold(fact, sheet, count) { note.is_possible() }
+    prove every mark: Mark {
+      note.has(mark) == survives(mark, sheet, fact, pairing, matches.without(at))
+    }
+
+    prove if before.is_within(note) { keeps_all(sheet, fact, pairing, matches.without(at)) }
     if note.is_possible() and not before.is_within(note) {
       found.push(Deduction { premise, pairing, others, share, note })
     }
@@ -111,31 +158,67 @@ pub fn deduce_all(evidence: Evidence, start: Sheet) -> Sheet {
   claim loses_no_answer(evidence, start, result)
   claim terminates
 
+  // No order of deductions gets less far than this one, wherever it starts from.
+  claim never_passes_a_dead_end(evidence, start, result)
+
   var sheet = copy start
   loop {
     invariant loses_no_answer(evidence, start, sheet)
 
+    invariant never_passes_a_dead_end(evidence, start, sheet)
     decreases sheet.doubt()
 
     spec round = sheet
     var is_stuck = true
     for premise in premises(evidence, sheet) {
       invariant sheet.doubt() <= round.doubt() and (is_stuck or sheet.doubt() < round.doubt())
+      invariant sheet.is_within(round)
+      invariant never_passes_a_dead_end(evidence, start, sheet)
 
-      spec before = sheet
-      spec was_stuck = is_stuck
-      for deduction in deductions(sheet, evidence.team_count, premise) {
-        invariant sheet.is_within(before) and (is_stuck == was_stuck or not before.is_within(sheet))
-
-        sheet.set(deduction.pairing, deduction.note)
-        is_stuck = false
+      prove every end: Sheet {
+        if is_dead_end(end, evidence) and end.is_within(round) {
+          is_spent(premise.fact, end, evidence.team_count)
+        }
+      } by {
+        stays_backed(premise, evidence, end, round)
       }
 
-      proof narrower_has_less_doubt(sheet, before)
+      if follow(edit sheet, evidence.team_count, premise) { is_stuck = false }
     }
 
     if is_stuck { return sheet }
   }
+}
+
+// Writes in all that one premise adds to the sheet, and returns whether there was anything.
+fn follow(edit sheet: Sheet, count: TeamCount, premise: Premise) -> Bool {
+  claim sheet.is_within(old sheet)
+  claim sheet.doubt() <= (old sheet).doubt() - if result { 1 } else { 0 }
+  claim every results: Results {
+    if premise.fact.holds(results, count) and (old sheet).allows(results) { sheet.allows(results) }
+  }
+
+  claim every end: Sheet {
+    if is_spent(premise.fact, end, count) and end.is_within(old sheet) { end.is_within(sheet) }
+  }
+
+  found = deductions(sheet, count, premise)
+  for at, deduction in found {
+    invariant sheet.is_within(old sheet) and (at == 0 or not (old sheet).is_within(sheet))
+
+    prove every end: Sheet {
+      if is_spent(premise.fact, end, count) and end.is_within(old sheet) {
+        end.at(deduction.pairing).is_within(deduction.note)
+      }
+    } by {
+      already_made(deduction, count, end, old sheet)
+    }
+
+    sheet.set(deduction.pairing, deduction.note)
+  }
+
+  proof narrower_has_less_doubt(sheet, old sheet)
+  not found.is_empty()
 }
 
 // Any results that fit the evidence and the earlier sheet still fit the later one.
@@ -145,7 +228,15 @@ spec fn loses_no_answer(evidence: Evidence, earlier: Sheet, later: Sheet) -> Boo
   }
 }
 
+spec fn never_passes_a_dead_end(evidence: Evidence, earlier: Sheet, later: Sheet) -> Bool {
+  every end: Sheet {
+    if is_dead_end(end, evidence) and end.is_within(earlier) { end.is_within(later) }
+  }
+}
+
 // Whether deductions alone lead from an empty sheet to every score.
 pub fn is_deducible(evidence: Evidence) -> Bool {
+  claim terminates
+
   deduce_all(evidence, Sheet.blank()).is_complete(evidence.team_count)
 }

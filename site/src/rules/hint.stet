@@ -1,12 +1,13 @@
 // Chooses what to tell a player who is stuck.
-import ./deduction { Deduction, deductions }
+import ./deduction { Deduction, deduce_all, deductions, is_dead_end }
 import ./evidence { Evidence }
 import ./note { Note }
 import ./premise { premises }
 import ./puzzle { Puzzle }
 import ./results { Results }
-import ./schedule { Pairing }
+import ./schedule { Pairing, fixtures }
 import ./sheet { Sheet, narrower_has_less_doubt }
+import ./standings { is_solved }
 
 pub type Hint = mistake(Pairing) | step(Deduction)
 
@@ -48,8 +49,12 @@ pub fn hint_for(puzzle: Puzzle, sheet: Sheet) -> Hint? {
 
   claim if result is some(:step(step)) { is_fair(step, puzzle.evidence, sheet) }
 
+  // Whatever the player has noted, there's a hint until they've finished, and it doesn't take
+  // forever to find.
+  claim if result is none { is_solved(puzzle, sheet) }
   claim terminates
 
+  proof only_the_answer_is_a_dead_end(puzzle, sheet)
   if sheet.first_conflict(puzzle.answer) is some(pairing) { return Hint.mistake(pairing) }
   Hint.step(try best_step(puzzle.evidence, sheet))
 }
@@ -69,6 +74,23 @@ pub fn walkthrough(evidence: Evidence) -> List<(Sheet, Deduction)> {
   steps
 }
 
+spec fn has_an_answer(evidence: Evidence, sheet: Sheet) -> Bool {
+  any results: Results { evidence.fits(results) and sheet.allows(results) }
+}
+
+// The setter got from an empty sheet to every score, and nothing that's true can block that route.
+proof fn only_the_answer_is_a_dead_end(puzzle: Puzzle, sheet: Sheet) {
+  claim if sheet.allows(puzzle.answer) and is_dead_end(sheet, puzzle.evidence) {
+    is_solved(puzzle, sheet)
+  } by {
+    spec reached = deduce_all(puzzle.evidence, Sheet.blank())
+    prove sheet.is_within(reached)
+    prove every pairing in fixtures(puzzle.evidence.team_count) {
+      sheet.at(pairing).is_only(puzzle.answer.at(pairing))
+    }
+  }
+}
+
 // Prefers an easy step that settles something, or else one that leads toward such a step.
 fn best_step(evidence: Evidence, sheet: Sheet) -> Deduction? {
   claim every results: Results {
@@ -78,6 +100,8 @@ fn best_step(evidence: Evidence, sheet: Sheet) -> Deduction? {
   }
 
   claim if result is some(step) { is_fair(step, evidence, sheet) }
+
+  claim if result is none and has_an_answer(evidence, sheet) { is_dead_end(sheet, evidence) }
 
   steps = open_steps(evidence, sheet)
   for planned in plan(evidence, sheet) {
@@ -135,6 +159,8 @@ fn open_steps(evidence: Evidence, sheet: Sheet) -> List<Deduction> {
   }
 
   claim every step in result { is_fair(step, evidence, sheet) }
+
+  claim if result.is_empty() and has_an_answer(evidence, sheet) { is_dead_end(sheet, evidence) }
 
   premises(evidence, sheet).flat_map(premise => deductions(sheet, evidence.team_count, premise))
 }

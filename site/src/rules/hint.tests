@@ -1,9 +1,7 @@
 import ./league { League }
 import ./pencil { loosened }
 import ./samples { half_done, pair }
-import ./schedule { fixtures }
 import ./setter { set_puzzle }
-import ./standings { is_solved }
 
 test "the walkthrough reaches every score" {
   set_time_limit(2m)

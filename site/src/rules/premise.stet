@@ -5,7 +5,7 @@ import ./fact { Fact, goals_balance, total_of }
 import ./record
 import ./results { Results }
 import ./schedule { Team, TeamCount, matches_of, teams }
-import ./sheet { Sheet }
+import ./sheet { Sheet, narrower_has_tighter_bounds }
 import ./stat { Stat }
 
 pub type Source =
@@ -94,20 +94,44 @@ pub fn premises(evidence: Evidence, sheet: Sheet) -> List<Premise> {
 
   claim every premise in result { premise.is_backed_by(evidence, sheet) }
 
+  claim every premise: Premise {
+    if premise.is_backed_by(evidence, sheet) { result.has(premise) }
+  }
+
   var found = evidence.entries.map(fact => Premise { fact, source: :entry })
   found.append(evidence.commentary.map(fact => Premise { fact, source: :commentary }))
-  for team in teams(evidence.team_count) {
-    for stat in [Stat.won, Stat.drawn, Stat.lost] {
-      if from_record(evidence, team, stat) is some(premise) { found.push(premise) }
-    }
+  for team in teams(evidence.team_count) { found.append(about_team(evidence, sheet, team)) }
 
-    if from_difference(evidence, team) is some(premise) { found.push(premise) }
-    for stat in [Stat.scored, Stat.conceded] {
-      if from_balance(evidence, sheet, team, stat) is some(premise) { found.push(premise) }
+  found
+}
+
+// What can be worked out about one team.
+fn about_team(evidence: Evidence, sheet: Sheet, team: Team) -> List<Premise> {
+  require team < evidence.team_count
+  claim every results: Results {
+    if evidence.fits(results) and sheet.allows(results) {
+      every premise in result { premise.fact.holds(results, evidence.team_count) }
     }
   }
 
-  found
+  claim every premise in result { premise.is_backed_by(evidence, sheet) }
+  claim every premise: Premise {
+    if premise.source is not :entry | :commentary
+        and premise.fact.scope == :team(team)
+        and premise.is_backed_by(evidence, sheet) {
+      result.has(premise)
+    }
+  }
+
+  attempts = [
+    from_record(evidence, team, :won),
+    from_record(evidence, team, :drawn),
+    from_record(evidence, team, :lost),
+    from_difference(evidence, team),
+    from_balance(evidence, sheet, team, :scored),
+    from_balance(evidence, sheet, team, :conceded),
+  ]
+  attempts.filter_map(attempt => attempt)
 }
 
 fn from_record(evidence: Evidence, team: Team, stat: Stat) -> Premise? {
@@ -144,6 +168,14 @@ fn from_balance(evidence: Evidence, sheet: Sheet, team: Team, stat: Stat) -> Pre
   }
 
   claim if result is some(premise) { premise.is_backed_by(evidence, sheet) }
+  claim every premise: Premise {
+    if premise.source is :balance(_)
+        and premise.fact.scope == :team(team)
+        and premise.fact.stat == stat
+        and premise.is_backed_by(evidence, sheet) {
+      result == premise
+    }
+  }
 
   if evidence.entry(team, stat) is not none { return none }
   everyone = teams(evidence.team_count)
@@ -194,4 +226,41 @@ proof fn column_in_parts(results: Results, count: TeamCount, team: Team, stat: S
     == teams(count)[..team].sum(it => total_of(results, count, :team(it), stat))
       + total_of(results, count, :team(team), stat)
       + teams(count)[team + 1..].sum(it => total_of(results, count, :team(it), stat))
+}
+
+// Filling in more of the sheet never takes a premise away.
+pub proof fn stays_backed(premise: Premise, evidence: Evidence, narrow: Sheet, wide: Sheet) {
+  require narrow.is_within(wide) and premise.is_backed_by(evidence, wide)
+  claim premise.is_backed_by(evidence, narrow)
+
+  if premise.source is :balance(_) and premise.fact.scope is :team(team) {
+    spec everyone = teams(evidence.team_count)
+    spec stat = premise.fact.stat
+    stays_known(
+      evidence,
+      narrow,
+      wide,
+      everyone,
+      if stat == :scored { Stat.conceded } else { Stat.scored },
+    )
+    stays_known(evidence, narrow, wide, everyone[..team], stat)
+    stays_known(evidence, narrow, wide, everyone[team + 1..], stat)
+  }
+}
+
+proof fn stays_known(
+  evidence: Evidence,
+  narrow: Sheet,
+  wide: Sheet,
+  some_teams: [Team],
+  stat: Stat,
+) {
+  require narrow.is_within(wide) and are_known(evidence, wide, some_teams, stat)
+  claim are_known(evidence, narrow, some_teams, stat)
+  claim figures(evidence, narrow, some_teams, stat) == figures(evidence, wide, some_teams, stat)
+
+  if some_teams.last() is some(last) {
+    stays_known(evidence, narrow, wide, some_teams[..some_teams.size - 1], stat)
+    narrower_has_tighter_bounds(narrow, wide, matches_of(last, evidence.team_count), stat)
+  }
 }

@@ -22,6 +22,7 @@ pub data Bounds { low: Int, high: Int }
 
 pub fn Sheet.blank() -> Sheet {
   claim every results: Results { result.allows(results) }
+  claim every other: Sheet { other.is_within(result) }
 
   Sheet { notes: [Note.blank(); max_matches] }
 }
@@ -46,6 +47,12 @@ pub fn Sheet.set(edit self, pairing: Pairing, note: Note) {
 
   claim every wider: Sheet {
     if (old self).is_within(wider) and note.is_within(wider.at(pairing)) { @is_within(wider) }
+  }
+
+  claim every narrower: Sheet {
+    if narrower.is_within(old self) and narrower.at(pairing).is_within(note) {
+      narrower.is_within(self)
+    }
   }
 
   @notes[pairing.slot()] = if pairing.is_stored_view() { note } else { note.flipped() }

@@ -103,3 +103,23 @@ proof fn fewer_scores(narrow: Note, wide: Note, scores: [Score]) {
   claim less <= more
   claim less < more or every score in scores { wide.allows(score) == narrow.allows(score) }
 }
+
+pub proof fn narrower_has_tighter_bounds(
+  narrow: Sheet,
+  wide: Sheet,
+  matches: [Pairing],
+  stat: Stat,
+) {
+  require narrow.is_within(wide)
+  claim wide.least(matches, stat)
+    <= narrow.least(matches, stat)
+    <= narrow.most(matches, stat)
+    <= wide.most(matches, stat)
+
+  prove every it in matches {
+    wide.at(it).span(stat).low
+      <= narrow.at(it).span(stat).low
+      <= narrow.at(it).span(stat).high
+      <= wide.at(it).span(stat).high
+  }
+}
