@@ -21,6 +21,14 @@ pub fn Hint.pairing(self) -> Pairing {
 // Whether a hint for the sheet `given` is still of use on the sheet `now`. A step lasts while the
 // player is partway through writing it down, and nothing else that it rests on has changed.
 pub fn Hint.still_applies(self, given: Sheet, now: Sheet) -> Bool {
+  // A hint that's kept still has something to add, and what it says of the other matches is
+  // current.
+  claim if result and self is :step(step) {
+    not now.at(step.pairing).is_within(step.note) and every other: Pairing {
+      other.slot() == step.pairing.slot() or now.at(other) == given.at(other)
+    }
+  }
+
   :step(step) = self else return given == now
   note = now.at(step.pairing)
   var rest = copy now
@@ -60,18 +68,30 @@ pub fn hint_for(puzzle: Puzzle, sheet: Sheet) -> Hint? {
 }
 
 // The steps that lead from an empty sheet to the answer, each with the sheet that it starts from.
-pub fn walkthrough(evidence: Evidence) -> List<(Sheet, Deduction)> {
+pub fn walkthrough(puzzle: Puzzle) -> List<(Sheet, Deduction)> {
+  claim every at, (sheet, step) in result {
+    sheet == reached_by(result[..at]) and is_fair(step, puzzle.evidence, sheet)
+  }
+
+  claim is_solved(puzzle, reached_by(result))
   claim terminates
 
   var sheet = Sheet.blank(), steps = List<(Sheet, Deduction)>()
-  while best_step(evidence, sheet) is some(step) {
+  while best_step(puzzle.evidence, sheet) is some(step) {
+    invariant sheet == reached_by(steps) and sheet.allows(puzzle.answer)
     decreases sheet.doubt()
 
     steps.push((sheet, step))
     sheet = after(sheet, step)
   }
 
+  proof only_the_answer_is_a_dead_end(puzzle, sheet)
   steps
+}
+
+spec fn reached_by(steps: [(Sheet, Deduction)]) -> Sheet {
+  (sheet, step) = steps.last() else return Sheet.blank()
+  after(sheet, step)
 }
 
 spec fn has_an_answer(evidence: Evidence, sheet: Sheet) -> Bool {

@@ -6,7 +6,7 @@ import ./setter { set_puzzle }
 test "the walkthrough reaches every score" {
   set_time_limit(2m)
   puzzle = set_puzzle(each(League.all), each(1..=3))
-  (sheet, step) = walkthrough(puzzle.evidence).last() else panic("no steps")
+  (sheet, step) = walkthrough(puzzle).last() else panic("no steps")
   done = after(sheet, step)
   for pairing in fixtures(puzzle.evidence.team_count) {
     expect done.at(pairing).score() == puzzle.answer.at(pairing)

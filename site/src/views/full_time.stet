@@ -2,8 +2,8 @@
 import icons { Icon }
 import widgets/dialog
 import ../game { game }
-import ../rules/evidence { Evidence }
 import ../rules/hint { walkthrough }
+import ../rules/puzzle { Puzzle }
 import ../shelf { PuzzleId }
 import ../words/explanation { explain }
 import ../words/names { counted, listed, match_name, sentence, the }
@@ -30,12 +30,12 @@ pub view FullTime(game: game, id: PuzzleId) {
     </div>
   </section>
   if @shows_working {
-    <Working evidence={game.evidence} on.close={@shows_working = false}/>
+    <Working puzzle={game.puzzle} on.close={@shows_working = false}/>
   }
 }
 
-view Working(evidence: Evidence, on.close) {
-  live steps = walkthrough(evidence)
+view Working(puzzle: Puzzle, on.close) {
+  live steps = walkthrough(puzzle)
 
   <dialog.Dialog class="working" aria-labelledby="working-title" on.close={on.close()}>
     <header class="row">
@@ -48,7 +48,7 @@ view Working(evidence: Evidence, on.close) {
       for i, (sheet, step) in @steps key i {
         <li>
           <h3>{match_name(step.pairing)}</h3>
-          <Reasoning explanation={explain(evidence, sheet, step)}/>
+          <Reasoning explanation={explain(puzzle.evidence, sheet, step)}/>
         </li>
       }
     </ol>

@@ -78,8 +78,9 @@ test "the balance of goals" {
 
 test "every step of a puzzle has reasons, and concludes something" {
   set_time_limit(2m)
-  evidence = set_puzzle(each(League.all), each(1..=5)).evidence
-  for (sheet, step) in walkthrough(evidence) {
+  puzzle = set_puzzle(each(League.all), each(1..=5))
+  evidence = puzzle.evidence
+  for (sheet, step) in walkthrough(puzzle) {
     explanation = explain(evidence, sheet, step)
     expect explanation.reasons.all(reason => reason.ends_with("."))
       and explanation.conclusion != "So ."
@@ -88,8 +89,9 @@ test "every step of a puzzle has reasons, and concludes something" {
 
 test "every sentence of a walkthrough is true, and each conclusion follows and gives the note" {
   set_time_limit(2m)
-  evidence = set_puzzle(each(League.all), each(1..=5)).evidence
-  for (sheet, step) in walkthrough(evidence) {
+  puzzle = set_puzzle(each(League.all), each(1..=5))
+  evidence = puzzle.evidence
+  for (sheet, step) in walkthrough(puzzle) {
     words = explain(evidence, sheet, step)
     expect audited(evidence, sheet, step.pairing, words) == step.note.scores()
   }
@@ -135,8 +137,9 @@ test "a nudge names the match, and the kind of clue that the explanation starts 
     ("Goals for, less goals against", "goal difference"),
     ("Every goal scored", "have to balance"),
   ]
-  evidence = set_puzzle(:national, each(1..=5)).evidence
-  for (sheet, step) in walkthrough(evidence) {
+  puzzle = set_puzzle(:national, each(1..=5))
+  evidence = puzzle.evidence
+  for (sheet, step) in walkthrough(puzzle) {
     some([question, name]) = gaps(nudge(step), "_ tell you about _?") else panic("not a nudge")
     premise = explain(evidence, sheet, step).reasons[0]
     expect read_match(name) == step.pairing
