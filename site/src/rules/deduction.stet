@@ -71,10 +71,6 @@ spec fn keeps_all(sheet: Sheet, fact: Fact, pairing: Pairing, others: [Pairing])
   }
 }
 
-pub spec fn can_hold(fact: Fact, sheet: Sheet, count: TeamCount) -> Bool {
-  any results: Results { sheet.allows(results) and fact.holds(results, count) }
-}
-
 // No deduction is left to make.
 pub spec fn is_dead_end(sheet: Sheet, evidence: Evidence) -> Bool {
   every premise: Premise {
@@ -96,7 +92,7 @@ pub fn deductions(sheet: Sheet, count: TeamCount, premise: Premise) -> List<Dedu
 
   claim every deduction in result { deduction.narrows(sheet) }
 
-  claim if result.is_empty() and can_hold(premise.fact, sheet, count) {
+  claim if result.is_empty() and sheet.can_meet(premise.fact, count) {
     is_spent(premise.fact, sheet, count)
   }
 
@@ -108,7 +104,7 @@ pub fn deductions(sheet: Sheet, count: TeamCount, premise: Premise) -> List<Dedu
   room = min(fact.total - whole.low, whole.high - fact.total)
   var found = List<Deduction>()
   for at, pairing in matches {
-    invariant if found.is_empty() and can_hold(fact, sheet, count) {
+    invariant if found.is_empty() and sheet.can_meet(fact, count) {
       every done in 0..at { keeps_all(sheet, fact, matches[done], matches.without(done)) }
     }
 
@@ -123,7 +119,7 @@ pub fn deductions(sheet: Sheet, count: TeamCount, premise: Premise) -> List<Dedu
     taken = sheet.bounds(others, fact.stat)
     share = Bounds { low: fact.total - taken.high, high: fact.total - taken.low }
     note = narrowed(before, fact.stat, share)
-    prove if can_hold(fact, sheet, count) { note.is_possible() }
+    prove if sheet.can_meet(fact, count) { note.is_possible() }
     prove every mark: Mark {
       note.has(mark) == survives(mark, sheet, fact, pairing, matches.without(at))
     }

@@ -18,6 +18,19 @@ pub fn Evidence.fits(self, results: Results) -> Bool {
     and @commentary.all(fact => fact.holds(results, @team_count))
 }
 
+// Each entry has a cell in the table, and the commentary only names teams that played.
+pub spec fn Evidence.is_printable(self) -> Bool {
+  (every fact in @entries {
+    fact.scope is :team(team) and team < @team_count and columns.has(fact.stat)
+  }) and every fact in @commentary { fact.scope.is_in(@team_count) }
+}
+
+pub spec fn Evidence.has_every_column(self) -> Bool {
+  every stat in columns {
+    any fact in @entries { fact.stat == stat }
+  }
+}
+
 // The figure that the table shows here, unless it has been erased.
 pub fn Evidence.entry(self, team: Team, stat: Stat) -> Int? {
   claim every results: Results {
@@ -25,6 +38,9 @@ pub fn Evidence.entry(self, team: Team, stat: Stat) -> Int? {
       total == total_of(results, @team_count, :team(team), stat)
     }
   }
+
+  claim (result is not none)
+    == any fact in @entries { fact.scope == :team(team) and fact.stat == stat }
 
   @entries.first_where(fact => fact.stat == stat and fact.scope == :team(team))?.total
 }

@@ -10,11 +10,23 @@ pub data Fact { scope: Scope, stat: Stat, total: Int }
 
 pub fn Scope.matches(self, count: TeamCount) -> List<Pairing> {
   claim are_distinct(result)
+  claim if @is_in(count) {
+    every pairing in result { pairing.is_in(count) }
+  }
 
   match self {
     :team(team) => matches_of(team, count)
     :meeting(pairing) => [pairing]
     :league => fixtures(count)
+  }
+}
+
+// Whether a league of this size has the teams that it names.
+pub spec fn Scope.is_in(self, count: TeamCount) -> Bool {
+  match self {
+    :team(team) => team < count
+    :meeting(pairing) => pairing.is_in(count)
+    :league => true
   }
 }
 

@@ -10,10 +10,13 @@ import ./sheet { Sheet }
 pub type Puzzle { pub readonly evidence: Evidence, pub readonly answer: Results }
   // The table and the commentary tell the truth.
   claim @evidence.fits(@answer)
+  // No clue is one that the page has no place for.
+  claim @evidence.is_printable()
   // Every score can be reached by deductions.
   claim is_deducible(@evidence)
 
 pub fn Puzzle.of(evidence: Evidence, answer: Results) -> Puzzle? {
+  proved require evidence.is_printable()
   claim (result is not none) == (evidence.fits(answer) and is_deducible(evidence))
 
   if evidence.fits(answer) and is_deducible(evidence) { Puzzle { evidence, answer } } else { none }

@@ -19,13 +19,17 @@ const min_comments = 2
 
 // The same league and number always give the same puzzle.
 pub fn set_puzzle(league: League, number: Int) -> Puzzle {
+  claim suits(result.evidence, league)
+
   var rng = random.stream(number, Int(league))
   var puzzle = undamaged_puzzle(league, edit rng)
   var entries = copy puzzle.evidence.entries
   rng.shuffle(edit entries)
   for entry in entries {
+    invariant suits(puzzle.evidence, league)
+
     // Something survives in every column, which gives the player more than one way in.
-    if puzzle.evidence.entries.count(it => it.stat == entry.stat) > 1 {
+    if puzzle.evidence.entries.any(it => it.stat == entry.stat and it != entry) {
       puzzle.erase_if_fair(entry)
     }
   }
@@ -33,9 +37,17 @@ pub fn set_puzzle(league: League, number: Int) -> Puzzle {
   puzzle
 }
 
+spec fn suits(evidence: Evidence, league: League) -> Bool {
+  evidence.team_count == league.team_count
+    and evidence.has_every_column()
+    and evidence.commentary.size <= league.max_comments
+}
+
 // Even a whole table seldom gives every score away. So this replays a match that the deductions
 // didn't reach, until a few lines of commentary are enough to fill the gaps.
 fn undamaged_puzzle(league: League, edit rng: Rng) -> Puzzle {
+  claim suits(result.evidence, league)
+
   count = league.team_count
   var results = Results()
   for pairing in fixtures(count) { results.set(pairing, play_match(edit rng)) }
@@ -59,13 +71,16 @@ fn play_match(edit rng: Rng) -> Score {
 
 // Returns the whole table with its commentary, and the sheet that deductions reach from them.
 fn report_on(results: Results, league: League, edit rng: Rng) -> (Evidence, Sheet) {
+  claim suits(result.0, league) and result.0.is_printable()
+
   count = league.team_count
-  entries =
-    teams(count).flat_map(team => columns.map(stat => measure(results, count, :team(team), stat)))
-  var evidence = Evidence { team_count: count, entries, commentary: [] }
+  var evidence = whole_table(results, count)
   var sheet = deduce_all(evidence, Sheet.blank())
   var remarks = possible_remarks(results, count, edit rng)
   while evidence.commentary.size < league.max_comments {
+    invariant suits(evidence, league) and evidence.is_printable()
+    invariant every remark in remarks { remark.scope.is_in(count) }
+
     at = remarks.find_where(remark => is_news(remark, sheet, count)) else break
     evidence.commentary.push(remarks.remove(at))
     sheet = deduce_all(evidence, sheet)
@@ -73,11 +88,26 @@ fn report_on(results: Results, league: League, edit rng: Rng) -> (Evidence, Shee
 
   // Lines that aren't needed yet will let more of the table be erased.
   for remark in remarks {
+    invariant suits(evidence, league) and evidence.is_printable()
+
     if evidence.commentary.size >= min_comments { break }
     if remark.total > 0 { evidence.commentary.push(remark) }
   }
 
   (evidence, sheet)
+}
+
+fn whole_table(results: Results, count: TeamCount) -> Evidence {
+  claim result.team_count == count and result.commentary.is_empty()
+  claim result.is_printable() and result.has_every_column()
+
+  var entries = List<Fact>()
+  for team in teams(count) {
+    for stat in columns { entries.push(measure(results, count, :team(team), stat)) }
+  }
+
+  prove every stat in columns { entries.has(measure(results, count, :team(0), stat)) }
+  Evidence { team_count: count, entries, commentary: [] }
 }
 
 fn is_news(remark: Fact, sheet: Sheet, count: TeamCount) -> Bool {
@@ -86,6 +116,8 @@ fn is_news(remark: Fact, sheet: Sheet, count: TeamCount) -> Bool {
 
 // True things that the commentator could say, with those that give least away first.
 fn possible_remarks(results: Results, count: TeamCount, edit rng: Rng) -> List<Fact> {
+  claim every remark in result { remark.scope.is_in(count) }
+
   var broad = league_topics(results, count).map(stat => measure(results, count, :league, stat))
   for team in teams(count) {
     broad.push(measure(results, count, :team(team), :clean_sheets))

@@ -1,5 +1,6 @@
 // The grid of results, as far as it has been filled in.
 import json { Json }
+import ./fact { Fact }
 import ./note { Note }
 import ./results { Results }
 import ./schedule {
@@ -68,6 +69,11 @@ pub proof fn both_views_agree(sheet: Sheet, pairing: Pairing) {
 // Nothing on the sheet rules these results out.
 pub spec fn Sheet.allows(self, results: Results) -> Bool {
   every pairing: Pairing { @at(pairing).allows(results.at(pairing)) }
+}
+
+// Some way of finishing the sheet makes the fact true.
+pub spec fn Sheet.can_meet(self, fact: Fact, count: TeamCount) -> Bool {
+  any results: Results { @allows(results) and fact.holds(results, count) }
 }
 
 // It says all that the other sheet does.

@@ -2,11 +2,11 @@
 import fields
 import ./fact { Fact, goals_balance, three_for_a_win_and_one_for_a_draw, total_of }
 import ./note { Note }
-import ./puzzle { Puzzle }
+import ./puzzle { Puzzle, has_one_answer }
 import ./results { Results }
 import ./schedule { Pairing, Team, TeamCount, each_cell_has_a_fixture, fixtures, matches_of, teams }
 import ./score { Goals, Outcome, Score }
-import ./sheet { Sheet, both_views_agree }
+import ./sheet { Sheet, both_views_agree, can_be_finished }
 import ./stat { Stat }
 
 pub data Standing {
@@ -181,9 +181,9 @@ pub fn verdict(sheet: Sheet, count: TeamCount, fact: Fact) -> Verdict {
   }
 
   // Neither is held back: a fact is only open while the sheet can still be finished either way.
+  claim (result == :broken) == not sheet.can_meet(fact, count)
   claim if result == :open {
-    (any results: Results { sheet.allows(results) and fact.holds(results, count) })
-      and (any results: Results { sheet.allows(results) and not fact.holds(results, count) })
+    any results: Results { sheet.allows(results) and not fact.holds(results, count) }
   }
 
   totals = sheet.totals(fact.scope.matches(count), fact.stat)
@@ -210,6 +210,55 @@ pub fn is_solved(puzzle: Puzzle, sheet: Sheet) -> Bool {
 
   fixtures(puzzle.evidence.team_count)
     .all(pairing => sheet.at(pairing).score() == puzzle.answer.at(pairing))
+}
+
+// The referee tells a player whose full grid isn't the answer to look for the red crosses.
+pub proof fn a_full_grid_is_solved_or_crossed(puzzle: Puzzle, sheet: Sheet) {
+  spec count = puzzle.evidence.team_count
+  spec clues = puzzle.evidence.entries + puzzle.evidence.commentary
+
+  require sheet.is_complete(count)
+
+  claim is_solved(puzzle, sheet) or any clue in clues { not sheet.can_meet(clue, count) }
+
+  can_be_finished(sheet)
+  prove every results: Results {
+    if sheet.allows(results) and puzzle.evidence.fits(results) { is_solved(puzzle, sheet) }
+  } by {
+    prove every pairing in fixtures(count) { results.at(pairing) == puzzle.answer.at(pairing) } by {
+      has_one_answer(puzzle, results, pairing)
+    }
+
+    prove every pairing in fixtures(count) {
+      sheet.at(pairing).score() == puzzle.answer.at(pairing)
+    }
+  }
+
+  prove every clue in clues { clue.scope.is_in(count) }
+  prove every results: Results {
+    if sheet.allows(results) and (every clue in clues { sheet.can_meet(clue, count) }) {
+      puzzle.evidence.fits(results)
+    }
+  } by {
+    prove every clue in clues { clue.holds(results, count) } by {
+      is_settled(sheet, count, clue, results)
+    }
+  }
+}
+
+// A full sheet can only be finished in one way.
+proof fn is_settled(sheet: Sheet, count: TeamCount, clue: Fact, results: Results) {
+  require sheet.is_complete(count) and sheet.allows(results) and clue.scope.is_in(count)
+  claim every other: Results {
+    if sheet.allows(other) { clue.holds(other, count) == clue.holds(results, count) }
+  } by {
+    each_cell_has_a_fixture(count)
+    prove every it in fixtures(count) {
+      results.at(it) == other.at(it) and results.at(it.flipped()) == other.at(it.flipped())
+    }
+
+    prove every it in clue.scope.matches(count) { results.at(it) == other.at(it) }
+  }
 }
 
 // At full time, the standings are the table that the scorekeeper had before it fell over.
