@@ -9,6 +9,8 @@ import ./score { Goals, Outcome, Score }
 import ./sheet { Sheet, both_views_agree, can_be_finished }
 import ./stat { Stat }
 
+part proofs/standings
+
 pub data Standing {
   team: Team,
   won: Int,
@@ -77,13 +79,8 @@ pub fn standings(sheet: Sheet, count: TeamCount) -> List<Standing> {
 }
 
 fn standing(sheet: Sheet, goals: Results, count: TeamCount, team: Team) -> Standing {
-  claim if team < count
-      and (every pairing: Pairing {
-        if pairing.is_in(count) { has_sure_goals(goals, sheet, pairing) }
-      }) {
-    result.adds_up(sheet, count)
-  }
-
+  proved require team < count and has_all_sure_goals(goals, sheet, count)
+  claim result.adds_up(sheet, count)
   claim result.scored == total_of(goals, count, :team(team), :scored)
   claim result.conceded == total_of(goals, count, :team(team), :conceded)
 
@@ -100,9 +97,7 @@ fn standing(sheet: Sheet, goals: Results, count: TeamCount, team: Team) -> Stand
     Int(sheet.at(it).sure(:lost) else 0) == if is_sure_of(sheet.at(it), :loss) { 1 } else { 0 }
   }
 
-  prove every it in matches {
-    if team < count { it.is_in(count) }
-  }
+  prove every it in matches { it.is_in(count) }
 
   won = sheet.tally(matches, :won)
   drawn = sheet.tally(matches, :drawn)
@@ -119,9 +114,7 @@ fn standing(sheet: Sheet, goals: Results, count: TeamCount, team: Team) -> Stand
 
 // The goals on the sheet, with 0 for those that aren't settled.
 fn sure_goals(sheet: Sheet, count: TeamCount) -> Results {
-  claim every pairing: Pairing {
-    if pairing.is_in(count) { has_sure_goals(result, sheet, pairing) }
-  }
+  claim has_all_sure_goals(result, sheet, count)
 
   var goals = Results()
   matches = fixtures(count)
@@ -142,17 +135,15 @@ fn sure_goals(sheet: Sheet, count: TeamCount) -> Results {
   goals
 }
 
+spec fn has_all_sure_goals(goals: Results, sheet: Sheet, count: TeamCount) -> Bool {
+  every pairing: Pairing {
+    if pairing.is_in(count) { has_sure_goals(goals, sheet, pairing) }
+  }
+}
+
 spec fn has_sure_goals(goals: Results, sheet: Sheet, pairing: Pairing) -> Bool {
   goals.at(pairing).scored == (sheet.at(pairing).sure(:scored) else 0)
     and goals.at(pairing).conceded == (sheet.at(pairing).sure(:conceded) else 0)
-}
-
-proof fn sure_from_both_sides(sheet: Sheet, pairing: Pairing) {
-  claim sheet.at(pairing.flipped()).sure(:scored) == sheet.at(pairing).sure(:conceded)
-  claim sheet.at(pairing.flipped()).sure(:conceded) == sheet.at(pairing).sure(:scored)
-
-  both_views_agree(sheet, pairing)
-  both_views_agree(sheet, pairing.flipped())
 }
 
 // The teams that nobody is ahead of, on points, then goal difference, then goals scored.
@@ -246,21 +237,6 @@ pub proof fn a_full_grid_is_solved_or_crossed(puzzle: Puzzle, sheet: Sheet) {
   }
 }
 
-// A full sheet can only be finished in one way.
-proof fn is_settled(sheet: Sheet, count: TeamCount, clue: Fact, results: Results) {
-  require sheet.is_complete(count) and sheet.allows(results) and clue.scope.is_in(count)
-  claim every other: Results {
-    if sheet.allows(other) { clue.holds(other, count) == clue.holds(results, count) }
-  } by {
-    each_cell_has_a_fixture(count)
-    prove every it in fixtures(count) {
-      results.at(it) == other.at(it) and results.at(it.flipped()) == other.at(it.flipped())
-    }
-
-    prove every it in clue.scope.matches(count) { results.at(it) == other.at(it) }
-  }
-}
-
 // At full time, the standings are the table that the scorekeeper had before it fell over.
 pub proof fn final_standings_are_true(puzzle: Puzzle, sheet: Sheet, row: Standing) {
   spec count = puzzle.evidence.team_count
@@ -280,26 +256,4 @@ pub proof fn final_standings_are_true(puzzle: Puzzle, sheet: Sheet, row: Standin
   prove every it in matches { sheet.at(it).is_only(puzzle.answer.at(it)) }
   true_figures(sheet, puzzle.answer, matches)
   three_for_a_win_and_one_for_a_draw(puzzle.answer, count, row.team)
-}
-
-proof fn true_figures(sheet: Sheet, answer: Results, matches: [Pairing]) {
-  require every it in matches { sheet.at(it).is_only(answer.at(it)) }
-  claim matches.count(it => is_sure_of(sheet.at(it), :win))
-    == matches.sum(it => Stat.won.of(answer.at(it)))
-  claim matches.count(it => is_sure_of(sheet.at(it), :draw))
-    == matches.sum(it => Stat.drawn.of(answer.at(it)))
-  claim matches.count(it => is_sure_of(sheet.at(it), :loss))
-    == matches.sum(it => Stat.lost.of(answer.at(it)))
-  claim matches.sum(it => Int(sheet.at(it).sure(:scored) else 0))
-    == matches.sum(it => Stat.scored.of(answer.at(it)))
-  claim matches.sum(it => Int(sheet.at(it).sure(:conceded) else 0))
-    == matches.sum(it => Stat.conceded.of(answer.at(it)))
-
-  prove every it in matches { sheet.at(it).sure(:scored) == answer.at(it).scored }
-  prove every it in matches { sheet.at(it).sure(:conceded) == answer.at(it).conceded }
-  prove every it in matches {
-    every outcome: Outcome {
-      is_sure_of(sheet.at(it), outcome) == (answer.at(it).outcome() == outcome)
-    }
-  }
 }
