@@ -154,23 +154,19 @@ pub fn deduce_all(evidence: Evidence, start: Sheet) -> Sheet {
   claim loses_no_answer(evidence, start, result)
   claim terminates
 
-  // No order of deductions gets less far than this one, wherever it starts from.
+  // Deductions that are made in any other order can't get stuck short of this sheet.
   claim never_passes_a_dead_end(evidence, start, result)
 
   var sheet = copy start
   loop {
+    // Each round keeps every answer, stays wider than any dead end, and rules out a score.
     invariant loses_no_answer(evidence, start, sheet)
-
-    invariant never_passes_a_dead_end(evidence, start, sheet)
+      and never_passes_a_dead_end(evidence, start, sheet)
     decreases sheet.doubt()
 
     spec round = sheet
     var is_stuck = true
     for premise in premises(evidence, sheet) {
-      invariant sheet.doubt() <= round.doubt() and (is_stuck or sheet.doubt() < round.doubt())
-      invariant sheet.is_within(round)
-      invariant never_passes_a_dead_end(evidence, start, sheet)
-
       prove every end: Sheet {
         if is_dead_end(end, evidence) and end.is_within(round) {
           is_spent(premise.fact, end, evidence.team_count)

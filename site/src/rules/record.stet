@@ -48,11 +48,6 @@ pub fn agreed_count(evidence: Evidence, team: Team, stat: Stat) -> Int? {
     if evidence.fits(results) { fitting.has(true_record(results, evidence.team_count, team)) }
   }
 
-  prove every results: Results {
-    true_record(results, evidence.team_count, team).count_of(stat, played)
-      == total_of(results, evidence.team_count, :team(team), stat)
-  }
-
   count = (try fitting.first()).count_of(stat, played)
   if fitting.all(record => record.count_of(stat, played) == count) { count } else { none }
 }

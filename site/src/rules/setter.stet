@@ -78,7 +78,6 @@ fn report_on(results: Results, league: League, edit rng: Rng) -> (Evidence, Shee
   var sheet = deduce_all(evidence, Sheet.blank())
   var remarks = possible_remarks(results, count, edit rng)
   while evidence.commentary.size < league.max_comments {
-    invariant suits(evidence, league) and evidence.is_printable()
     invariant every remark in remarks { remark.scope.is_in(count) }
 
     at = remarks.find_where(remark => is_news(remark, sheet, count)) else break
@@ -88,8 +87,6 @@ fn report_on(results: Results, league: League, edit rng: Rng) -> (Evidence, Shee
 
   // Lines that aren't needed yet will let more of the table be erased.
   for remark in remarks {
-    invariant suits(evidence, league) and evidence.is_printable()
-
     if evidence.commentary.size >= min_comments { break }
     if remark.total > 0 { evidence.commentary.push(remark) }
   }
@@ -106,7 +103,6 @@ fn whole_table(results: Results, count: TeamCount) -> Evidence {
     for stat in columns { entries.push(measure(results, count, :team(team), stat)) }
   }
 
-  prove every stat in columns { entries.has(measure(results, count, :team(0), stat)) }
   Evidence { team_count: count, entries, commentary: [] }
 }
 

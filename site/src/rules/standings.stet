@@ -225,7 +225,6 @@ pub proof fn a_full_grid_is_solved_or_crossed(puzzle: Puzzle, sheet: Sheet) {
     }
   }
 
-  prove every clue in clues { clue.scope.is_in(count) }
   prove every results: Results {
     if sheet.allows(results) and (every clue in clues { sheet.can_meet(clue, count) }) {
       puzzle.evidence.fits(results)

@@ -11,9 +11,6 @@ proof fn with_room_to_spare(sheet: Sheet, fact: Fact, matches: [Pairing], at: In
   require span.high - span.low <= sheet.most(matches, fact.stat) - fact.total
 
   claim keeps_all(sheet, fact, matches[at], matches.without(at))
-
-  prove sheet.least(matches.without(at), fact.stat) == sheet.least(matches, fact.stat) - span.low
-  prove sheet.most(matches.without(at), fact.stat) == sheet.most(matches, fact.stat) - span.high
 }
 
 // A narrower sheet on which the premise is spent already says all that the deduction does.

@@ -39,9 +39,6 @@ proof fn with_last_score(sheet: Sheet, matches: [Pairing], at: Int, stat: Stat, 
   } by {
     spec next = results.changed(matches[at], score)
     prove sheet.allows(next)
-    sum_same(matches[..at], it => stat.of(results.at(it)), it => stat.of(next.at(it)))
-    prove matches[..at + 1].sum(it => stat.of(next.at(it)))
-      == matches[..at].sum(it => stat.of(results.at(it))) + stat.of(score)
   }
 }
 

@@ -27,6 +27,7 @@ proof fn scored_is_conceded(ours: Note, theirs: Note) {
     if theirs.allows(score) { scored.low <= score.conceded <= scored.high }
   }
 
+  // So the spans are the same. The prover only just finds this by itself.
   prove scored.low == conceded.low and scored.high == conceded.high
 }
 
