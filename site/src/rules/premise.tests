@@ -1,5 +1,7 @@
+import ./league { League }
 import ./note { Note }
-import ./samples { entry, pair, score }
+import ./samples { entry, half_done, pair, score }
+import ./setter { set_puzzle }
 
 fn worked_out(evidence: Evidence, sheet: Sheet, source: Source) -> List<Fact> {
   premises(evidence, sheet).filter(it => it.source == source).map(it => it.fact)
@@ -38,4 +40,23 @@ test "the last unknown figure for goals is whatever balances the columns" {
   sheet.set(pair(0, 1), Note.around([score(1, 3)]))
   sheet.set(pair(0, 2), Note.around([score(1, 1)]))
   expect worked_out(evidence, sheet, :balance(7)) == [entry(1, :conceded, 1)]
+}
+
+test "the clues that a hint marks are enough to work out its premise" {
+  set_time_limit(2m)
+  number = each(1..=5)
+  puzzle = set_puzzle(each(League.all), number)
+  (evidence, sheet) = (puzzle.evidence, half_done(puzzle, number))
+  for premise in premises(evidence, sheet) {
+    marked = Evidence {
+      ..evidence,
+      entries: evidence.entries.filter(it => premise.cites(it)),
+      commentary: evidence.commentary.filter(it => premise.cites(it)),
+    }
+
+    expect premises(marked, sheet).has(premise)
+    if premise.source is not :balance(_) {
+      expect (marked.entries + marked.commentary).all(it => it.scope == premise.fact.scope)
+    }
+  }
 }

@@ -1,6 +1,7 @@
 import codec
 import sha256 { sha256 }
 import ../words/facts { clause }
+import ../words/reader { read_fact }
 import ./deduction { is_deducible }
 import ./score { all_scores }
 
@@ -26,7 +27,9 @@ test "the setter erases until only the last entry of a column could be spared" {
 }
 
 test "any number gives a puzzle" (number: Int) {
-  expect set_puzzle(:garage, number).evidence.team_count == 3
+  evidence = set_puzzle(:garage, number).evidence
+  expect evidence.team_count == 3 and evidence.commentary.size == 2
+  expect evidence.commentary.map(clause).map(read_fact) == evidence.commentary
 }
 
 // This uses none of the deductions.
