@@ -45,48 +45,83 @@ Decided here, where the brief is silent:
 
 ## What's proved
 
-These hold for every input, of the code in site/src/rules. They're about calls that return.
+These hold for every input, of the code in site/src/rules. They're about calls that return, so they
+don't rule out a panic. No proof covers the words or the page, or what the page passes to the rules.
+
+**The grid**
 
 - The schedule has each pair of teams exactly once.
 - A match's two cells hold the same note, seen from opposite sides. Writing in one match changes no
   other, and no match is ever left without a possible score.
+- A mark that you choose always stands, and keeps every score of yours that fits it. A hint that's
+  written in keeps what you had noted, unless the two clash.
+- A puzzle counts as solved exactly when every cell allows the answer's score and no other.
+- A clue is ticked exactly when it's true however the grid is finished, and crossed exactly when no
+  way of finishing makes it true. A full grid that isn't the answer has a clue to cross.
+
+**The standings**
+
 - In any tournament's table, and in your standings however little is filled in, goals scored equal
   goals conceded, and points are three for each win and one for each draw.
-- No deduction ever rules out results that fit the table, the commentary and the notes so far.
+- Each team has one row, which adds up the outcomes and the goals that your grid is sure of. Once
+  the puzzle is solved, those are the true figures.
+- The rows go by points, goal difference and goals, and the cup goes to those with nobody ahead.
+
+**Puzzles**
+
 - A puzzle's clues are true of its answer, and deductions lead from an empty grid to every score.
   This holds because it's checked on every call: the setter runs the deductions before it accepts a
   puzzle, and again before each erasure.
 - No other set of scores fits a puzzle's clues.
+- A puzzle has its league's number of teams, and no more than its lines of commentary. Each entry
+  belongs to a cell of the table, and something survives in every column.
+
+**Deductions and hints**
+
+- No deduction ever rules out results that fit the table, the commentary and the notes so far.
+- A deduction's total is a clue, or is worked out from the clues and the grid in the way that it
+  says. Its other matches are the rest of those in that total, its share is what they leave on this
+  grid, and its note keeps just the outcomes and goals of the scores that fit that share.
+- A deduction rules out at least one score, and lets none back in. So the search for deductions,
+  for a hint and for the walkthrough always ends.
+- From any grid, with any partial notes, there's a hint until the puzzle is solved.
 - A hint never leads away from the answer. It calls a note a mistake only if it is one, and offers
-  a step only if the grid has no mistakes.
-- A ticked clue is true, and a crossed one false, however the grid is finished.
+  a step only if the grid has no mistakes when you ask.
+- The walkthrough is an unbroken chain of such deductions, from an empty grid to the answer.
 
 ## What's only tested
 
-- That the setter finishes. It retries at random, and a six-team puzzle takes about a tenth of a
-  second on average.
-- What each stat counts, such as a win or a clean sheet. The proofs take those definitions as given.
-- That a hint is on offer until the puzzle is solved, and that ticks and crosses do appear.
-- That the words of the commentary and the explanations say what the facts and deductions do. They're
-  compared with examples that were worked by hand.
-- The figures in the standings and their order, and noticing that a puzzle is solved.
+- That the setter finishes, that it erases anything, and that it writes at least two lines of
+  commentary. It retries at random, and a six-team puzzle takes about a tenth of a second on average.
+- That a league and a number keep their puzzle. Twenty of each league are pinned, with their scores,
+  entries and commentary.
+- What each stat counts, such as a win or a clean sheet. The proofs take those definitions as given,
+  and a test tries each on all 36 scores.
+- That the words are true. The tests have a reader, which shares no code with what writes them.
+  - It reads every kind of fact, with totals up to 25, and every possible note back from its words.
+  - For walkthroughs and half-filled grids in every league, it checks each sentence of an
+    explanation against the clues and the grid, and that the conclusion follows.
+  - Grammar, the small print and the help's rules are compared with text that was written by hand.
+- Which clues a hint marks, and that it picks an easy step.
 - All of the page itself: what it draws, the keys, undo, addresses, saving, two tabs at once, and
-  narrow screens.
+  narrow screens. In each league, the clues and the referee's words are read back from the page.
 
 As a second opinion on the proofs, a test tries all 46,656 three-team tournaments against a few
-puzzles, and finds only the answer.
+puzzles, and finds only the answer. Another follows hints to the end from partial notes.
 
 ## The code
 
 | In site/src | What it has |
 |-|-|
 | rules/ | Scores, notes, facts, deductions, hints and the setter. It has no vars or views. |
-| words/ | The sentences for facts, notes and explanations |
+| rules/proofs/ | Lemmas that the rules' claims rest on |
+| words/ | The sentences for facts, notes and explanations. New wording has to be taught to reader.tests or auditor.tests. |
 | game.stet, keys.stet, shelf.stet | The state of a puzzle, the keyboard, and which puzzle is open |
 | views/ | The parts of the page, each with its own styles |
 
 A puzzle is set afresh from its league and number. So a change to the setter or to the deductions
-can change the puzzles behind saved grids and shared links. A test pins the first of each league.
+can change the puzzles behind saved grids and shared links. The pins in setter.tests are there to
+notice that.
 
 The page uses Stet's look, icons, dialog, shortcuts and undo, and extra/data_table for both league
 tables. The grid of results is a plain table. extra/data_table's grid edits the fields of records
