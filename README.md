@@ -73,8 +73,8 @@ don't rule out a panic. No proof covers the words or the page, or what the page 
   This holds because it's checked on every call: the setter runs the deductions before it accepts a
   puzzle, and again before each erasure.
 - No other set of scores fits a puzzle's clues.
-- A puzzle has its league's number of teams, and no more than its lines of commentary. Each entry
-  belongs to a cell of the table, and something survives in every column.
+- A puzzle has its league's number of teams, and keeps to the league's limit on commentary. Each
+  entry belongs to a cell of the table, and something survives in every column.
 
 **Deductions and hints**
 
