@@ -1,6 +1,9 @@
 // What's saved, and what happens when a puzzle is open in two tabs.
+import json { Json }
 import test_tabs { BrowserTab, open_tab }
 import ./playing { cell, note }
+import ./rules/schedule { fixtures }
+import ./rules/sheet { Sheet }
 
 with test_tabs
 
@@ -19,4 +22,72 @@ test "a tab that was frozen doesn't wipe out what was noted meanwhile" {
   note(frozen, "Axles v Bolts", ["Draw"])
   expect cell(frozen, 2, 3) == "won ?–?" and cell(frozen, 0, 1) == "drew ?–?"
   expect frozen.is_disabled("Undo")
+}
+
+data Saved { sheet: Sheet }
+
+Saved is Json
+
+fn saved_sheet(tab: BrowserTab) -> Sheet {
+  text = tab.stored(:local, county_key) else return Sheet.blank()
+  (json.try_decode<Saved>(text) else panic("unreadable: {text}")).sheet
+}
+
+// Every way to change the grid. The first four write in the match that they name.
+type Press = win(Text) | goal(Text) | cross(Text) | clear(Text) | hint | undo | redo | start_again
+
+fn play(tab: BrowserTab, presses: [Press]) {
+  for press in presses {
+    if press is :win(name) | :goal(name) | :cross(name) | :clear(name) { tab.click(name) }
+    match press {
+      :win(_) => tab.press("w")
+      :goal(_) => tab.press("1")
+      :cross(_) => tab.right_click("Draw")
+      :clear(_) => tab.press("backspace")
+      :hint => tab.press("h")
+      :undo => tab.press("ctrl+z")
+      :redo => tab.press("ctrl+shift+z")
+      :start_again => tab.click("Start again")
+    }
+  }
+}
+
+const first = "Cogs v Axles"
+const second = "Cogs v Bolts"
+
+// After these, Undo would change the first match, and Redo or the hint would change the second.
+const opening: List<Press> = [:win(first), :goal(second), :undo, :hint, :hint]
+
+const every_press: List<Press> = [
+  :win(first),
+  :goal(first),
+  :cross(first),
+  :clear(first),
+  :hint,
+  :undo,
+  :redo,
+  :start_again,
+]
+
+// `alone` makes the same presses as `frozen`, with no other tab about.
+test "a press keeps every note that its tab hasn't seen, and works as usual on the rest" {
+  set_time_limit(2m)
+  (last, missed) =
+    (each(every_press), each(Press.goal(first), Press.cross(second), Press.start_again))
+  (frozen, alone) = (open_tab("/"), open_tab("/", browser: "alone"))
+  for tab in [frozen, alone] { play(tab, opening) }
+
+  seen = saved_sheet(frozen)
+  other = open_tab("/", browser: "other")
+  other.store(:local, county_key, frozen.stored(:local, county_key))
+  play(other, [missed])
+  miss_writes(frozen, other)
+  for tab in [frozen, alone] { play(tab, [last]) }
+
+  (theirs, usual, kept) = (saved_sheet(other), saved_sheet(alone), saved_sheet(frozen))
+  expect theirs != seen and usual != seen
+  for pairing in fixtures(4) {
+    is_unseen = theirs.at(pairing) != seen.at(pairing)
+    expect kept.at(pairing) == if is_unseen { theirs.at(pairing) } else { usual.at(pairing) }
+  }
 }
