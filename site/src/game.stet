@@ -121,8 +121,10 @@ pub helper game(id: PuzzleId) {
     show(next)
   }
 
+  // A tab that was frozen hasn't heard what others saved meanwhile, so it can't just save `next`.
   fn show(next: Sheet) {
-    @saved.change(it => it.sheet = copy next)
+    seen = copy @sheet
+    @saved.change(it => it.sheet.apply(seen, next))
     if @advice is some(given) and not given.hint.still_applies(given.sheet, next) { @advice = none }
   }
 

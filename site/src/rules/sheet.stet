@@ -59,6 +59,22 @@ pub fn Sheet.set(edit self, pairing: Pairing, note: Note) {
   @notes[pairing.slot()] = if pairing.is_stored_view() { note } else { note.flipped() }
 }
 
+// Makes a change that was meant for the sheet `seen`, which may be an older one than this. A match
+// that has been written in since is left alone.
+pub fn Sheet.apply(edit self, seen: Sheet, changed: Sheet) {
+  claim every pairing: Pairing {
+    @at(pairing) == if (old self).at(pairing) == seen.at(pairing) {
+      changed.at(pairing)
+    } else {
+      (old self).at(pairing)
+    }
+  }
+
+  for slot in 0..max_matches {
+    if @notes[slot] == seen.notes[slot] { @notes[slot] = changed.notes[slot] }
+  }
+}
+
 pub proof fn both_views_agree(sheet: Sheet, pairing: Pairing) {
   claim sheet.at(pairing.flipped()) == sheet.at(pairing).flipped()
   claim every score: Score {
