@@ -91,3 +91,12 @@ test "a press keeps every note that its tab hasn't seen, and works as usual on t
     expect kept.at(pairing) == if is_unseen { theirs.at(pairing) } else { usual.at(pairing) }
   }
 }
+
+test "a hint in another tab doesn't take away Undo" {
+  (mine, other) = (open_tab("/"), open_tab("/"))
+  note(mine, "Cogs v Diodes", ["Cogs won"])
+  mine.click("Start again")
+  other.click("Give me a hint")
+  mine.click("Undo")
+  expect cell(mine, 2, 3) == "won ?–?"
+}
