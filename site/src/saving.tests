@@ -24,7 +24,7 @@ test "a tab that was frozen doesn't wipe out what was noted meanwhile" {
   expect frozen.is_disabled("Undo")
 }
 
-data Saved { sheet: Sheet }
+data Saved { sheet: Sheet, hints_taken: Int }
 
 Saved is Json
 
@@ -99,4 +99,19 @@ test "a hint in another tab doesn't take away Undo" {
   other.click("Give me a hint")
   mine.click("Undo")
   expect cell(mine, 2, 3) == "won ?–?"
+}
+
+// The screen has the grid, the hint, and whether there's anything to undo or redo.
+test "a tab carries on as usual after any save that leaves the grid as it was" {
+  set_time_limit(2m)
+  (last, is_heard) = (each(every_press), each(true, false))
+  (mine, alone) = (open_tab("/"), open_tab("/", browser: "alone"))
+  for tab in [mine, alone] { play(tab, opening) }
+
+  resaved = json.encode(Saved { sheet: saved_sheet(mine), hints_taken: 9 })
+  mine.store(:local, county_key, resaved, is_heard: is_heard)
+  expect mine.screen() == alone.screen()
+  for tab in [mine, alone] { play(tab, [last]) }
+
+  expect mine.screen() == alone.screen()
 }
