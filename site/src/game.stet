@@ -45,6 +45,9 @@ pub helper game(id: PuzzleId) {
     []
   }
 
+  // The sheet as of this tab's latest look, to tell whether a save from outside has changed it.
+  var last_seen = @sheet
+
   pub live can_undo = @history.can_undo()
   pub live can_redo = @history.can_redo()
 
@@ -125,12 +128,17 @@ pub helper game(id: PuzzleId) {
   fn show(next: Sheet) {
     seen = copy @sheet
     @saved.change(it => it.sheet.apply(seen, next))
-    if @advice is some(given) and not given.hint.still_applies(given.sheet, next) { @advice = none }
+    look_again()
   }
 
-  // Another tab has changed this puzzle. Undo would wipe out its work, and a hint may be stale.
+  // Another tab has saved this puzzle. If it changed the grid, Undo would wipe out its work.
   fn catch_up() {
-    @history.clear()
-    @advice = none
+    if @sheet != @last_seen { @history.clear() }
+    look_again()
+  }
+
+  fn look_again() {
+    @last_seen = @sheet
+    if @advice is some(given) and not given.hint.still_applies(given.sheet, @sheet) { @advice = none }
   }
 }

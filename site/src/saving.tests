@@ -115,3 +115,11 @@ test "a tab carries on as usual after any save that leaves the grid as it was" {
 
   expect mine.screen() == alone.screen()
 }
+
+test "a frozen tab's first note can be undone, if all that it missed was a hint" {
+  (frozen, other) = (open_tab("/"), open_tab("/", browser: "other"))
+  other.click("Give me a hint")
+  miss_writes(frozen, other)
+  note(frozen, "Axles v Bolts", ["Draw", "Undo"])
+  expect cell(frozen, 0, 1) == "?–?"
+}
