@@ -54,3 +54,11 @@ test "keys do nothing behind the help, or to a solved grid" with test_tabs {
   for key in ["5", "backspace", "h"] { tab.press(key) }
   expect cell(tab, 2, 3) == "won 4–0" and tab.is_visible("Full time")
 }
+
+test "Tab doesn't stop on a match that the keys won't write in" with test_tabs {
+  tab = open_tab("/")
+  tab.click("Axles v Bolts")
+  tab.press("tab")
+  expect not tab.is_focused("Axles v Cogs")
+  expect tab.is_focused("Axles won")
+}
