@@ -1,5 +1,7 @@
 import test_tabs { css, open_tab }
 import ./playing { cell, fill_in, first_answer }
+import ./rules/schedule { fixtures }
+import ./words/names { match_name }
 
 test "the arrows skip the diagonal and stop at the edge" with test_tabs {
   tab = open_tab("/")
@@ -61,4 +63,21 @@ test "Tab doesn't stop on a match that the keys won't write in" with test_tabs {
   tab.press("tab")
   expect not tab.is_focused("Axles v Cogs")
   expect tab.is_focused("Axles won")
+}
+
+// These move the focus, the pick or both.
+const moving_keys: List<Text> = ["tab", "shift+tab", "right", "down", "h"]
+
+test "a cell that has the focus is the one that the keys write in" with test_tabs {
+  set_time_limit(2m)
+  tab = open_tab("/?league=garage&number=1")
+  tab.click("Bolts v Axles")
+  for key in [each(moving_keys), each(moving_keys)] {
+    tab.press(key)
+    for pairing in fixtures(3).flat_map(it => [it, it.flipped()]) {
+      if tab.is_focused(match_name(pairing)) {
+        expect tab.texts(css("#editor-title")) == [match_name(pairing)]
+      }
+    }
+  }
 }
