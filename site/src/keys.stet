@@ -57,7 +57,7 @@ pub helper keyboard(game: game) {
       :goals(goals) => type_digit(goals, is_second_digit)
       :rule_out => game.toggle_ruling_out()
       :clear => game.clear_match()
-      :hint => game.take_hint()
+      :hint => take_hint()
       :undo => game.undo()
       :redo => game.redo()
     }
@@ -69,6 +69,12 @@ pub helper keyboard(game: game) {
   fn go_to(pairing: Pairing) {
     game.select(pairing)
     Window.focus("match-{pairing.team}-{pairing.rival}")
+  }
+
+  // A hint selects its match, so a focus that's in the grid has to follow.
+  fn take_hint() {
+    game.take_hint()
+    if Window.find(".cell", "id").any(((_, has_focus)) => has_focus) { go_to(game.selected) }
   }
 
   fn type_digit(goals: Goals, is_second: Bool) {

@@ -81,3 +81,19 @@ test "a cell that has the focus is the one that the keys write in" with test_tab
     }
   }
 }
+
+test "the arrows reach every cell of every league" {
+  count = TeamCount(each(3..=6))
+  var reached: List<Pairing> = [Pairing { team: 0, rival: 1 }]
+  var at = 0
+  while at < reached.size {
+    for (down, across) in [(-1, 0), (1, 0), (0, -1), (0, 1)] {
+      next = neighbor(reached[at], down, across, count)
+      if not reached.has(next) { reached.push(next) }
+    }
+
+    at += 1
+  }
+
+  expect reached.size == count * (count - 1)
+}

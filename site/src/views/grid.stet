@@ -45,6 +45,7 @@ pub view Grid(game: game) {
   </section>
 }
 
+// The keys write in the selected match, so Tab stops at no other. The arrows reach the rest.
 view Cell(game: game, pairing: Pairing) {
   live note = game.sheet.at(pairing).tightened()
 
@@ -56,6 +57,7 @@ view Cell(game: game, pairing: Pairing) {
     aria-label={match_name(pairing)}
     aria-description={describe(pairing, @note)}
     aria-pressed={game.selected == pairing}
+    tabindex={if game.selected == pairing { 0 } else { -1 }}
     on.click={game.select(pairing)}
   >
     <span class="outcome">{outcome_label(@note)}</span>
