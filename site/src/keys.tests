@@ -97,3 +97,12 @@ test "the arrows reach every cell of every league" {
 
   expect reached.size == count * (count - 1)
 }
+
+test "a right click ends a score that's half typed" with test_tabs {
+  tab = open_tab("/")
+  tab.press("3")
+  tab.right_click("Draw")
+  tab.press("2")
+  tab.press("1")
+  expect cell(tab, 0, 1) == "won 2–1"
+}
