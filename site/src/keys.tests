@@ -106,3 +106,24 @@ test "a right click ends a score that's half typed" with test_tabs {
   tab.press("1")
   expect cell(tab, 0, 1) == "won 2–1"
 }
+
+type Interruption = click(Text) | right_click(Text) | key(Text)
+
+const interruptions: List<Interruption> = [
+  :click("Axles v Bolts"), :click("Draw"), :click("Rule out"), :click("Undo"),
+  :right_click("Draw"), :right_click("Axles scored 0"), :right_click("Bolts scored 0"),
+  :key("w"), :key("x"), :key("left"), :key("backspace"), :key("ctrl+z"),
+]
+
+test "after anything else that's done to a match, two digits are a whole score" with test_tabs {
+  tab = open_tab("/")
+  tab.press("3")
+  match each(interruptions) {
+    :click(target) => tab.click(target)
+    :right_click(target) => tab.right_click(target)
+    :key(key) => tab.press(key)
+  }
+
+  for key in ["2", "1"] { tab.press(key) }
+  expect cell(tab, 0, 1) == "won 2–1"
+}
