@@ -34,7 +34,12 @@ view PuzzlePage(id: PuzzleId) {
   live current = game(id)
   live keys = keyboard(@current)
 
-  <div role="presentation" on.keydown={@keys.press(event)} on.click={@keys.interrupt()}>
+  <div
+    role="presentation"
+    on.keydown={@keys.press(event)}
+    on.click={@keys.interrupt()}
+    on.contextmenu={@keys.interrupt()}
+  >
     <Masthead id={id}/>
     <Pitch game={@current}/>
     <main class="desk">

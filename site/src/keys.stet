@@ -63,7 +63,7 @@ pub helper keyboard(game: game) {
     }
   }
 
-  // Any click ends a score that's half typed.
+  // A click of either button ends a score that's half typed.
   pub fn interrupt() { @half_typed = none }
 
   fn go_to(pairing: Pairing) {
