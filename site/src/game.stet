@@ -139,6 +139,8 @@ pub helper game(id: PuzzleId) {
 
   fn look_again() {
     @last_seen = @sheet
-    if @advice is some(given) and not given.hint.still_applies(given.sheet, @sheet) { @advice = none }
+    if @advice is some(given) and not given.hint.still_applies(given.sheet, @sheet) {
+      @advice = none
+    }
   }
 }

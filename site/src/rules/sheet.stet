@@ -63,11 +63,12 @@ pub fn Sheet.set(edit self, pairing: Pairing, note: Note) {
 // that has been written in since is left alone.
 pub fn Sheet.apply(edit self, seen: Sheet, changed: Sheet) {
   claim every pairing: Pairing {
-    @at(pairing) == if (old self).at(pairing) == seen.at(pairing) {
-      changed.at(pairing)
-    } else {
-      (old self).at(pairing)
-    }
+    @at(pairing)
+      == if (old self).at(pairing) == seen.at(pairing) {
+        changed.at(pairing)
+      } else {
+        (old self).at(pairing)
+      }
   }
 
   for slot in 0..max_matches {
