@@ -29,6 +29,15 @@ pub fn Hint.still_applies(self, given: Sheet, now: Sheet) -> Bool {
     }
   }
 
+  // So is what it says of its own match.
+  claim if result and self is :step(step) { now.at(step.pairing).is_within(given.at(step.pairing)) }
+
+  // A note that the player has put right is no longer called a mistake, or offered to be cleared.
+  claim if result and self is :mistake(pairing) { now.at(pairing) == given.at(pairing) }
+
+  // A hint doesn't go away while the grid stays as it was.
+  claim if given == now and (if self is :step(step) { step.narrows(given) }) { result }
+
   :step(step) = self else return given == now
   note = now.at(step.pairing)
   var rest = copy now

@@ -129,3 +129,19 @@ test "what the referee says on the page is true, and is what gets written in" {
     }
   }
 }
+
+test "a note that has been put right is no longer called a mistake" {
+  tab = open_tab("/")
+  note(tab, "Axles v Diodes", ["Draw", "Give me a hint"])
+  expect tab.is_visible("Clear that match")
+  tab.click("Diodes won")
+  expect tab.is_visible("Give me a hint")
+}
+
+test "a hint goes when the note that it builds on is rubbed out" {
+  tab = open_tab("/")
+  note(tab, "Cogs v Axles", ["Cogs scored 3", "Give me a hint", "Explain"])
+  expect advice(tab).has("The grid shows that the Cogs scored 3.")
+  tab.click("Clear")
+  expect tab.is_visible("Give me a hint")
+}
