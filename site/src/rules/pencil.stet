@@ -25,7 +25,8 @@ pub fn open_marks(note: Note, row: Row) -> List<Mark> { row.marks().filter(mark 
 // Whether it's the only mark that's left in its row.
 pub fn is_chosen(note: Note, mark: Mark) -> Bool { open_marks(note, row_of(mark)) == [mark] }
 
-// The latest choice always stands, and whatever it contradicts is rubbed out.
+// The latest choice always stands. Goals that clash with the note rub out its outcome, and an
+// outcome that clashes rubs out both sides' goals.
 pub fn choose(note: Note, mark: Mark) -> Note {
   claim every score: Score {
     if result.allows(score) { mark.fits(score) }
@@ -36,6 +37,17 @@ pub fn choose(note: Note, mark: Mark) -> Note {
   }
 
   claim if note.is_possible() { result.is_possible() }
+
+  // Nothing is rubbed out by a mark that fits the note.
+  spec does_fit = any score: Score { note.allows(score) and mark.fits(score) }
+  claim if does_fit { result.is_within(note) }
+
+  // One side's goals never rub out the other's.
+  claim every other: Mark {
+    if mark is not :outcome(_) and other is not :outcome(_) and row_of(other) != row_of(mark) {
+      result.has(other) == note.has(other)
+    }
+  }
 
   chosen = with_row(note, row_of(mark), mark)
   if chosen.is_possible() { return chosen }
