@@ -18,11 +18,11 @@ pub fn Evidence.fits(self, results: Results) -> Bool {
     and @commentary.all(fact => fact.holds(results, @team_count))
 }
 
-// Each entry has a cell in the table, and the commentary only names teams that played.
+// Each entry has a cell in the table, and each line of commentary has a meaning in this league.
 pub spec fn Evidence.is_printable(self) -> Bool {
   (every fact in @entries {
     fact.scope is :team(team) and team < @team_count and columns.has(fact.stat)
-  }) and every fact in @commentary { fact.scope.is_in(@team_count) }
+  }) and every fact in @commentary { fact.can_be_said(@team_count) }
 }
 
 pub spec fn Evidence.has_every_column(self) -> Bool {

@@ -30,6 +30,12 @@ pub spec fn Scope.is_in(self, count: TeamCount) -> Bool {
   }
 }
 
+// It names only teams that played. Unless it's about one team, it doesn't depend on whose side a
+// match is seen from, as a count of wins or clean sheets would.
+pub spec fn Fact.can_be_said(self, count: TeamCount) -> Bool {
+  @scope.is_in(count) and (@scope is :team(_) or @stat.is_same_for_both_teams())
+}
+
 pub fn total_of(results: Results, count: TeamCount, scope: Scope, stat: Stat) -> Int {
   scope.matches(count).sum(pairing => stat.of(results.at(pairing)))
 }

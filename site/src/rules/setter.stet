@@ -78,7 +78,7 @@ fn report_on(results: Results, league: League, edit rng: Rng) -> (Evidence, Shee
   var sheet = deduce_all(evidence, Sheet.blank())
   var remarks = possible_remarks(results, count, edit rng)
   while evidence.commentary.size < league.max_comments {
-    invariant every remark in remarks { remark.scope.is_in(count) }
+    invariant every remark in remarks { remark.can_be_said(count) }
 
     at = remarks.find_where(remark => is_news(remark, sheet, count)) else break
     evidence.commentary.push(remarks.remove(at))
@@ -112,7 +112,7 @@ fn is_news(remark: Fact, sheet: Sheet, count: TeamCount) -> Bool {
 
 // True things that the commentator could say, with those that give least away first.
 fn possible_remarks(results: Results, count: TeamCount, edit rng: Rng) -> List<Fact> {
-  claim every remark in result { remark.scope.is_in(count) }
+  claim every remark in result { remark.can_be_said(count) }
 
   var broad = league_topics(results, count).map(stat => measure(results, count, :league, stat))
   for team in teams(count) {
@@ -130,6 +130,8 @@ fn possible_remarks(results: Results, count: TeamCount, edit rng: Rng) -> List<F
 }
 
 fn league_topics(results: Results, count: TeamCount) -> List<Stat> {
+  claim every topic in result { topic.is_same_for_both_teams() }
+
   var topics: List<Stat> = [
     :scoreless, :both_scored, :drawn, :goals, :won_by(1), :won_by(2), :won_by(3),
   ]

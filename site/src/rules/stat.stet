@@ -39,6 +39,14 @@ pub fn Stat.of(self, score: Score) -> Amount {
   }
 }
 
+pub spec fn Stat.is_same_for_both_teams(self) -> Bool {
+  claim if result {
+    every score: Score { @of(score) == @of(score.flipped()) }
+  }
+
+  self is :drawn | :goals | :scoreless | :both_scored | :won_by(_) | :ended(_)
+}
+
 fn one_if(is_so: Bool) -> Amount {
   if is_so { 1 } else { 0 }
 }
