@@ -1,6 +1,6 @@
 // What's saved, and what happens when a puzzle is open in two tabs.
 import json { Json }
-import test_tabs { BrowserTab, open_tab }
+import test_tabs { BrowserTab, open_blank_tab, open_tab }
 import ./playing { cell, note }
 import ./rules/schedule { fixtures }
 import ./rules/sheet { Sheet }
@@ -122,4 +122,22 @@ test "a frozen tab's first note can be undone, if all that it missed was a hint"
   miss_writes(frozen, other)
   note(frozen, "Axles v Bolts", ["Draw", "Undo"])
   expect cell(frozen, 0, 1) == "?–?"
+}
+
+// No claim says which match a saved note belongs to, or from whose side it's seen.
+test "a grid that an earlier release saved keeps its matches, sides and goals" {
+  var notes = List<Text>.filled(
+    15,
+    `{"can_win":true,"can_draw":true,"can_lose":true,"scored":63,"conceded":63}`,
+  )
+  notes[0] = `{"can_win":false,"can_draw":false,"can_lose":true,"scored":63,"conceded":63}`
+  notes[2] = `{"can_win":true,"can_draw":true,"can_lose":true,"scored":8,"conceded":2}`
+  notes[3] = `{"can_win":true,"can_draw":true,"can_lose":false,"scored":63,"conceded":63}`
+  notes[13] = `{"can_win":false,"can_draw":true,"can_lose":false,"scored":6,"conceded":63}`
+  saved = `{"sheet":{"notes":[` + notes.join(",") + `]},"hints_taken":2}`
+  tab = open_blank_tab()
+  tab.store(:local, "robot-league.world.7", saved)
+  tab.visit("/?league=world&number=7")
+  expect [cell(tab, 0, 1), cell(tab, 1, 2), cell(tab, 0, 3), cell(tab, 3, 5), cell(tab, 0, 2)]
+    == ["lost ?–?", "won 3–1", "no loss ?–?", "drew 1/2–1/2", "?–?"]
 }
