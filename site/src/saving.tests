@@ -141,3 +141,14 @@ test "a grid that an earlier release saved keeps its matches, sides and goals" {
   expect [cell(tab, 0, 1), cell(tab, 1, 2), cell(tab, 0, 3), cell(tab, 3, 5), cell(tab, 0, 2)]
     == ["lost ?–?", "won 3–1", "no loss ?–?", "drew 1/2–1/2", "?–?"]
 }
+
+test "notes that couldn't be saved aren't taken for another tab's, and are saved once they can be" {
+  tab = open_tab("/")
+  note(tab, "Cogs v Diodes", ["Cogs won"])
+  tab.set_storage_full(true)
+  note(tab, "Cogs v Diodes", ["Cogs scored 4", "Diodes scored 1", "Undo"])
+  tab.set_storage_full(false)
+  note(tab, "Axles v Bolts", ["Draw"])
+  tab.reload()
+  expect cell(tab, 2, 3) == "won 4–≤3" and cell(tab, 0, 1) == "drew ?–?"
+}
