@@ -11,6 +11,21 @@ score of every match.
 
 It's written in Stet, whose pages are experimental. It has only been tried in Chromium.
 
+## Open questions
+
+The brief doesn't settle these, so they stay as they are until its owner says otherwise.
+
+- **Should a digit cross off goals while Rule out is on?** It chooses them, though W, D and L cross
+  off. So X and then 0 notes that the team scored 0, over any crossings in that row.
+- **Should an outcome that clashes with one side's goals keep the other's?** It rubs out both, so
+  "Axles won" on 0–2 gives "won ?–?". The alternative is "won 3+–2". A hint that clashes likewise
+  replaces all that you've added to its match since you asked. Undo brings either back.
+- **Should Start again ask first?** It can be undone, but only until you reload, open another puzzle
+  or change the grid in another tab. It also keeps the count of hints.
+- **Should a key that's held down repeat?** It does, so holding H plays hints until full time.
+- **Should a cell show a gap in the goals that are left?** With three or more left it shows only the
+  ends, so crossing off just 2 leaves "?". The buttons below the grid show every crossing.
+
 ## How to play
 
 Pick a match in the grid, and note as much as you know: who won, or one side's goals. **Rule out**,
@@ -19,7 +34,12 @@ and each clue gets a tick once it's certain, or a cross once it can't hold. The 
 in three stages: where to look, why, and the note itself. **How to play** lists the keys.
 
 There are leagues of three to six teams, each with numbered puzzles. A puzzle's address gives a
-friend the same one, and your notes are saved in the browser.
+friend the same one, and your notes are saved in the browser. If it won't save them, the page says
+so, and they last only while that puzzle is open.
+
+Tabs with the same puzzle share one grid, and a change to it in one empties Undo in the others. A
+tab that was asleep catches up at its next change, which is dropped for any match that has been
+written in meanwhile.
 
 ## The rules
 
@@ -53,8 +73,11 @@ don't rule out a panic. No proof covers the words or the page, or what the page 
 - The schedule has each pair of teams exactly once.
 - A match's two cells hold the same note, seen from opposite sides. Writing in one match changes no
   other, and no match is ever left without a possible score.
-- A mark that you choose always stands, and keeps every score of yours that fits it. A hint that's
-  written in keeps what you had noted, unless the two clash.
+- A mark that you choose always stands, and keeps every score of yours that fits it. If any does, it
+  lets no other score back in. One side's goals never rub out the other's.
+- A hint that's written in lets no score that you had ruled out back in, unless the two clash.
+- A change that's made from an out-of-date grid leaves alone each match that has changed since, and
+  takes effect in the rest.
 - A puzzle counts as solved exactly when every cell allows the answer's score and no other.
 - A clue is ticked exactly when it's true however the grid is finished, and crossed exactly when no
   way of finishing makes it true. A full grid that isn't the answer has a clue to cross.
@@ -74,7 +97,8 @@ don't rule out a panic. No proof covers the words or the page, or what the page 
   puzzle, and again before each erasure.
 - No other set of scores fits a puzzle's clues.
 - A puzzle has its league's number of teams, and keeps to the league's limit on commentary. Each
-  entry belongs to a cell of the table, and something survives in every column.
+  entry belongs to a cell of the table, and something survives in every column. The commentary names
+  only teams that played, and a count that isn't one team's is the same from either side of a match.
 
 **Deductions and hints**
 
@@ -87,12 +111,16 @@ don't rule out a panic. No proof covers the words or the page, or what the page 
 - From any grid, with any partial notes, there's a hint until the puzzle is solved.
 - A hint never leads away from the answer. It calls a note a mistake only if it is one, and offers
   a step only if the grid has no mistakes when you ask.
+- A mistake is pointed out only while that note is unchanged. A step is kept only while it has
+  something to add, no other match has changed, and no score has been let back into its own.
 - The walkthrough is an unbroken chain of such deductions, from an empty grid to the answer.
 
 ## What's only tested
 
 - That the setter finishes, that it erases anything, and that it writes at least two lines of
   commentary. It retries at random, and a six-team puzzle takes about a tenth of a second on average.
+  A run by hand set every three-team and four-team puzzle, the first 50,000 with five teams and the
+  first 20,000 with six. None hung, panicked, kept its whole table or had fewer than two lines.
 - That a league and a number keep their puzzle. Twenty of each league are pinned, with their scores,
   entries and commentary.
 - What each stat counts, such as a win or a clean sheet. The proofs take those definitions as given,
@@ -103,8 +131,12 @@ don't rule out a panic. No proof covers the words or the page, or what the page 
     explanation against the clues and the grid, and that the conclusion follows.
   - Grammar, the small print and the help's rules are compared with text that was written by hand.
 - Which clues a hint marks, and that it picks an easy step.
-- All of the page itself: what it draws, the keys, undo, addresses, saving, two tabs at once, and
-  narrow screens. In each league, the clues and the referee's words are read back from the page.
+- All of the page itself: what it draws, the keys, the focus, undo, addresses, saving and narrow
+  screens. In each league, the clues and the referee's words are read back from the page.
+- That two tabs keep each other's notes. Each kind of press is tried in a tab that has missed
+  another's saves. Browsers have no lock on their storage, so one of two saves within a few
+  milliseconds can still be lost.
+- That a saved grid keeps its meaning. One is pinned in saving.tests.
 
 As a second opinion on the proofs, a test tries all 46,656 three-team tournaments against a few
 puzzles, and finds only the answer. Another follows hints to the end from partial notes.
