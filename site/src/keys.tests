@@ -1,4 +1,4 @@
-import test_tabs { css, open_tab }
+import test_tabs { BrowserTab, css, open_tab }
 import ./playing { cell, fill_in, first_answer }
 import ./rules/schedule { fixtures }
 import ./words/names { match_name }
@@ -126,4 +126,29 @@ test "after anything else that's done to a match, two digits are a whole score" 
 
   for key in ["2", "1"] { tab.press(key) }
   expect cell(tab, 0, 1) == "won 2–1"
+}
+
+fn press_all(tab: BrowserTab, keys: [Str]) {
+  for key in keys { tab.press(key) }
+}
+
+test "with Rule out on, a digit crosses off goals, or brings them back" with test_tabs {
+  tab = open_tab("/")
+  press_all(tab, ["x", "0", "5"])
+  expect cell(tab, 0, 1) == "1..4–?"
+  expect tab.texts(css(".crossed")) == ["0", "5"]
+  tab.press("5")
+  expect cell(tab, 0, 1) == "1+–?"
+  tab.click("Undo")
+  expect cell(tab, 0, 1) == "1..4–?"
+}
+
+test "a digit that rules out doesn't begin a score, or cross off the last one" with test_tabs {
+  tab = open_tab("/")
+  press_all(tab, ["x", "3", "x", "2", "1"])
+  expect cell(tab, 0, 1) == "won 2–1"
+  press_all(tab, ["x", "2"])
+  expect cell(tab, 0, 1) == "won 2–1"
+  tab.press("1")
+  expect cell(tab, 0, 1) == "no loss 1/2–1"
 }
