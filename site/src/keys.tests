@@ -152,3 +152,27 @@ test "a digit that rules out doesn't begin a score, or cross off the last one" w
   tab.press("1")
   expect cell(tab, 0, 1) == "no loss 1/2–1"
 }
+
+// Each key that stands for a button of Cogs v Bolts.
+const mark_keys: List<(Text, Text)> = [("w", "Cogs won"), ("d", "Draw"), ("l", "Bolts won")]
+  + all_goals.map(goals => ("{goals}", "Cogs scored {goals}"))
+
+// Every mark is pressed twice, so that it's both crossed off and brought back where it can be.
+test "with Rule out on, every key does just what its button does" with test_tabs {
+  set_time_limit(2m)
+  opening: List<Text> = each([], ["3"], ["2", "1"], ["w"], ["d", "0"])
+  (typed, clicked) = (open_tab("/"), open_tab("/", browser: "other"))
+  for tab in [typed, clicked] {
+    tab.click("Cogs v Bolts")
+    press_all(tab, opening + ["x"])
+  }
+
+  for (key, button) in mark_keys + mark_keys.reversed() {
+    typed.press(key)
+    clicked.click(button)
+    expect cell(typed, 2, 1) == cell(clicked, 2, 1)
+    expect typed.texts(css(".crossed")) == clicked.texts(css(".crossed"))
+    expect typed.stored(:local, "robot-league.county.1")
+      == clicked.stored(:local, "robot-league.county.1")
+  }
+}
