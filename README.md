@@ -15,8 +15,6 @@ It's written in Stet, whose pages are experimental. It has only been tried in Ch
 
 The brief doesn't settle these, so they stay as they are until its owner says otherwise.
 
-- **Should a digit cross off goals while Rule out is on?** It chooses them, though W, D and L cross
-  off. So X and then 0 notes that the team scored 0, over any crossings in that row.
 - **Should an outcome that clashes with one side's goals keep the other's?** It rubs out both, so
   "Axles won" on 0–2 gives "won ?–?". The alternative is "won 3+–2". A hint that clashes likewise
   replaces all that you've added to its match since you asked. Undo brings either back.
@@ -62,6 +60,12 @@ Decided here, where the brief is silent:
   subtracts the least and the most that the other matches can account for, and keeps the scores of
   one match that fit what's left. The total is either given, or worked out from a team's points,
   its goal difference, or the balance of the two columns of goals. There's no trial and error.
+
+Decided by the owner:
+
+- With Rule out on, a digit does what that number's button for the row's team does: it crosses the
+  number off, brings it back, or does nothing if no score would be left. It's never part of a typed
+  score. The other team's goals are reached from the match's other cell.
 
 ## What's proved
 

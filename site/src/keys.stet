@@ -54,6 +54,7 @@ pub helper keyboard(game: game) {
     match move {
       :step(down, across) => go_to(neighbor(game.selected, down, across, game.team_count))
       :outcome(outcome) => game.press(:outcome(outcome))
+      :goals(goals) if game.is_ruling_out => game.press(:scored(goals))
       :goals(goals) => type_digit(goals, is_second_digit)
       :rule_out => game.toggle_ruling_out()
       :clear => game.clear_match()

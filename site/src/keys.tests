@@ -118,10 +118,16 @@ const interruptions: List<Interruption> = [
 test "after anything else that's done to a match, two digits are a whole score" with test_tabs {
   tab = open_tab("/")
   tab.press("3")
-  match each(interruptions) {
-    :click(target) => tab.click(target)
-    :right_click(target) => tab.right_click(target)
-    :key(key) => tab.press(key)
+  interruption = each(interruptions)
+
+  // Digits only type a score once Rule out is off again.
+  times = if interruption is :click("Rule out") | :key("x") { 2 } else { 1 }
+  for _ in 0..times {
+    match interruption {
+      :click(target) => tab.click(target)
+      :right_click(target) => tab.right_click(target)
+      :key(key) => tab.press(key)
+    }
   }
 
   for key in ["2", "1"] { tab.press(key) }
@@ -151,6 +157,19 @@ test "a digit that rules out doesn't begin a score, or cross off the last one" w
   expect cell(tab, 0, 1) == "won 2–1"
   tab.press("1")
   expect cell(tab, 0, 1) == "no loss 1/2–1"
+}
+
+test "a digit that rules out doesn't end a score that was half typed" with test_tabs {
+  tab = open_tab("/")
+  press_all(tab, ["3", "x", "1"])
+  expect cell(tab, 0, 1) == "1/3–?"
+}
+
+test "the help says what a digit does under Rule out" with test_tabs {
+  tab = open_tab("/")
+  tab.click("How to play")
+  expect tab.texts(css(".help > p")).last()
+    == "The arrows move round the grid, and two digits type a score. While Rule out is on, each digit crosses off that many goals for the row's team, or brings them back. For the other team's goals, pick the match's other cell."
 }
 
 // Each key that stands for a button of Cogs v Bolts.

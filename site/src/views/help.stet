@@ -40,7 +40,11 @@ pub view Help() {
         "A clue gets a tick once your grid is sure to meet it, and a cross as soon as it can't."
       </p>
       <h3>"Keys"</h3>
-      <p>"The arrows move round the grid, and two digits type a score."</p>
+      <p>
+        "The arrows move round the grid, and two digits type a score. While "
+        <b>"Rule out"</b>
+        " is on, each digit crosses off that many goals for the row's team, or brings them back. For the other team's goals, pick the match's other cell."
+      </p>
       <shortcuts.Sheet commands={listed_commands}/>
     </dialog.Dialog>
   }
