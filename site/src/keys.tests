@@ -1,5 +1,5 @@
 import test_tabs { BrowserTab, css, open_tab }
-import ./playing { cell, fill_in, first_answer }
+import ./playing { cell, fill_in, first_answer, hold }
 import ./rules/schedule { fixtures }
 import ./words/names { match_name }
 
@@ -194,4 +194,39 @@ test "with Rule out on, every key does just what its button does" with test_tabs
     expect typed.stored(:local, "robot-league.county.1")
       == clicked.stored(:local, "robot-league.county.1")
   }
+}
+
+test "holding H gives the first stage of one hint" with test_tabs {
+  tab = open_tab("/")
+  hold(tab, "h", 60)
+  expect tab.is_visible("Explain") and tab.is_disabled("Start again")
+  fill_in(tab, first_answer)
+  expect tab.has_text(css(".full-time"), "with one hint,")
+}
+
+test "holding Enter on the referee's button gives the first stage of one hint" with test_tabs {
+  tab = open_tab("/")
+  tab.focus("Give me a hint")
+  hold(tab, "enter", 60)
+  expect tab.is_visible("Explain") and tab.is_disabled("Start again")
+}
+
+test "a digit that's held is the first half of a score" with test_tabs {
+  tab = open_tab("/")
+  hold(tab, "3", each(1, 60))
+  expect cell(tab, 0, 1) == "3–?"
+  tab.press("1")
+  expect cell(tab, 0, 1) == "won 3–1"
+}
+
+test "holding W doesn't take its own choice back" with test_tabs {
+  tab = open_tab("/")
+  hold(tab, "w", each(1, 60))
+  expect cell(tab, 0, 1) == "won ?–?"
+}
+
+test "holding an arrow goes on to the edge" with test_tabs {
+  tab = open_tab("/")
+  hold(tab, "right", 60)
+  expect tab.texts(css("#editor-title")) == ["Axles v Diodes"]
 }

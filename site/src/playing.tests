@@ -7,6 +7,14 @@ pub fn note(tab: BrowserTab, match_name: Str, buttons: [Str]) {
   for button in buttons { tab.click(button) }
 }
 
+// Keeps a key down until it has repeated this many times.
+pub fn hold(tab: BrowserTab, key: Str, repeats: Int) {
+  tab.key_down(key)
+  for _ in 0..repeats { tab.key_repeat(key) }
+
+  tab.key_up(key)
+}
+
 // What the grid shows in one team's row and another's column.
 pub fn cell(tab: BrowserTab, team: Int, rival: Int) -> Text {
   tab.texts(css("#match-{team}-{rival} > span")).join(" ").trim()
