@@ -230,3 +230,36 @@ test "holding an arrow goes on to the edge" with test_tabs {
   hold(tab, "right", 60)
   expect tab.texts(css("#editor-title")) == ["Axles v Diodes"]
 }
+
+const repeating_keys: List<Text> = ["up", "down", "left", "right", "ctrl+z", "ctrl+shift+z"]
+
+// The opening leaves two steps to undo, two to redo, and room for an arrow to move twice.
+test "every key that's held acts once, except that the arrows, Undo and Redo repeat"
+    with test_tabs {
+  set_time_limit(2m)
+  key = each(all_commands.map(it => it.keys.replace("mod", "ctrl")))
+  (held, pressed) = (open_tab("/?league=national"), open_tab("/?league=national", browser: "other"))
+  for tab in [held, pressed] {
+    tab.click(if key == "up" or key == "left" { "Engines v Diodes" } else { "Axles v Bolts" })
+    press_all(tab, ["2", "1", "4", "0", "ctrl+z", "ctrl+z"])
+  }
+
+  hold(held, key, 1)
+  press_all(pressed, if repeating_keys.has(key) { [key, key] } else { [key] })
+  expect held.screen() == pressed.screen()
+
+  // These show up a score that's half typed in just one tab, or an extra step to undo.
+  for next in ["5", "ctrl+z", "ctrl+z"] {
+    for tab in [held, pressed] { tab.press(next) }
+
+    expect held.screen() == pressed.screen()
+  }
+}
+
+test "a key that stands for a right click crosses off once, however long it's held" with test_tabs {
+  set_time_limit(2m)
+  tab = open_tab("/")
+  tab.focus("Draw")
+  hold(tab, each("ContextMenu", "shift+f10"), 1)
+  expect cell(tab, 0, 1) == "no draw ?–?"
+}

@@ -7,12 +7,12 @@ pub fn note(tab: BrowserTab, match_name: Str, buttons: [Str]) {
   for button in buttons { tab.click(button) }
 }
 
-// Keeps a key down until it has repeated this many times.
-pub fn hold(tab: BrowserTab, key: Str, repeats: Int) {
-  tab.key_down(key)
-  for _ in 0..repeats { tab.key_repeat(key) }
-
-  tab.key_up(key)
+// Keeps a key such as "h" or "ctrl+z" down until it has repeated this many times.
+pub fn hold(tab: BrowserTab, chord: Str, repeats: Int) {
+  keys = chord.split('+').list()
+  for key in keys { tab.key_down(key) }
+  for _ in 0..repeats { tab.key_repeat(keys[keys.size - 1]) }
+  for key in keys.reversed() { tab.key_up(key) }
 }
 
 // What the grid shows in one team's row and another's column.
