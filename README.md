@@ -20,7 +20,6 @@ The brief doesn't settle these, so they stay as they are until its owner says ot
   replaces all that you've added to its match since you asked. Undo brings either back.
 - **Should Start again ask first?** It can be undone, but only until you reload, open another puzzle
   or change the grid in another tab. It also keeps the count of hints.
-- **Should a key that's held down repeat?** It does, so holding H plays hints until full time.
 - **Should a cell show a gap in the goals that are left?** With three or more left it shows only the
   ends, so crossing off just 2 leaves "?". The buttons below the grid show every crossing.
 
@@ -66,6 +65,7 @@ Decided by the owner:
 - With Rule out on, a digit does what that number's button for the row's team does: it crosses the
   number off, brings it back, or does nothing if no score would be left. It's never part of a typed
   score. The other team's goals are reached from the match's other cell.
+- A key that's held down acts once. Of the game's keys, only the arrows, Undo and Redo repeat.
 
 ## What's proved
 

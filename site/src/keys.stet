@@ -49,7 +49,10 @@ pub helper keyboard(game: game) {
   var half_typed: Pairing? = none
 
   pub fn press(event: KeyEvent) {
+    // The browser would send a right click for each repeat of the Menu key or Shift+F10.
+    if event.repeat and event.key is "ContextMenu" | "F10" { event.prevent_default() }
     move = @listener.press(event, all_commands) else return
+    if event.repeat and move is not :step(_, _) | :undo | :redo { return }
     is_second_digit = @half_typed.take() == game.selected
     match move {
       :step(down, across) => go_to(neighbor(game.selected, down, across, game.team_count))

@@ -238,9 +238,9 @@ test "every key that's held acts once, except that the arrows, Undo and Redo rep
     with test_tabs {
   set_time_limit(2m)
   key = each(all_commands.map(it => it.keys.replace("mod", "ctrl")))
-  (held, pressed) = (open_tab("/?league=national"), open_tab("/?league=national", browser: "other"))
+  (held, pressed) = (open_tab("/"), open_tab("/", browser: "other"))
   for tab in [held, pressed] {
-    tab.click(if key == "up" or key == "left" { "Engines v Diodes" } else { "Axles v Bolts" })
+    tab.click(if key == "up" or key == "left" { "Diodes v Cogs" } else { "Axles v Bolts" })
     press_all(tab, ["2", "1", "4", "0", "ctrl+z", "ctrl+z"])
   }
 
