@@ -1,0 +1,30 @@
+import test_tabs { css, open_tab }
+import ../playing { cell, note }
+
+test "both cells of a match show a gap in the goals that are left" with test_tabs {
+  tab = open_tab("/")
+  for goals in [1, 4, 5] { tab.right_click("Axles scored {goals}") }
+
+  expect cell(tab, 0, 1) == "0/2/3–?" and cell(tab, 1, 0) == "?–0/2/3"
+  tab.right_click("Axles scored 1")
+  expect cell(tab, 0, 1) == "≤3–?"
+}
+
+test "a number that's crossed off in a draw goes from both sides" with test_tabs {
+  tab = open_tab("/")
+  note(tab, "Axles v Bolts", ["Draw", "Rule out", "Axles scored 1"])
+  expect cell(tab, 0, 1) == "drew 0/2/3/4/5–0/2/3/4/5"
+}
+
+test "a hint that only crosses off a number in the middle changes the grid" with test_tabs {
+  set_time_limit(2m)
+  tab = open_tab("/?league=national&number=15")
+  for _ in 0..22 * 3 { tab.press("h") }
+
+  for _ in 23..=24 {
+    before = tab.texts(css(".cell"))
+    for stage in ["Give me a hint", "Explain", "Write it in"] { tab.click(stage) }
+
+    expect tab.texts(css(".cell")) != before
+  }
+}
