@@ -34,6 +34,16 @@ pub fn sample_results() -> Results {
   results
 }
 
+// All that a player can write about a match, which is any set of crossings-out that leaves a score.
+pub fn all_notes() -> List<Note> {
+  var notes: List<Note> = [Note.blank()]
+  for mark in Row.all.flat_map(row => row.marks()) {
+    notes.append(notes.map(note => toggle(note, mark)).filter(note => note.is_possible()))
+  }
+
+  notes
+}
+
 // A grid as a player might leave it, with no mistakes. Some marks are chosen and others are crossed
 // off, from either side of a match. The seed also decides how far they've got.
 pub fn half_done(puzzle: Puzzle, seed: Int) -> Sheet {

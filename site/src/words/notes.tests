@@ -1,5 +1,5 @@
 import ../rules/pencil { choose, toggle }
-import ../rules/samples { pair, score }
+import ../rules/samples { all_notes, pair, score }
 import ./reader { read_goals, read_note }
 
 test "a note is described from the side that it's read from" {
@@ -24,16 +24,6 @@ test "a cell shows the range of goals that's left" {
 }
 
 fn label_for(goals: [Goals]) -> Text { goals_label(Note.around(goals.map(it => score(it, 0)))) }
-
-// All that a player can write about a match, which is any set of crossings-out that leaves a score.
-fn all_notes() -> List<Note> {
-  var notes: List<Note> = [Note.blank()]
-  for mark in Row.all.flat_map(row => row.marks()) {
-    notes.append(notes.map(note => toggle(note, mark)).filter(note => note.is_possible()))
-  }
-
-  notes
-}
 
 test "every note's description allows just the scores that the note does" {
   set_time_limit(2m)

@@ -3,7 +3,7 @@
 import ../rules/fact { Fact, Scope }
 import ../rules/samples { pair, score }
 import ../rules/schedule { Pairing, Team }
-import ../rules/score as scores { Goals, Score, all_goals, all_scores }
+import ../rules/score as scores { Goals, Outcome, Score, all_goals, all_scores }
 import ../rules/stat { Stat }
 
 // What fills each _ of the pattern, if the text has that form.
@@ -181,6 +181,18 @@ fn read_deed(deed: Str) -> List<Score> {
   some([amount]) = gaps(deed, "scored _") else panic("not a deed: {deed}")
   goals = read_goals(amount)
   all_scores.filter(it => goals.has(it.scored))
+}
+
+// Reads the word at the top of a cell of the grid.
+pub table read_outcomes(word: Str) -> List<Outcome> {
+  "won"     => [:win]
+  "drew"    => [:draw]
+  "lost"    => [:loss]
+  "no loss" => [:win, :draw]
+  "no draw" => [:win, :loss]
+  "no win"  => [:draw, :loss]
+  ""        => [:win, :draw, :loss]
+  else      => panic("not an outcome: {word}")
 }
 
 // Reads a number of goals from a sentence, or from a cell of the grid.
