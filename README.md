@@ -20,8 +20,6 @@ The brief doesn't settle these, so they stay as they are until its owner says ot
   replaces all that you've added to its match since you asked. Undo brings either back.
 - **Should Start again ask first?** It can be undone, but only until you reload, open another puzzle
   or change the grid in another tab. It also keeps the count of hints.
-- **Should a cell show a gap in the goals that are left?** With three or more left it shows only the
-  ends, so crossing off just 2 leaves "?". The buttons below the grid show every crossing.
 
 ## How to play
 
@@ -66,6 +64,9 @@ Decided by the owner:
   number off, brings it back, or does nothing if no score would be left. It's never part of a typed
   score. The other team's goals are reached from the match's other cell.
 - A key that's held down acts once. Of the game's keys, only the arrows, Undo and Redo repeat.
+- A cell shows exactly which outcomes are left, and which goals for each side. Three or more numbers
+  with no gap are a range, as in 2+, ≤3 or 1..4. Any others are listed with slashes, as in 0/2 or
+  0/1/3/4. "?" means that no more is known than the outcome implies.
 
 ## What's proved
 

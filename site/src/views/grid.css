@@ -81,6 +81,11 @@ tbody th { font-size: 0.85rem }
   text-transform: uppercase;
 }
 
+/* "NO DRAW" is wider than the narrowest cells. */
+@container (width < 3.25rem) {
+  .outcome { text-transform: none }
+}
+
 .score {
   color: #ffffffc0;
   font-size: var(--score-size);
@@ -88,6 +93,28 @@ tbody th { font-size: 0.85rem }
 
 .score :global(span) { margin-inline: 0.08em; color: white; font-weight: 700 }
 .score :global(.unsure) { color: #ffffffc0; font-size: min(0.8em, 21cqi); font-weight: 400 }
+
+/* A score with a long list wraps on either side of its dash, which needs little height by itself. */
+.score:has(:global(.long)) {
+  padding-inline: 3cqi;
+  line-height: 0.45;
+  text-align: center;
+  white-space: normal;
+
+  :global(span) {
+    display: inline-block;
+    margin: 0;
+    line-height: 1;
+    vertical-align: middle;
+    white-space: nowrap;
+  }
+
+  :global(.unsure) {
+    color: white;
+    font-size: min(0.8em, 22cqi, 0.27 * var(--cell-height));
+    letter-spacing: -0.03em;
+  }
+}
 
 /* On a phone, the larger grids go by the crests and initials. */
 @media (width < 48rem) {

@@ -66,7 +66,10 @@ view Cell(game: game, pairing: Pairing) {
 }
 
 view Goals(note: Note) {
-  <span class.unsure={note.sure(:scored) is none}>{goals_label(note)}</span>
+  label = goals_label(note)
+  is_long = label.bytes.count(it => it == '/') > 1
+
+  <span class.unsure={note.sure(:scored) is none} class.long={is_long}>{label}</span>
 }
 
 fn outcome_label(note: Note) -> Str {

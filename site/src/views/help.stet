@@ -34,7 +34,7 @@ pub view Help() {
       <p>
         "Pick a match, and note as much as you know. You can say who won before you know by how much. To cross off something that can't be right, turn on "
         <b>"Rule out"</b>
-        " or right-click it. The grid then shows the goals that are left, as in 2+, ≤3 or 1/2."
+        " or right-click it. The grid then shows the goals that are left, as in 2+, ≤3 or 1..4. A slash means “or”, so 0/2/3 is 0, 2 or 3 goals. A “?” means that no more is known than the outcome implies."
       </p>
       <p>
         "A clue gets a tick once your grid is sure to meet it, and a cross as soon as it can't."

@@ -20,15 +20,14 @@ pub fn describe_change(pairing: Pairing, before: Note, after: Note) -> Text {
   listed(rows.map(row => row_clause(pairing, now, row)))
 }
 
-// The goals that the first team may have scored, as short as a cell of the grid needs them. It's
-// just "?" if no more is known than the outcome implies.
+// Exactly the goals that the first team may have scored, for a cell of the grid. It's just "?" if
+// no more is known than the outcome implies.
 pub fn goals_label(note: Note) -> Text {
   goals = open_goals(note)
   (low, high) = (goals[0], goals[goals.size - 1])
   if low == high { return "{low}" }
   if goals == open_goals(reopen(reopen(note, :scored), :conceded).tightened()) { return "?" }
-  if goals.size == 2 { return "{low}/{high}" }
-  if low == 0 and high == max_goals { return "?" }
+  if not is_range(goals) { return goals.map(it => "{it}").join("/") }
   if high == max_goals { "{low}+" } else if low == 0 { "≤{high}" } else { "{low}..{high}" }
 }
 
@@ -53,18 +52,22 @@ fn outcome_clause(pairing: Pairing, note: Note) -> Text {
 
 fn goals_clause(team: Team, goals: [Goals]) -> Text {
   (low, high) = (goals[0], goals[goals.size - 1])
-  is_run = high - low + 1 == goals.size
-  amount = if goals.size > 2 and is_run and low == 0 {
+  amount = if is_range(goals) and low == 0 {
     "at most {high}"
-  } else if goals.size > 2 and is_run and high == max_goals {
+  } else if is_range(goals) and high == max_goals {
     "at least {low}"
-  } else if goals.size > 2 and is_run {
+  } else if is_range(goals) {
     "from {low} to {high}"
   } else {
     listed(goals.map(it => "{it}"), joiner: "or")
   }
 
   "{the(team)} scored {amount}"
+}
+
+// Whether they're best given by their ends, as three or more with no gap are.
+fn is_range(goals: [Goals]) -> Bool {
+  goals.size > 2 and goals[goals.size - 1] - goals[0] + 1 == goals.size
 }
 
 fn open_goals(note: Note) -> List<Goals> { all_goals.filter(goals => note.has(:scored(goals))) }

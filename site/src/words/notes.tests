@@ -12,15 +12,18 @@ test "a note is described from the side that it's read from" {
   expect describe(pair(1, 2), Note.blank()) == ""
 }
 
-test "a cell shows the range of goals that's left" {
+test "a cell shows the goals that are left" {
   expect goals_label(Note.blank()) == "?"
   expect goals_label(choose(Note.blank(), :outcome(:win)).tightened()) == "?"
   expect goals_label(Note.around([score(2, 0)])) == "2"
   expect label_for([1, 3]) == "1/3"
-  expect label_for([2, 3, 5]) == "2+"
-  expect label_for([0, 1, 3]) == "≤3"
-  expect label_for([1, 2, 4]) == "1..4"
-  expect label_for([0, 2, 5]) == "?"
+  expect label_for([2, 3, 4, 5]) == "2+"
+  expect label_for([0, 1, 2, 3]) == "≤3"
+  expect label_for([1, 2, 3, 4]) == "1..4"
+  expect label_for([2, 3, 5]) == "2/3/5"
+  expect label_for([0, 1, 3]) == "0/1/3"
+  expect label_for([1, 2, 4]) == "1/2/4"
+  expect label_for([0, 2, 5]) == "0/2/5"
 }
 
 fn label_for(goals: [Goals]) -> Text { goals_label(Note.around(goals.map(it => score(it, 0)))) }
