@@ -94,6 +94,23 @@ test "a hint marks the clues that it rests on" {
   expect marked[11] == ["2", "7", "2", "2", "9", "1", "5"]
 }
 
+test "a hint's first stage names its clue, or says what to work out" {
+  tab = open_tab("/")
+  var said = List<Text>()
+  for _ in 0..12 {
+    tab.click("Give me a hint")
+    said.append(advice(tab))
+    for stage in ["Explain", "Write it in"] { tab.click(stage) }
+  }
+
+  expect said[0]
+    == "The table's “Won” column says that the Cogs won three matches. What does that tell you about Cogs v Axles?"
+  expect said[3]
+    == "The commentary says that the Bolts kept exactly two clean sheets. What does that tell you about Bolts v Axles?"
+  expect said[11]
+    == "Work out the Diodes' goals for, from the balance of the “For” and “Agst” columns. What does that tell you about Diodes v Axles?"
+}
+
 test "a record that's worked out marks only that team's entries" {
   tab = open_tab("/?league=county&number=4")
   tab.click("Give me a hint")
