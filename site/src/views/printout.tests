@@ -1,19 +1,9 @@
 import test_tabs { BrowserTab, css, open_tab }
 import ../rules/league { League }
 import ../rules/setter { set_puzzle }
-import ../rules/stat { Stat }
-import ../words/reader { read_number, read_remark, read_team }
+import ../words/reader { read_heading, read_number, read_remark, read_team }
 
 with test_tabs
-
-table read_heading(heading: Str) -> Stat {
-  "Won"  => :won
-  "Drew" => :drawn
-  "For"  => :scored
-  "Agst" => :conceded
-  "Pts"  => :points
-  else   => panic("not a heading")
-}
 
 // Each figure that shows, going by the name beside it and the heading above it.
 fn read_table(tab: BrowserTab) -> List<Fact> {

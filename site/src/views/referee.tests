@@ -1,11 +1,13 @@
 import test_tabs { BrowserTab, css, open_tab }
 import ../playing { cell, fill_in, first_answer, note, standings }
+import ../rules/evidence { Evidence, columns }
+import ../rules/fact { Fact }
 import ../rules/hint { hint_for }
 import ../rules/league { League }
 import ../rules/pencil { loosened }
 import ../rules/setter { set_puzzle }
-import ../words/auditor { audited }
-import ../words/reader { read_note }
+import ../words/auditor { audited, audited_nudge, named_clues }
+import ../words/reader { read_note, read_remark }
 
 with test_tabs
 
@@ -125,6 +127,17 @@ test "a winner that a hint wrote in can be taken back with one press" {
   expect cell(tab, 2, 0) == "?–?"
 }
 
+// The clues that are marked, going by their places on the page.
+fn marked_clues(tab: BrowserTab, evidence: Evidence) -> List<Fact> {
+  entries = evidence.entries.filter(entry => {
+    :team(team) = entry.scope else panic("not an entry")
+    column = columns.find(entry.stat) else panic("not an entry")
+    tab.count(css(".printout tbody tr:nth-child({team + 1}) td:nth-child({column + 2}) .cited")) > 0
+  })
+
+  entries + tab.texts(css(".cited q")).map(read_remark)
+}
+
 test "what the referee says on the page is true, and is what gets written in" {
   set_time_limit(2m)
   league = each(League.all)
@@ -133,9 +146,13 @@ test "what the referee says on the page is true, and is what gets written in" {
   var sheet = Sheet.blank()
   for _ in 0..12 {
     some(:step(step)) = hint_for(puzzle, sheet) else break
-    for stage in ["Give me a hint", "Explain"] { tab.click(stage) }
+    tab.click("Give me a hint")
+    (first_stage, marked) = (advice(tab).join(" "), marked_clues(tab, puzzle.evidence))
+    tab.click("Explain")
     said = advice(tab)
     words = Explanation { reasons: said[..said.size - 1], conclusion: said[said.size - 1] }
+    expect audited_nudge(puzzle.evidence, sheet, first_stage, words) == step.pairing
+    expect marked == named_clues(puzzle.evidence, first_stage)
     expect audited(puzzle.evidence, sheet, step.pairing, words) == step.note.scores()
     expect tab.name_of(css(".hinted")) == match_name(step.pairing)
     tab.click("Write it in")

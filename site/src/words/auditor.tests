@@ -8,7 +8,7 @@ import ../rules/sheet { Sheet }
 import ../rules/stat { Stat }
 import ./explanation { Explanation }
 import ./reader {
-  gaps, read_fact, read_list, read_match, read_note, read_number, read_team, singular,
+  gaps, read_fact, read_heading, read_list, read_match, read_note, read_number, read_team, singular,
 }
 
 // What the sentences so far have established about one match.
@@ -48,6 +48,58 @@ pub fn audited(
   fitting = known.filter(score => audit.least <= fact.stat.of(score) <= audit.most)
   expect not fitting.is_empty() and fitting.all(score => concluded.has(score))
   known.filter(score => concluded.has(score))
+}
+
+// Checks that a hint's first stage names the clue that its explanation starts from, and returns the
+// match that it asks about. These forms have no room for anything more, or for a total that has to
+// be worked out.
+pub fn audited_nudge(evidence: Evidence, sheet: Sheet, nudge: Str, words: Explanation) -> Pairing {
+  form = "_. What does that tell you about _?"
+  some([clue, name]) = gaps(nudge, form) else panic("not a nudge: {nudge}")
+  premise = words.reasons[0]
+  fact = audit_premise(evidence, sheet, premise)
+  if gaps(clue, "The table's “_” column says that _") is some([heading, clause]) {
+    expect premise.starts_with("The table says")
+    expect read_fact(clause) == fact and read_heading(heading) == fact.stat
+  } else if gaps(clue, "The commentary says that _") is some([clause]) {
+    expect premise.starts_with("The commentary says") and read_fact(clause) == fact
+  } else {
+    (team, stat, start) = read_task(clue)
+    expect premise.starts_with(start) and team == team_of(fact) and stat == fact.stat
+  }
+
+  read_match(name)
+}
+
+// The clues that a hint's first stage sends the player to.
+pub fn named_clues(evidence: Evidence, nudge: Str) -> List<Fact> {
+  (clue, _) = nudge.cut('.')
+  if gaps(clue, "_ says that _") is some([_, clause]) { return [read_fact(clause)] }
+  (team, stat, _) = read_task(clue)
+  goals = evidence.entries.filter(it => it.stat is :scored | :conceded)
+  match stat {
+    :scored | :conceded => goals
+    :goal_difference => goals.filter(it => team_of(it) == team)
+    else => evidence.entries.filter(it => team_of(it) == team and not goals.has(it))
+  }
+}
+
+// What a player can be asked to work out, and how the explanation of that begins.
+const tasks: List<(Text, Stat, Text)> = [
+  ("how many matches the _ won, from their row of the table", :won, "The table gives"),
+  ("how many matches the _ drew, from their row of the table", :drawn, "The table gives"),
+  ("how many matches the _ lost, from their row of the table", :lost, "The table gives"),
+  ("the _' goal difference, from their row of the table", :goal_difference, "Goals for, less"),
+  ("the _' goals for, from the balance of the “For” and “Agst” columns", :scored, "Every goal"),
+  ("the _' goals against, from the balance of the “For” and “Agst” columns", :conceded, "Every goal"),
+]
+
+fn read_task(text: Str) -> (Team, Stat, Text) {
+  for (form, stat, start) in tasks {
+    if gaps(text, "Work out {form}") is some([team]) { return (read_team(team), stat, start) }
+  }
+
+  panic("names no clue: {text}")
 }
 
 // Returns the fact that the explanation starts from.

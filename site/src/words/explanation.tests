@@ -6,8 +6,7 @@ import ../rules/premise { premises }
 import ../rules/samples { entry, half_done, pair, score }
 import ../rules/score as scores { Score }
 import ../rules/setter { set_puzzle }
-import ./auditor { audited }
-import ./reader { gaps, read_match }
+import ./auditor { audited, audited_nudge }
 
 fn in_full(explanation: Explanation) -> Text {
   "{explanation.reasons.join(" ")} {explanation.conclusion}"
@@ -94,6 +93,7 @@ test "every sentence of a walkthrough is true, and each conclusion follows and g
   for (sheet, step) in walkthrough(puzzle) {
     words = explain(evidence, sheet, step)
     expect audited(evidence, sheet, step.pairing, words) == step.note.scores()
+    expect audited_nudge(evidence, sheet, nudge(step), words) == step.pairing
   }
 }
 
@@ -111,7 +111,8 @@ test "so is every sentence that a player's own grid could be given" {
             .flat_map(it => deductions(sheet, league.team_count, it)) {
           words = explain(evidence, sheet, step)
           expect audited(evidence, sheet, step.pairing, words) == step.note.scores()
-          said.add(in_full(words))
+          expect audited_nudge(evidence, sheet, nudge(step), words) == step.pairing
+          said.add(nudge(step) + in_full(words))
         }
       }
     }
@@ -126,23 +127,6 @@ const rare_phrases: List<Text> = [
   "less goals against", "goals for add up", "goals against add up", "That covers", "all of them",
   "used up by", "No other match", "Of the other matches", "That means at most", "That means none",
   "accounts for", "leaves none", "leaves at most", "leaves at least", "(against the", " (1 in ",
+  "“Won” column", "“Drew” column", "“For” column", "“Agst” column says", "“Pts” column",
+  "won, from", "drew, from", "lost, from", "difference, from", "for, from", "against, from",
 ]
-
-test "a nudge names the match, and the kind of clue that the explanation starts from" {
-  set_time_limit(2m)
-  kinds = [
-    ("The table says", "figure in the table"),
-    ("The commentary says", "line of commentary"),
-    ("The table gives", "wins, draws and defeats"),
-    ("Goals for, less goals against", "goal difference"),
-    ("Every goal scored", "have to balance"),
-  ]
-  puzzle = set_puzzle(:national, each(1..=5))
-  evidence = puzzle.evidence
-  for (sheet, step) in walkthrough(puzzle) {
-    some([question, name]) = gaps(nudge(step), "_ tell you about _?") else panic("not a nudge")
-    premise = explain(evidence, sheet, step).reasons[0]
-    expect read_match(name) == step.pairing
-    expect kinds.all(((start, clue)) => premise.starts_with(start) == question.contains(clue))
-  }
-}

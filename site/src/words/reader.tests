@@ -50,6 +50,15 @@ pub fn read_match(text: Str) -> Pairing {
   pair(read_team(team), read_team(rival))
 }
 
+pub table read_heading(heading: Str) -> Stat {
+  "Won"  => :won
+  "Drew" => :drawn
+  "For"  => :scored
+  "Agst" => :conceded
+  "Pts"  => :points
+  else   => panic("not a heading")
+}
+
 fn read_score(text: Str) -> Score {
   some([scored, conceded]) = gaps(text, "_–_") else panic("not a score: {text}")
   score(Goals(read_number(scored)), Goals(read_number(conceded)))
