@@ -67,6 +67,9 @@ Decided by the owner:
 - A cell shows exactly which outcomes are left, and which goals for each side. Three or more numbers
   with no gap are a range, as in 2+, ≤3 or 1..4. Any others are listed with slashes, as in 0/2 or
   0/1/3/4. "?" means that no more is known than the outcome implies.
+- A hint's first stage names the clue that it marks and then explains: the team, column and figure
+  of an entry, or what a line of commentary says. If a total has to be worked out, it names the team
+  and what to work out, but not the result.
 
 ## What's proved
 

@@ -6,6 +6,7 @@ import ../rules/evidence { columns }
 import ../rules/fact { Fact, total_of }
 import ../rules/schedule { Team, teams }
 import ../rules/score { Outcome, max_goals }
+import ../words/names
 import ./crest { TeamLabel }
 import ./verdict { VerdictMark }
 
@@ -13,8 +14,7 @@ data Line { team: Team }
 
 Line is fields.Fields
 
-// These are in the order of the evidence's columns.
-const headings: List<Text> = ["Won", "Drew", "For", "Agst", "Pts"]
+const headings: List<Text> = columns.map(stat => "{names.heading(stat)}")
 
 // The rows are in alphabetical order, since an order by points would be one more clue.
 pub view Printout(game: game) {

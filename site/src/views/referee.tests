@@ -16,7 +16,9 @@ fn advice(tab: BrowserTab) -> List<Text> { tab.texts(css(".advice p")) }
 test "a hint points at a clue, then explains, and then writes itself in" {
   tab = open_tab("/")
   tab.click("Give me a hint")
-  expect advice(tab) == ["What does the marked figure in the table tell you about Cogs v Axles?"]
+  expect advice(tab) == [
+    "The table's “Won” column says that the Cogs won three matches. What does that tell you about Cogs v Axles?",
+  ]
   expect tab.texts(css(".cited")) == ["3"] and tab.count(css("#match-2-0.hinted")) == 1
   tab.click("Explain")
   expect advice(tab) == [

@@ -8,23 +8,38 @@ import ../rules/schedule { Pairing, Team }
 import ../rules/sheet { Sheet }
 import ../rules/stat { Stat }
 import ./facts { clause }
-import ./names { counted, listed, match_name, signed, the }
+import ./names { counted, heading, listed, match_name, signed, the }
 import ./notes { describe, describe_change }
 
 pub data Explanation { reasons: List<Text>, conclusion: Text }
 
-// Says where to look, without saying what's to be found there.
+// Names the clue, without saying what follows from it. It can't rely on the marks, which may be out
+// of sight.
 pub fn nudge(step: Deduction) -> Text {
-  question = match step.premise.source {
-    :entry => "What does the marked figure in the table"
-    :commentary => "What does the marked line of commentary"
-    :record => "Work out the marked team's wins, draws and defeats. What do they"
-    :difference => "Work out the marked team's goal difference. What does it"
-    :balance(_) =>
-      "Goals for and against have to balance, so work out a missing figure. What does it"
+  fact = step.premise.fact
+  clue = match step.premise.source {
+    :entry => "The table's “{heading(fact.stat)}” column says that {clause(fact)}"
+    :commentary => "The commentary says that {clause(fact)}"
+    :record | :difference => "Work out {unknown(fact)}, from their row of the table"
+    :balance(_) => "Work out {unknown(fact)}, from the balance of the "
+      + "“{heading(:scored)}” and “{heading(:conceded)}” columns"
   }
 
-  "{question} tell you about {match_name(step.pairing)}?"
+  "{clue}. What does that tell you about {match_name(step.pairing)}?"
+}
+
+// What a fact that has to be worked out is about, without its total.
+fn unknown(fact: Fact) -> Text {
+  :team(team) = fact.scope else panic("only a team's totals are worked out")
+  match fact.stat {
+    :won => "how many matches {the(team)} won"
+    :drawn => "how many matches {the(team)} drew"
+    :lost => "how many matches {the(team)} lost"
+    :goal_difference => "{the(team)}' goal difference"
+    :scored => "{the(team)}' goals for"
+    :conceded => "{the(team)}' goals against"
+    else => panic("that stat is never worked out")
+  }
 }
 
 // `sheet` is as it was before the deduction.

@@ -6,7 +6,7 @@ import ../rules/premise { premises }
 import ../rules/samples { entry, half_done, pair, score }
 import ../rules/score as scores { Score }
 import ../rules/setter { set_puzzle }
-import ./auditor { audited, audited_nudge }
+import ./auditor { audited, audited_nudge, named_clues }
 
 fn in_full(explanation: Explanation) -> Text {
   "{explanation.reasons.join(" ")} {explanation.conclusion}"
@@ -112,6 +112,8 @@ test "so is every sentence that a player's own grid could be given" {
           words = explain(evidence, sheet, step)
           expect audited(evidence, sheet, step.pairing, words) == step.note.scores()
           expect audited_nudge(evidence, sheet, nudge(step), words) == step.pairing
+          marked = (evidence.entries + evidence.commentary).filter(it => step.premise.cites(it))
+          expect marked == named_clues(evidence, nudge(step))
           said.add(nudge(step) + in_full(words))
         }
       }

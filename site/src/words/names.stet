@@ -1,6 +1,7 @@
 // What things are called, and some grammar.
 import ../rules/schedule { Pairing, Team, max_teams }
 import ../rules/score { Score }
+import ../rules/stat { Stat }
 
 const team_names: [Str; max_teams] = ["Axles", "Bolts", "Cogs", "Diodes", "Engines", "Fuses"]
 
@@ -18,6 +19,15 @@ pub fn match_name(pairing: Pairing) -> Text {
 
 pub fn scoreline(pairing: Pairing, score: Score) -> Text {
   "{team_name(pairing.team)} {score.text()} {team_name(pairing.rival)}"
+}
+
+pub table heading(column: Stat) -> Str {
+  :won      => "Won"
+  :drawn    => "Drew"
+  :scored   => "For"
+  :conceded => "Agst"
+  :points   => "Pts"
+  else      => panic("the damaged table has no such column")
 }
 
 // As in "no matches", "one match" and "12 matches".
