@@ -104,3 +104,19 @@ test "the puzzle can still be played when the browser won't save it" {
   note(tab, "Axles v Bolts", ["Draw", "Axles scored 1"])
   expect cell(tab, 0, 1) == "drew 1–1"
 }
+
+test "the page's own file opens the puzzle that it names, or else the latest" {
+  tab = open_tab("/")
+  for key in ["2", "1"] { tab.press(key) }
+  tab.click("Garage Cup")
+  tab.visit("/index.html?league=county&number=1")
+  expect tab.title() == "County League 1 · The Robot League Table" and cell(tab, 0, 1) == "won 2–1"
+  tab.click("Next puzzle")
+  tab.visit("/index.html")
+  expect tab.title() == "County League 2 · The Robot League Table"
+}
+
+test "any other unknown address has no puzzle" {
+  tab = open_tab(each("/nonsense", "/other.html", "/index.html/more", "/more/index.html"))
+  expect tab.is_visible("There's no such puzzle")
+}
