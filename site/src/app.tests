@@ -120,3 +120,18 @@ test "any other unknown address has no puzzle" {
   tab = open_tab(each("/nonsense", "/other.html", "/index.html/more", "/more/index.html"))
   expect tab.is_visible("There's no such puzzle")
 }
+
+test "the page's own file does what / does, whatever follows it" {
+  set_time_limit(2m)
+  query =
+    each("", "?league=garage", "?number=3", "?number=4&league=garage", "?league=moon&number=0")
+  latest = "/?league=garage&number=7"
+  (file, root) = (open_tab(latest), open_tab(latest, browser: "other"))
+  file.visit("/index.html{query}")
+  root.visit("/{query}")
+  expect file.screen() == root.screen() and file.address() == root.address()
+
+  // Back isn't caught by an address that only leads forward again.
+  file.back()
+  expect file.address() == latest
+}
