@@ -70,6 +70,8 @@ Decided by the owner:
 - A hint's first stage names the clue that it marks and then explains: the team, column and figure
   of an entry, or what a line of commentary says. If a total has to be worked out, it names the team
   and what to work out, but not the result.
+- /index.html does what / does, with or without a league and a number. Any other unknown address
+  says that there's no such puzzle.
 
 ## What's proved
 

@@ -30,6 +30,13 @@ view Home(league: League? = none, number: PuzzleNumber? = none) at "/" {
   <PuzzlePage id={@id} key={@id}/>
 }
 
+// The page's own file is another name for "/".
+view IndexFile() at "/index.html" {
+  task go_home { router.replace(router.with_current_query("/")) }
+
+  <title>"The Robot League Table"</title>
+}
+
 view PuzzlePage(id: PuzzleId) {
   live current = game(id)
   live keys = keyboard(@current)

@@ -114,6 +114,8 @@ test "the page's own file opens the puzzle that it names, or else the latest" {
   tab.click("Next puzzle")
   tab.visit("/index.html")
   expect tab.title() == "County League 2 · The Robot League Table"
+  tab.press("d")
+  expect cell(tab, 0, 1) == "drew ?–?"
 }
 
 test "any other unknown address has no puzzle" {
