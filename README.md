@@ -11,22 +11,16 @@ score of every match.
 
 It's written in Stet, whose pages are experimental. It has only been tried in Chromium.
 
-## Open questions
-
-The brief doesn't settle these, so they stay as they are until its owner says otherwise.
-
-- **Should an outcome that clashes with one side's goals keep the other's?** It rubs out both, so
-  "Axles won" on 0–2 gives "won ?–?". The alternative is "won 3+–2". A hint that clashes likewise
-  replaces all that you've added to its match since you asked. Undo brings either back.
-- **Should Start again ask first?** It can be undone, but only until you reload, open another puzzle
-  or change the grid in another tab. It also keeps the count of hints.
-
 ## How to play
 
 Pick a match in the grid, and note as much as you know: who won, or one side's goals. **Rule out**,
-or a right click, crosses off something that can't be right. Your standings recalculate as you go,
-and each clue gets a tick once it's certain, or a cross once it can't hold. The referee's hints come
-in three stages: where to look, why, and the note itself. **How to play** lists the keys.
+or a right click, crosses off something that can't be right. Each cell shows the goals that are left,
+where a slash means "or", so 0/2/3 is 0, 2 or 3. Two digits type a score, but while Rule out is on,
+each digit crosses off that many goals for the row's team.
+
+Your standings recalculate as you go, and each clue gets a tick once it's certain, or a cross once
+it can't hold. The referee's hints come in three stages: which clue to use, why, and the note
+itself. **How to play** lists the keys.
 
 There are leagues of three to six teams, each with numbered puzzles. A puzzle's address gives a
 friend the same one, and your notes are saved in the browser. If it won't save them, the page says
@@ -72,6 +66,11 @@ Decided by the owner:
   and what to work out, but not the result.
 - /index.html does what / does, with or without a league and a number. Any other unknown address
   says that there's no such puzzle.
+- An outcome that clashes with the goals rubs out both sides' goals, and a hint that clashes replaces
+  what was added to its match since you asked. Undo is the remedy.
+- Start again doesn't ask first, and keeps the count of hints.
+- With full storage, the warning is enough.
+- That the setter finishes may stay tested rather than proved.
 
 ## What's proved
 
@@ -138,11 +137,14 @@ don't rule out a panic. No proof covers the words or the page, or what the page 
 - That the words are true. The tests have a reader, which shares no code with what writes them.
   - It reads every kind of fact, with totals up to 25, and every possible note back from its words.
   - For walkthroughs and half-filled grids in every league, it checks each sentence of an
-    explanation against the clues and the grid, and that the conclusion follows.
+    explanation against the clues and the grid, and that the conclusion follows. It also checks that
+    the first stage names the clue that's marked and explained, and says no more.
+  - It reads the cell of every possible note, and finds just the outcomes and goals that are left.
   - Grammar, the small print and the help's rules are compared with text that was written by hand.
-- Which clues a hint marks, and that it picks an easy step.
+- That a hint marks the right clues, and that it picks an easy step.
 - All of the page itself: what it draws, the keys, the focus, undo, addresses, saving and narrow
-  screens. In each league, the clues and the referee's words are read back from the page.
+  screens. In each league, the clues and the referee's words are read back from the page. Each key is
+  tried held down, and the fullest cells are measured at widths from 360 pixels.
 - That two tabs keep each other's notes. Each kind of press is tried in a tab that has missed
   another's saves. Browsers have no lock on their storage, so one of two saves within a few
   milliseconds can still be lost.
