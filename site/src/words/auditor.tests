@@ -91,7 +91,11 @@ const tasks: List<(Text, Stat, Text)> = [
   ("how many matches the _ lost, from their row of the table", :lost, "The table gives"),
   ("the _' goal difference, from their row of the table", :goal_difference, "Goals for, less"),
   ("the _' goals for, from the balance of the “For” and “Agst” columns", :scored, "Every goal"),
-  ("the _' goals against, from the balance of the “For” and “Agst” columns", :conceded, "Every goal"),
+  (
+    "the _' goals against, from the balance of the “For” and “Agst” columns",
+    :conceded,
+    "Every goal",
+  ),
 ]
 
 fn read_task(text: Str) -> (Team, Stat, Text) {
