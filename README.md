@@ -71,6 +71,39 @@ Decided by the owner:
 - Start again doesn't ask first, and keeps the count of hints.
 - With full storage, the warning is enough.
 - That the setter finishes may stay tested rather than proved.
+- No joke comes twice in a puzzle's commentary.
+- An explanation quotes the match's note ("The grid shows that…") only if its conclusion needs it.
+
+Your own figures, as the owner asked:
+
+- You can write a whole number over any stain, and in each row's Lost and Diff. A column runs from 0
+  to the most that a team could reach in the league, and Diff goes as far below 0. Anything else is
+  refused with the range, and the old figure stays. Surviving figures can't be changed.
+- Your figures are never clues. They don't change the standings, a clue's tick or cross, or whether
+  the puzzle is solved. Until you ask the referee or finish, nothing shown about them depends on the
+  answer. Each gets a tick or a cross from the grid, as a clue does.
+- A row clashes if no numbers in range for its empty spaces would make Won, Drew and Lost add up to
+  its matches, Pts three per win and one per draw, and Diff equal For less Agst. For and Agst clash
+  if both columns are full and their totals differ. A clashing figure is kept.
+- Picking any figure but Diff says how much of it your standings have, and how much is still to
+  find or is over.
+- The referee points out the grid's mistakes first, and then wrong figures in reading order, one per
+  hint. That hint never gives the right number, and goes once you change the figure. No step is
+  offered while a figure is wrong, and otherwise the step is the same as without your figures.
+- Writing in a step whose total was worked out also pencils that total in, over yours. One Undo
+  takes back both.
+- Undo, Redo, Start again, saving and tabs treat each figure as they treat a match. At full time
+  every space shows its true figure and can't be changed, and Undo brings yours back.
+
+Decided here, where the owner didn't say:
+
+- A step that's showing goes as soon as you write any figure, right or wrong, since going only for a
+  wrong one would give the answer away. The exception is the figure that the step asks you to work
+  out, which writing it in replaces.
+- A typed figure is written at Enter, or when you leave its space, so 10 is never taken for a 1.
+  While the focus is in the table, Undo and Redo are the only keys that can reach the grid.
+- A conclusion doesn't need the grid if it follows from the step's total, the limits that the
+  explanation gives, and the small print.
 
 ## What's proved
 
