@@ -12,7 +12,7 @@ pub view Commentary(game: game) {
         verdict = game.verdict(fact)
         <li class={verdict.name} class.cited={game.is_cited(fact)}>
           <Icon name={icons.mic_vocal}/>
-          <q>{remark(fact)}</q>
+          <q>{remark(fact, game.evidence.commentary[..i])}</q>
           <VerdictMark verdict={verdict}/>
         </li>
       }

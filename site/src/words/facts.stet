@@ -14,9 +14,15 @@ pub fn clause(fact: Fact) -> Text {
   }
 }
 
-// What the commentator says. The patter never adds to the fact, since players take it at its word.
-pub fn remark(fact: Fact) -> Text {
-  patter = match fact.stat {
+// What the commentator says about a fact, after the earlier ones. No joke is told twice.
+pub fn remark(fact: Fact, earlier: [Fact]) -> Text {
+  is_stale = earlier.any(it => patter(it) == patter(fact))
+  sentence(clause(fact)) + if is_stale { "" } else { patter(fact) }
+}
+
+// It never adds to the fact, since players take the commentator at its word.
+fn patter(fact: Fact) -> Str {
+  match fact.stat {
     :scoreless if fact.total > 0 => " I may have powered down."
     :clean_sheets if fact.total > 0 => " Lying across the goal does work."
     :blanks if fact.total > 0 => " Has anyone shown them the goal?"
@@ -24,8 +30,6 @@ pub fn remark(fact: Fact) -> Text {
     :goals if fact.scope == :league => " What a day for robotics."
     else => ""
   }
-
-  sentence(clause(fact)) + patter
 }
 
 // All that survives of one team's row of the table.

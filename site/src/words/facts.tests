@@ -29,8 +29,8 @@ test "the commentary says that each count is exact" {
   expect clause(entry(0, :clean_sheets, 2)) == "the Axles kept exactly two clean sheets"
   expect clause(entry(0, :clean_sheets, 0)) == "the Axles let in a goal in every match"
   expect clause(entry(0, :blanks, 1)) == "the Axles failed to score in just one match"
-  expect remark(entry(0, :blanks, 0)) == "The Axles scored in every match."
-  expect remark(Fact { scope: :meeting(pair(1, 2)), stat: :goals, total: 3 })
+  expect remark(entry(0, :blanks, 0), []) == "The Axles scored in every match."
+  expect remark(Fact { scope: :meeting(pair(1, 2)), stat: :goals, total: 3 }, [])
     == "Bolts v Cogs had three goals in it."
 }
 
@@ -55,7 +55,8 @@ test "every fact reads back from its words" {
     for total in least..=25 {
       fact = Fact { scope, stat, total }
       expect read_fact(clause(fact)) == fact
-      expect read_remark(remark(fact)) == fact
+      expect read_remark(remark(fact, [])) == fact
+      expect read_remark(remark(fact, [fact])) == fact
     }
   }
 }
@@ -66,4 +67,12 @@ test "a team's row is repeated with all of its own entries, and nobody else's" {
   some([deeds]) = gaps(table_row(evidence, 1), "They _.") else panic("not a row")
   expect read_list(deeds).map(it => read_fact("the Bolts {it}")) == own
   expect table_row(evidence, 2) == "Nothing survives of their row."
+}
+
+test "a joke is left out only if it has been told" {
+  blanks = entry(0, :blanks, 2)
+  plain = "The Axles failed to score in exactly two matches."
+  expect remark(blanks, [entry(1, :blanks, 1), entry(1, :clean_sheets, 1)]) == plain
+  expect remark(blanks, [entry(1, :blanks, 0), entry(1, :clean_sheets, 1)])
+    == "{plain} Has anyone shown them the goal?"
 }
