@@ -225,7 +225,7 @@ fn Audit.check_share(edit self, text: Str) {
   counting = others.filter(it => @amount("at least ", it) != 0)
   able = others.filter(it => @amount("at most ", it) != 0)
   is_count = all_scores.all(score => 0 <= @fact.stat.of(score) <= 1)
-  if gaps(text, "That covers _.") is some([this]) {
+  if gaps(text, "That holds in _ too.") is some([this]) {
     expect read_match(this) == @pairing and is_count and @fact.total == 0
     @limit("", 0)
   } else if gaps(text, "That's all of them, including _.") is some([this]) {

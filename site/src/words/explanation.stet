@@ -93,7 +93,7 @@ fn share_text(sheet: Sheet, step: Deduction) -> Text {
 fn count_text(sheet: Sheet, step: Deduction) -> Text {
   fact = step.premise.fact
   this = match_name(step.pairing)
-  if fact.total == 0 { return "That covers {this}." }
+  if fact.total == 0 { return "That holds in {this} too." }
   if fact.total == step.others.size + 1 { return "That's all of them, including {this}." }
   if step.share.high == 0 {
     counting = step.others.filter(other => sheet.at(other).span(fact.stat).low == 1)

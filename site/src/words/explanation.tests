@@ -48,7 +48,7 @@ test "a count that's used up, and one that needs this match" {
 
 test "a record that's worked out from points" {
   expect about_first_match([entry(0, :points, 7)], [score(1, 0)], [score(2, 0)]).last()
-    == "The table gives the Axles seven points from three matches. That only adds up if the Axles lost no matches. That covers Axles v Bolts. So the Bolts didn't win."
+    == "The table gives the Axles seven points from three matches. That only adds up if the Axles lost no matches. That holds in Axles v Bolts too. So the Bolts didn't win."
 }
 
 test "goals that are used up, and goals that no other match has taken" {
@@ -126,7 +126,7 @@ test "so is every sentence that a player's own grid could be given" {
 // The test above has to meet each of these, or it says nothing about them.
 const rare_phrases: List<Text> = [
   "The commentary says", "wins from", "one win and", "one draw and", "points from",
-  "less goals against", "goals for add up", "goals against add up", "That covers", "all of them",
+  "less goals against", "goals for add up", "goals against add up", "That holds in", "all of them",
   "used up by", "No other match", "Of the other matches", "That means at most", "That means none",
   "accounts for", "leaves none", "leaves at most", "leaves at least", "(against the", " (1 in ",
   "“Won” column", "“Drew” column", "“For” column", "“Agst” column says", "“Pts” column",
