@@ -176,8 +176,10 @@ test "a note that has been put right is no longer called a mistake" {
 
 test "a hint goes when the note that it builds on is rubbed out" {
   tab = open_tab("/")
-  note(tab, "Cogs v Axles", ["Cogs scored 3", "Give me a hint", "Explain"])
-  expect advice(tab).has("The grid shows that the Cogs scored 3.")
+  note(tab, "Cogs v Axles", ["Cogs scored 3", "Rule out", "Axles scored 0", "Axles scored 2"])
+  for stage in ["Give me a hint", "Explain"] { tab.click(stage) }
+
+  expect advice(tab).has("The grid shows that the Cogs scored 3 and the Axles scored 1, 3, 4 or 5.")
   tab.click("Clear")
   expect tab.is_visible("Give me a hint")
 }

@@ -31,22 +31,32 @@ pub fn audited(
   fact = audit_premise(evidence, sheet, words.reasons[0])
   var audit = Audit { evidence, sheet, pairing, fact }
   expect fact.scope.matches(evidence.team_count).has(pairing)
-  if audit.others().is_empty() { audit.limit("", fact.total) }
-  var known = read_note(pairing, "")
+
+  // The total is a limit by itself, since any match can account for only so much.
+  any_match = all_scores.map(score => Int(fact.stat.of(score))).sorted()
+  audit.limit("at most ", fact.total - audit.others().size * any_match[0])
+  audit.limit("at least ", fact.total - audit.others().size * any_match[any_match.size - 1])
+
+  known = sheet.at(pairing).scores()
+  var is_quoted = false
   sentences = words.reasons[1..].join(" ").replace(". ", ".\n")
   for sentence in sentences.lines() {
     if gaps(sentence, "The grid shows that _.") is some([description]) {
-      known = read_note(pairing, description)
+      expect read_note(pairing, description) == known
+      is_quoted = true
     } else {
       audit.check_share(sentence)
     }
   }
 
-  expect known == sheet.at(pairing).scores()
   some([conclusion]) = gaps(words.conclusion, "So _.") else panic("no conclusion")
   concluded = read_note(pairing, conclusion)
-  fitting = known.filter(score => audit.least <= fact.stat.of(score) <= audit.most)
+  within_limits = all_scores.filter(score => audit.least <= fact.stat.of(score) <= audit.most)
+  fitting = within_limits.filter(score => known.has(score))
   expect not fitting.is_empty() and fitting.all(score => concluded.has(score))
+
+  // The grid is quoted just when the conclusion wouldn't follow without it.
+  expect is_quoted == within_limits.any(score => not concluded.has(score))
   known.filter(score => concluded.has(score))
 }
 

@@ -5,11 +5,12 @@ import ../rules/fact { Fact }
 import ../rules/note { Span }
 import ../rules/premise { Premise }
 import ../rules/schedule { Pairing, Team }
-import ../rules/sheet { Sheet }
+import ../rules/score { all_scores }
+import ../rules/sheet { Bounds, Sheet }
 import ../rules/stat { Stat }
 import ./facts { clause }
 import ./names { counted, heading, listed, match_name, signed, the }
-import ./notes { describe, describe_change }
+import ./notes { describe, describe_change, told_change }
 
 pub data Explanation { reasons: List<Text>, conclusion: Text }
 
@@ -47,10 +48,33 @@ pub fn explain(evidence: Evidence, sheet: Sheet, step: Deduction) -> Explanation
   before = sheet.at(step.pairing)
   var reasons: List<Text> = [premise_text(evidence, step.premise)]
   if not step.others.is_empty() { reasons.push(share_text(sheet, step)) }
-  known = describe(step.pairing, before)
-  if not known.is_empty() { reasons.push("The grid shows that {known}.") }
+  if needs_note(sheet, step) {
+    reasons.push("The grid shows that {describe(step.pairing, before)}.")
+  }
 
   Explanation { reasons, conclusion: "So {describe_change(step.pairing, before, step.note)}." }
+}
+
+// Whether the other sentences leave the match a score that the conclusion rules out.
+fn needs_note(sheet: Sheet, step: Deduction) -> Bool {
+  share = told_share(sheet, step)
+  concluded = told_change(sheet.at(step.pairing), step.note)
+  all_scores.any(score => {
+    share.low <= step.premise.fact.stat.of(score) <= share.high and not concluded.allows(score)
+  })
+}
+
+// What the words leave for this match. They skip a limit that its note already keeps to, and the
+// reader then has only what the total would leave on an empty grid.
+fn told_share(sheet: Sheet, step: Deduction) -> Bounds {
+  (fact, share) = (step.premise.fact, step.share)
+  if share.low == share.high { return share }
+  span = sheet.at(step.pairing).span(fact.stat)
+  others = Sheet.blank().bounds(step.others, fact.stat)
+  Bounds {
+    low: if share.low > span.low { share.low } else { fact.total - others.high },
+    high: if share.high < span.high { share.high } else { fact.total - others.low },
+  }
 }
 
 fn premise_text(evidence: Evidence, premise: Premise) -> Text {

@@ -75,6 +75,19 @@ test "the balance of goals" {
     == "Every goal scored is a goal conceded. By the table and your grid, goals against add up to 14, and the other teams' goals for to 9, which means that the Axles scored five goals. The other matches account for 3 (1 against the Cogs and 2 against the Diodes), which leaves 2 for Axles v Bolts. So the Axles scored 2."
 }
 
+test "the grid is quoted only where the conclusion needs it" {
+  puzzle = set_puzzle(:county, 1)
+  said = walkthrough(puzzle).map(((sheet, step)) => in_full(explain(puzzle.evidence, sheet, step)))
+  expect said[8]
+    == "The table says that the Bolts let in two goals. The other matches account for 0, which leaves 2 for Bolts v Cogs. So the Cogs scored 2."
+  expect said[11].ends_with(
+    "The grid shows that the Diodes won and the Axles scored 1 or 2. So it finished Diodes 2–1 Axles."
+  )
+  for at, text in said {
+    expect text.contains("The grid shows") == (at + 1 is 7 | 12 | 15 | 16 | 17 | 18)
+  }
+}
+
 test "every step of a puzzle has reasons, and concludes something" {
   set_time_limit(2m)
   puzzle = set_puzzle(each(League.all), each(1..=5))
@@ -131,4 +144,5 @@ const rare_phrases: List<Text> = [
   "accounts for", "leaves none", "leaves at most", "leaves at least", "(against the", " (1 in ",
   "“Won” column", "“Drew” column", "“For” column", "“Agst” column says", "“Pts” column",
   "won, from", "drew, from", "lost, from", "difference, from", "for, from", "against, from",
+  "The grid shows",
 ]

@@ -13,11 +13,26 @@ pub fn describe(pairing: Pairing, note: Note) -> Text {
 // Says only what `after` adds to `before`.
 pub fn describe_change(pairing: Pairing, before: Note, after: Note) -> Text {
   if after.score() is some(score) { return "it finished {scoreline(pairing, score)}" }
+  listed(told_rows(before, after).map(row => row_clause(pairing, after.tightened(), row)))
+}
+
+// All that `describe_change` says, and no more.
+pub fn told_change(before: Note, after: Note) -> Note {
+  if after.score() is not none { return after }
+  rows = told_rows(before, after)
+  var told = after.tightened()
+  for row in Row.all {
+    if not rows.has(row) { told = reopen(told, row) }
+  }
+
+  told
+}
+
+fn told_rows(before: Note, after: Note) -> List<Row> {
   (was, now) = (before.tightened(), after.tightened())
   changed = Row.all.filter(row => open_marks(was, row) != open_marks(now, row))
   telling = changed.filter(row => open_marks(loosened(after), row) != row.marks())
-  rows = if telling.is_empty() { changed } else { telling }
-  listed(rows.map(row => row_clause(pairing, now, row)))
+  if telling.is_empty() { changed } else { telling }
 }
 
 // Exactly the goals that the first team may have scored, for a cell of the grid. It's just "?" if
