@@ -1,6 +1,7 @@
 // A small league that the tests share, and short ways to write its parts.
 import random
 import ./fact { Fact }
+import ./figures { Column, Space }
 import ./note { Note }
 import ./pencil { Row, choose, toggle }
 import ./puzzle { Puzzle }
@@ -13,6 +14,8 @@ import ./stat { Stat }
 pub fn pair(team: Team, rival: Team) -> Pairing { Pairing { team, rival } }
 
 pub fn score(scored: Goals, conceded: Goals) -> Score { Score { scored, conceded } }
+
+pub fn space(team: Team, column: Column) -> Space { Space { team, column } }
 
 pub fn entry(team: Team, stat: Stat, total: Int) -> Fact {
   Fact { scope: :team(team), stat, total }

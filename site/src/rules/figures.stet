@@ -1,0 +1,118 @@
+// The figures that a player pencils into the damaged table. They're kept apart from the evidence
+// and the grid, so nothing that's worked out from those can depend on them.
+import json { Json }
+import ./evidence { Evidence }
+import ./fact { Fact, total_of }
+import ./results { Results }
+import ./schedule { Team, TeamCount, max_teams, teams }
+import ./score { Outcome, max_goals }
+import ./sheet { Bounds }
+import ./stat { Stat }
+
+// The scorekeeper's five columns and two more for the player, in order, each with the least and the
+// most that one match can add to it.
+pub table Column | stat: Stat       | least: Int | most: Int {
+  won            | :won             | 0          | 1
+  drawn          | :drawn           | 0          | 1
+  lost           | :lost            | 0          | 1
+  scored         | :scored          | 0          | max_goals
+  conceded       | :conceded        | 0          | max_goals
+  difference     | :goal_difference | -max_goals | max_goals
+  points         | :points          | 0          | Outcome.win.points
+}
+
+const column_count = 7
+
+pub fn Column.range(self, count: TeamCount) -> Bounds {
+  Bounds { low: @least * (count - 1), high: @most * (count - 1) }
+}
+
+pub fn Column.allows(self, count: TeamCount, number: Int) -> Bool {
+  @range(count).low <= number <= @range(count).high
+}
+
+// A place for one figure in the table.
+pub data Space { team: Team, column: Column }
+
+// They're in reading order.
+pub fn spaces(count: TeamCount) -> List<Space> {
+  teams(count).flat_map(team => Column.all.map(column => Space { team, column }))
+}
+
+fn Space.position(self) -> Int { @team * column_count + Int(@column) }
+
+// What this figure in the space says.
+pub fn Space.fact(self, total: Int) -> Fact {
+  Fact { scope: :team(@team), stat: @column.stat, total }
+}
+
+pub fn Space.surviving(self, evidence: Evidence) -> Int? { evidence.entry(@team, @column.stat) }
+
+pub fn Space.true_figure(self, results: Results, count: TeamCount) -> Int {
+  total_of(results, count, :team(@team), @column.stat)
+}
+
+// No column of any league goes further.
+type Figure = Int where -25 <= it <= 25
+
+// There's a place for each space, in reading order. A small league leaves some unused.
+pub type Figures { written: [Figure?; max_teams * column_count] }
+
+pub Figures is Json
+
+pub fn Figures.blank() -> Figures {
+  claim every space: Space { result.at(space) is none }
+
+  Figures { written: [none; max_teams * column_count] }
+}
+
+pub fn Figures.at(self, space: Space) -> Int? { Int(try @written[space.position()]) }
+
+// The figure that the table has here: the one that survives, or else the player's.
+pub fn Figures.shown(self, evidence: Evidence, space: Space) -> Int? {
+  space.surviving(evidence) else @at(space)
+}
+
+// Returns false if the number is refused.
+pub fn Figures.write(edit self, evidence: Evidence, space: Space, number: Int) -> Bool {
+  claim result
+    == (space.surviving(evidence) is none and space.column.allows(evidence.team_count, number))
+  claim every other: Space {
+    @at(other) == if result and other == space { some(number) } else { (old self).at(other) }
+  }
+
+  if space.surviving(evidence) is not none { return false }
+  if not space.column.allows(evidence.team_count, number) { return false }
+  @written[space.position()] = Figure(number)
+  true
+}
+
+pub fn Figures.rub_out(edit self, space: Space) {
+  claim @at(space) is none
+  claim every other: Space { other == space or @at(other) == (old self).at(other) }
+
+  @written[space.position()] = none
+}
+
+// As `Sheet.apply` does for matches, this leaves alone a figure that has changed since `seen`.
+pub fn Figures.apply(edit self, seen: Figures, changed: Figures) {
+  claim every space: Space {
+    @at(space)
+      == if (old self).at(space) == seen.at(space) {
+        changed.at(space)
+      } else {
+        (old self).at(space)
+      }
+  }
+
+  for at in 0..@written.size {
+    if @written[at] == seen.written[at] { @written[at] = changed.written[at] }
+  }
+}
+
+// However the matches went, a column's range has room for the true figure.
+pub proof fn true_figures_are_in_range(results: Results, count: TeamCount, space: Space) {
+  require space.team < count
+
+  claim space.column.allows(count, space.true_figure(results, count))
+}
