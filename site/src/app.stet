@@ -2,6 +2,7 @@ import calls { CallError }
 import router
 import ./game { game }
 import ./keys { keyboard }
+import ./pen { pen }
 import ./rules/league { League }
 import ./shelf { PuzzleId, PuzzleNumber }
 import ./views/commentary { Commentary }
@@ -39,7 +40,8 @@ view IndexFile() at "/index.html" {
 
 view PuzzlePage(id: PuzzleId) {
   live current = game(id)
-  live keys = keyboard(@current)
+  live writer = pen(@current)
+  live keys = keyboard(@current, @writer)
 
   <div
     role="presentation"
@@ -51,7 +53,7 @@ view PuzzlePage(id: PuzzleId) {
     <Pitch game={@current}/>
     <main class="desk">
       <div class="evidence">
-        <Printout game={@current}/>
+        <Printout game={@current} pen={@writer} on.keydown={@keys.press_in_table(event)}/>
         <Commentary game={@current}/>
       </div>
       <div class="play">

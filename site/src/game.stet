@@ -3,6 +3,7 @@ import json { Json }
 import storage
 import extra/undo
 import ./rules/fact { Fact }
+import ./rules/figures { Figures, Space }
 import ./rules/hint { Hint, hint_for }
 import ./rules/note { Mark, Note }
 import ./rules/pencil
@@ -10,9 +11,14 @@ import ./rules/schedule { Pairing, Team }
 import ./rules/setter { set_puzzle }
 import ./rules/sheet { Sheet }
 import ./rules/standings { Verdict }
+import ./rules/work { Work }
 import ./shelf { PuzzleId }
 
-data Progress { sheet: Sheet = Sheet.blank(), hints_taken: Size = 0 }
+data Progress {
+  sheet: Sheet = Sheet.blank(),
+  hints_taken: Size = 0,
+  figures: Figures = Figures.blank(),
+}
 
 Progress is Json
 
@@ -20,7 +26,7 @@ Progress is Json
 pub data Advice { hint: Hint, sheet: Sheet, is_explained: Bool = false }
 
 pub helper game(id: PuzzleId) {
-  var history = undo.History<Sheet>.new()
+  var history = undo.History<Work>.new()
   pub var selected = Pairing { team: 0, rival: 1 }
   pub var is_ruling_out = false
   pub var advice: Advice? = none
@@ -32,6 +38,8 @@ pub helper game(id: PuzzleId) {
   )
 
   pub live sheet = @saved.value.sheet
+  pub live figures = @saved.value.figures
+  pub live work = Work { sheet: @sheet, figures: @figures }
   pub live hints_taken = @saved.value.hints_taken
   pub live puzzle = set_puzzle(id.league, id.number)
   pub live evidence = @puzzle.evidence
@@ -45,13 +53,21 @@ pub helper game(id: PuzzleId) {
     []
   }
 
-  // The sheet as of this tab's latest look, to tell whether a save from outside has changed it.
-  var last_seen = @sheet
+  // The work as of this tab's latest look, to tell whether a save from outside has changed it.
+  var last_seen = @work
 
   pub live can_undo = @history.can_undo()
   pub live can_redo = @history.can_redo()
 
   pub fn verdict(fact: Fact) -> Verdict { standings.verdict(@sheet, @team_count, fact) }
+
+  // What the table shows. At full time that's the true figure, whatever the player wrote.
+  pub fn figure(space: Space) -> Int? {
+    if @is_solved { return space.true_figure(@puzzle.answer, @team_count) }
+    @figures.shown(@evidence, space)
+  }
+
+  pub fn can_write(space: Space) -> Bool { not @is_solved and space.surviving(@evidence) is none }
 
   pub fn is_cited(clue: Fact) -> Bool {
     @advice?.hint is some(:step(step)) and step.premise.cites(clue)
@@ -80,15 +96,30 @@ pub helper game(id: PuzzleId) {
 
   pub fn clear_match() { write(Note.blank()) }
 
-  pub fn start_again() { replace_sheet(Sheet.blank()) }
+  // Returns false if the number is refused.
+  pub fn write_figure(space: Space, number: Int) -> Bool {
+    var next = copy @work
+    if @is_solved or not next.figures.write(@evidence, space, number) { return false }
+    replace_work(next)
+    true
+  }
+
+  pub fn rub_out(space: Space) {
+    if not can_write(space) { return }
+    var next = copy @work
+    next.figures.rub_out(space)
+    replace_work(next)
+  }
+
+  pub fn start_again() { replace_work(Work {}) }
 
   pub fn undo() {
-    var earlier = copy @sheet
+    var earlier = copy @work
     if @history.undo(edit earlier) { show(earlier) }
   }
 
   pub fn redo() {
-    var later = copy @sheet
+    var later = copy @work
     if @history.redo(edit later) { show(later) }
   }
 
@@ -113,32 +144,36 @@ pub helper game(id: PuzzleId) {
   // A solved grid is left alone, and so is a match that would have no score left.
   fn write(changed: Note) {
     if @is_solved or not changed.is_possible() { return }
-    var next = copy @sheet
-    next.set(@selected, changed)
-    replace_sheet(next)
+    var next = copy @work
+    next.sheet.set(@selected, changed)
+    replace_work(next)
   }
 
-  fn replace_sheet(next: Sheet) {
-    if next == @sheet { return }
-    @history.record(@sheet)
+  fn replace_work(next: Work) {
+    if next == @work { return }
+    @history.record(@work)
     show(next)
   }
 
   // A tab that was frozen hasn't heard what others saved meanwhile, so it can't just save `next`.
-  fn show(next: Sheet) {
-    seen = copy @sheet
-    @saved.change(it => it.sheet.apply(seen, next))
+  fn show(next: Work) {
+    seen = copy @work
+    @saved.change(it => {
+      it.sheet.apply(seen.sheet, next.sheet)
+      it.figures.apply(seen.figures, next.figures)
+    })
+
     look_again()
   }
 
-  // Another tab has saved this puzzle. If it changed the grid, Undo would wipe out its work.
+  // Another tab has saved this puzzle. If it wrote anything, Undo would wipe that out.
   fn catch_up() {
-    if @sheet != @last_seen { @history.clear() }
+    if @work != @last_seen { @history.clear() }
     look_again()
   }
 
   fn look_again() {
-    @last_seen = @sheet
+    @last_seen = @work
     if @advice is some(given) and not given.hint.still_applies(given.sheet, @sheet) {
       @advice = none
     }

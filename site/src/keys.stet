@@ -1,6 +1,7 @@
 // Playing from the keyboard.
 import widgets/shortcuts
 import ./game { game }
+import ./pen { pen }
 import ./rules/schedule { Pairing, Team, TeamCount, meeting }
 import ./rules/score { Goals, Outcome, all_goals }
 
@@ -13,6 +14,8 @@ pub type Move =
   | hint
   | undo
   | redo
+
+fn Move.repeats(self) -> Bool { self is :step(_, _) | :undo | :redo }
 
 // These are the ones that the help lists one by one.
 pub const listed_commands: List<shortcuts.Command<Move>> = [
@@ -38,11 +41,14 @@ const all_commands = listed_commands
   + [command(:clear, "Clear the match", "delete")]
   + all_goals.map(goals => command(:goals(goals), "{goals} goals", "{goals}"))
 
+// In the damaged table, any other key is typing.
+const table_commands = all_commands.filter(it => it.id is :step(_, _) | :clear | :undo | :redo)
+
 fn command(id: Move, label: Str, keys: shortcuts.Keys) -> shortcuts.Command<Move> {
   shortcuts.Command { id, label, keys }
 }
 
-pub helper keyboard(game: game) {
+pub helper keyboard(game: game, pen: pen) {
   var listener = shortcuts.Listener()
 
   // A score is typed as two digits. This is the match whose first digit has just been typed.
@@ -52,7 +58,7 @@ pub helper keyboard(game: game) {
     // The browser would send a right click for each repeat of the Menu key or Shift+F10.
     if event.repeat and event.key is "ContextMenu" | "F10" { event.prevent_default() }
     move = @listener.press(event, all_commands) else return
-    if event.repeat and move is not :step(_, _) | :undo | :redo { return }
+    if event.repeat and not move.repeats() { return }
     is_second_digit = @half_typed.take() == game.selected
     match move {
       :step(down, across) => go_to(neighbor(game.selected, down, across, game.team_count))
@@ -64,6 +70,32 @@ pub helper keyboard(game: game) {
       :hint => take_hint()
       :undo => game.undo()
       :redo => game.redo()
+    }
+  }
+
+  // A key that's pressed in the damaged table goes no further, so that it can't write in the grid.
+  pub fn press_in_table(event: KeyEvent) {
+    if pen.picked is none { return }
+    event.stop_propagation()
+    interrupt()
+
+    // Backspace and Delete correct a figure that's being typed.
+    is_typing = not pen.draft.is_empty()
+    commands = table_commands.filter(it => not is_typing or it.id != :clear)
+    move = @listener.press(KeyEvent { ..event, in_text_field: false }, commands)
+    if event.repeat and move?.repeats() != true {
+      if event.in_text_field and event.key != "Tab" { event.prevent_default() }
+      return
+    }
+
+    match move {
+      some(:step(down, across)) => pen.step(down, across)
+      some(:clear) => pen.rub_out()
+      some(:undo) => if is_typing { pen.set_draft("") } else { game.undo() }
+      some(:redo) => if not is_typing { game.redo() }
+      none if event.key == "Enter" => pen.finish()
+      none if event.key == "Escape" => pen.set_draft("")
+      else => {}
     }
   }
 

@@ -20,6 +20,22 @@ pub fn cell(tab: BrowserTab, team: Int, rival: Int) -> Text {
   tab.texts(css("#match-{team}-{rival} > span")).join(" ").trim()
 }
 
+// Types a figure in a space such as "Bolts' Won".
+pub fn write(tab: BrowserTab, space: Str, figure: Str) {
+  tab.type(space, figure)
+  tab.press("enter")
+}
+
+// A team's row of the damaged table, with a dot for each empty space.
+pub fn row(tab: BrowserTab, team: Int) -> Text {
+  figures = tab.texts(css(".printout tbody tr:nth-child({team + 1}) td"))[1..]
+  figures.map(it => if it.is_empty() { "." } else { it }).join(" ")
+}
+
+pub fn is_grid_empty(tab: BrowserTab) -> Bool {
+  tab.texts(css(".cell")).all(it => it == "?–?")
+}
+
 pub fn standings(tab: BrowserTab) -> List<Text> {
   tab.texts(css(".standings td")).chunks(7).map(row => row.join(" "))
 }

@@ -14,8 +14,12 @@ test "the last right score names the champion and cleans the table" {
     "The Cogs lift the cup.",
     "You recovered every score with one hint, and the scorekeeper is back on its feet.",
   ]
-  expect tab.texts(css(".printout td")).chunks(6).map(row => row.join(" "))
-    == ["Axles 0 0 2 7 0", "Bolts 1 1 2 2 4", "Cogs 3 0 9 1 9", "Diodes 1 1 2 5 4"]
+  expect tab.texts(css(".printout td")).chunks(8).map(row => row.join(" ")) == [
+    "Axles 0 0 3 2 7 −5 0",
+    "Bolts 1 1 1 2 2 0 4",
+    "Cogs 3 0 0 9 1 +8 9",
+    "Diodes 1 1 1 2 5 −3 4",
+  ]
   tab.click("Play the next one")
   expect tab.address() == "/?league=county&number=2" and not tab.is_visible("Full time")
   tab.click("Previous puzzle")
@@ -46,7 +50,7 @@ test "starting again empties the grid, and can be undone" {
   tab.click("Start again")
   expect cell(tab, 2, 3) == "?–?" and tab.count(css(".recovered")) == 0
   tab.click("Undo")
-  expect cell(tab, 2, 3) == "won 4–0" and tab.count(css(".recovered")) == 9
+  expect cell(tab, 2, 3) == "won 4–0" and tab.count(css(".recovered")) == 17
 }
 
 test "teams that can't be split share the cup" {

@@ -3,7 +3,7 @@ import ../game { game }
 import ../rules/note { Note }
 import ../rules/schedule { Pairing, meeting, teams }
 import ../rules/score { Outcome }
-import ../rules/sheet { Sheet }
+import ../rules/work { Work }
 import ../words/names { match_name, team_name }
 import ../words/notes { describe, goals_label }
 import ./crest { Crest, TeamLabel }
@@ -14,7 +14,7 @@ pub view Grid(game: game) {
   <section aria-labelledby="grid-title">
     <header>
       <h2 id="grid-title">"Results " <small>"read along a team's row"</small></h2>
-      <button class="link" disabled={game.sheet == Sheet.blank()} on.click={game.start_again()}>
+      <button class="link" disabled={game.work == Work {}} on.click={game.start_again()}>
         "Start again"
       </button>
     </header>

@@ -1,11 +1,14 @@
-// What survives of the scorekeeper's table.
+// What survives of the scorekeeper's table, and the figures that the player has pencilled in.
 import fields
 import extra/data_table
 import ../game { game }
+import ../pen { pen }
 import ../rules/evidence { columns }
-import ../rules/fact { Fact, total_of }
+import ../rules/figures { Column, Space }
 import ../rules/schedule { Team, teams }
 import ../rules/score { Outcome, max_goals }
+import ../rules/standings { Verdict }
+import ../words/figures as words { figure_text, refusal, space_name }
 import ../words/names
 import ./crest { TeamLabel }
 import ./verdict { VerdictMark }
@@ -14,24 +17,38 @@ data Line { team: Team }
 
 Line is fields.Fields
 
-const headings: List<Text> = columns.map(stat => "{names.heading(stat)}")
+const headings: List<Text> = Column.all.map(column => "{names.heading(column.stat)}")
+
+// Whose figure a space holds, and what a screen reader calls that.
+table Kind  | title: Str {
+  surviving | "Surviving figure"
+  mine      | "Your figure"
+  recovered | "True figure"
+}
 
 // The rows are in alphabetical order, since an order by points would be one more clue.
-pub view Printout(game: game) {
+pub view Printout(game: game, pen: pen, ...section) {
   live lines = teams(game.team_count).map(team => Line { team })
   live table = data_table.table(@lines, line => "{line.team}", table_columns())
 
-  <section class="printout" aria-labelledby="printout-title">
+  <section class="printout" aria-labelledby="printout-title" ...>
     <h2 id="printout-title">"Final table"</h2>
     <data_table.Table table={@table} label="The damaged table" cards={false}>
       view cell(line, field) {
         if headings.find(field) is some(column) {
-          <Entry game={game} team={line.team} column={column}/>
+          <Entry
+            game={game}
+            pen={pen}
+            space={Space { team: line.team, column: Column.all[column] }}
+          />
         } else {
           <TeamLabel team={line.team}/>
         }
       }
     </data_table.Table>
+    <div role="status">
+      if pen.refused is some(space) { <p class="refusal">{refusal(space, game.team_count)}</p> }
+    </div>
     <p class="small-print">
       "Win {Outcome.win.points}, draw {Outcome.draw.points}. Every pair met once. No team scored more than {max_goals} in a match."
     </p>
@@ -44,20 +61,79 @@ fn table_columns() -> List<data_table.Column> {
   [data_table.column("team", "Team", sortable: false)] + figures
 }
 
-view Entry(game: game, team: Team, column: Size) {
-  stat = columns[column]
-
-  if game.evidence.entry(team, stat) is some(total) {
-    fact = Fact { scope: :team(team), stat, total }
-    verdict = game.verdict(fact)
-    <span class="entry {verdict.name}" class.cited={game.is_cited(fact)}>
-      <b>"{total}"</b><VerdictMark verdict={verdict}/>
-    </span>
+view Entry(game: game, pen: pen, space: Space) {
+  live is_surviving = space.surviving(game.evidence) is not none
+  live is_typing = pen.picked == space and not pen.draft.is_empty()
+  live figure = game.figure(space)
+  live kind: Kind = if @is_surviving {
+    :surviving
   } else if game.is_solved {
-    recovered = total_of(game.puzzle.answer, game.team_count, :team(team), stat)
-    <span class="entry recovered"><b>"{recovered}"</b></span>
+    :recovered
   } else {
-    <span class="entry"><OilStain variety={team * 7 + column * 3}/></span>
+    :mine
+  }
+
+  live verdict: Verdict = if @figure is some(total) and @kind != :recovered {
+    game.verdict(space.fact(total))
+  } else {
+    :open
+  }
+
+  <span
+    class="entry {@kind.name} {@verdict.name}"
+    class.cited={@is_surviving and @figure is some(total) and game.is_cited(space.fact(total))}
+    class.picked={pen.picked == space}
+  >
+    if @kind == :mine and columns.find(space.column.stat) is some(column) {
+      <OilStain variety={space.team * 7 + column * 3}/>
+    }
+    if @figure is some(total) and not @is_typing {
+      <b>{figure_text(space.column, total)}</b><VerdictMark verdict={@verdict}/>
+    }
+    <Control
+      game={game}
+      pen={pen}
+      space={space}
+      description={
+        if @figure is some(total) {
+          "{@kind.title}: {figure_text(space.column, total)}"
+        } else {
+          "Empty"
+        }
+      }
+    />
+  </span>
+}
+
+// This lies over a space, to take its clicks and keys. Its field holds only what's being typed, so
+// that typing starts a figure afresh. Tab stops at one space, and the arrows reach the rest.
+view Control(game: game, pen: pen, space: Space, description: Str) {
+  live is_tab_stop = space == (pen.picked else Space { team: 0, column: :won })
+
+  if game.can_write(space) {
+    <input
+      id="space-{space.team}-{space.column.name}"
+      class="control"
+      inputmode="none"
+      autocomplete="off"
+      aria-label={space_name(space)}
+      aria-description={description}
+      tabindex={if @is_tab_stop { 0 } else { -1 }}
+      value={if pen.picked == space { pen.draft } else { "" }}
+      on.focus={pen.pick(space)}
+      on.input={pen.set_draft(value)}
+      on.blur={pen.finish()}
+    />
+  } else {
+    <button
+      id="space-{space.team}-{space.column.name}"
+      class="plain control"
+      aria-label={space_name(space)}
+      aria-description={description}
+      tabindex={if @is_tab_stop { 0 } else { -1 }}
+      on.focus={pen.pick(space)}
+      on.click={pen.go_to(space)}
+    ></button>
   }
 }
 

@@ -1,4 +1,5 @@
 import test_tabs { BrowserTab, css, open_tab }
+import ../rules/fact { Fact }
 import ../rules/league { League }
 import ../rules/setter { set_puzzle }
 import ../words/reader { read_heading, read_number, read_remark, read_team }

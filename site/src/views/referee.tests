@@ -1,7 +1,8 @@
 import test_tabs { BrowserTab, css, open_tab }
 import ../playing { cell, fill_in, first_answer, note, standings }
-import ../rules/evidence { Evidence, columns }
+import ../rules/evidence { Evidence }
 import ../rules/fact { Fact }
+import ../rules/figures { Column }
 import ../rules/hint { hint_for }
 import ../rules/league { League }
 import ../rules/pencil { loosened }
@@ -133,7 +134,7 @@ test "a winner that a hint wrote in can be taken back with one press" {
 fn marked_clues(tab: BrowserTab, evidence: Evidence) -> List<Fact> {
   entries = evidence.entries.filter(entry => {
     :team(team) = entry.scope else panic("not an entry")
-    column = columns.find(entry.stat) else panic("not an entry")
+    column = Column.all.find_where(it => it.stat == entry.stat) else panic("not an entry")
     tab.count(css(".printout tbody tr:nth-child({team + 1}) td:nth-child({column + 2}) .cited")) > 0
   })
 

@@ -53,8 +53,10 @@ pub fn read_match(text: Str) -> Pairing {
 pub table read_heading(heading: Str) -> Stat {
   "Won"  => :won
   "Drew" => :drawn
+  "Lost" => :lost
   "For"  => :scored
   "Agst" => :conceded
+  "Diff" => :goal_difference
   "Pts"  => :points
   else   => panic("not a heading")
 }

@@ -1,0 +1,56 @@
+// Which space of the damaged table is picked, and what's being typed in it.
+import ./game { game }
+import ./rules/figures { Column, Space }
+import ./rules/schedule { Team }
+
+pub helper pen(game: game) {
+  pub var picked: Space? = none
+
+  // It's only written once it's finished, so that a 10 that's refused doesn't leave a 1.
+  pub var draft = ""
+
+  // Where the latest figure was refused.
+  pub var refused: Space? = none
+
+  // Leaving a space finishes its figure, so a refusal has to outlast that one move.
+  pub fn pick(space: Space) {
+    if space == @picked { return }
+    finish()
+    if @refused != @picked { @refused = none }
+    @picked = space
+  }
+
+  pub fn go_to(space: Space) {
+    pick(space)
+    Window.focus("space-{space.team}-{space.column.name}")
+  }
+
+  // It stops at the edge of the table.
+  pub fn step(down: Int, across: Int) {
+    from = @picked else return
+    team = Team.of(from.team + down)
+    column = Column.all.get(Int(from.column) + across)
+    finish()
+    if team is some(row) and row < game.team_count and column is some(next) {
+      go_to(Space { team: row, column: next })
+    }
+  }
+
+  pub fn set_draft(text: Str) {
+    @draft = text
+    @refused = none
+  }
+
+  pub fn finish() {
+    space = @picked else return
+    if @draft.is_empty() { return }
+    number = @draft.trim().replace("−", "-").to_int()
+    @draft = ""
+    if not (number is some(figure) and game.write_figure(space, figure)) { @refused = space }
+  }
+
+  pub fn rub_out() {
+    set_draft("")
+    if @picked is some(space) { game.rub_out(space) }
+  }
+}

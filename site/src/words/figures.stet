@@ -1,0 +1,20 @@
+// What the page says about the figures in the damaged table.
+import ../rules/figures { Column, Space }
+import ../rules/schedule { TeamCount }
+import ./names { heading, signed, team_name }
+
+// As in "Bolts' Won".
+pub fn space_name(space: Space) -> Text { "{team_name(space.team)}' {heading(space.column.stat)}" }
+
+pub fn figure_text(column: Column, figure: Int) -> Text {
+  if column == :difference { signed(figure) } else { "{figure}" }
+}
+
+pub fn range_text(column: Column, count: TeamCount) -> Text {
+  range = column.range(count)
+  "a whole number from {figure_text(column, range.low)} to {range.high}"
+}
+
+pub fn refusal(space: Space, count: TeamCount) -> Text {
+  "That won't go in. The {space_name(space)} has to be {range_text(space.column, count)}."
+}
