@@ -1,7 +1,7 @@
 // What's saved, and what happens when a puzzle is open in two tabs.
 import json { Json }
-import test_tabs { BrowserTab, open_blank_tab, open_tab }
-import ./playing { cell, note }
+import test_tabs { BrowserTab, css, open_blank_tab, open_tab }
+import ./playing { cell, fill_in, first_answer, note, row, write }
 import ./rules/schedule { fixtures }
 import ./rules/sheet { Sheet }
 
@@ -151,4 +151,102 @@ test "notes that couldn't be saved aren't taken for another tab's, and are saved
   note(tab, "Axles v Bolts", ["Draw"])
   tab.reload()
   expect cell(tab, 2, 3) == "won 4–≤3" and cell(tab, 0, 1) == "drew ?–?"
+}
+
+test "two tabs share their figures, which Start again and Undo treat as they do matches" {
+  (mine, other) = (open_tab("/"), open_tab("/"))
+  write(mine, "Bolts' Won", "1")
+  write(other, "Bolts' Drew", "1")
+  expect mine.is_disabled("Undo") and other.is_enabled("Undo")
+  for tab in [mine, other] {
+    expect row(tab, 1) == "1 1 . 2 2 . 4"
+    tab.reload()
+    expect row(tab, 1) == "1 1 . 2 2 . 4"
+  }
+
+  mine.click("Start again")
+  expect row(other, 1) == ". . . 2 2 . 4" and mine.is_disabled("Start again")
+  mine.click("Undo")
+  expect row(mine, 1) == "1 1 . 2 2 . 4" and row(other, 1) == "1 1 . 2 2 . 4"
+}
+
+test "Undo and Redo take figures and matches in turn" {
+  tab = open_tab("/")
+  write(tab, "Bolts' Won", "2")
+  note(tab, "Axles v Bolts", ["Draw"])
+
+  // Neither the same figure again nor one that's refused is a step.
+  for figure in ["1", "1", "7"] { write(tab, "Bolts' Won", figure) }
+
+  var seen = List<Text>()
+  for button in ["Undo", "Undo", "Undo", "Redo", "Redo", "Redo"] {
+    tab.click(button)
+    seen.push("{row(tab, 1)[..1]} {cell(tab, 0, 1)}")
+  }
+
+  expect seen == ["2 drew ?–?", "2 ?–?", ". ?–?", "2 ?–?", "2 drew ?–?", "1 drew ?–?"]
+}
+
+// Each is done in a tab that had written the Bolts' Won and Drew, and missed a change to the Won.
+type Late = write(Text) | rub_out(Text) | press(Text)
+
+const late_changes: List<(Late, Text)> = [
+  (:write("Bolts' Won"), "2 1 ."),
+  (:write("Bolts' Lost"), "2 1 0"),
+  (:rub_out("Bolts' Won"), "2 1 ."),
+  (:rub_out("Bolts' Drew"), "2 . ."),
+  (:press("Draw"), "2 1 ."),
+  (:press("Undo"), "2 . ."),
+  (:press("Start again"), "2 . ."),
+]
+
+test "a tab that was frozen keeps each figure that it hasn't seen" {
+  set_time_limit(2m)
+  (change, expected) = each(late_changes)
+  (frozen, other) = (open_tab("/"), open_tab("/", browser: "other"))
+  for space in ["Bolts' Won", "Bolts' Drew"] { write(frozen, space, "1") }
+
+  other.store(:local, county_key, frozen.stored(:local, county_key))
+  write(other, "Bolts' Won", "2")
+  miss_writes(frozen, other)
+  match change {
+    :write(space) => write(frozen, space, "0")
+    :rub_out(space) => frozen.press_in(space, "delete")
+    :press(button) => frozen.click(button)
+  }
+
+  expect row(frozen, 1) == "{expected} 2 2 . 4" and frozen.is_disabled("Undo")
+}
+
+fn saved_before_figures() -> Text {
+  var notes = List<Text>.filled(
+    15,
+    `{"can_win":true,"can_draw":true,"can_lose":true,"scored":63,"conceded":63}`,
+  )
+  notes[0] = `{"can_win":false,"can_draw":false,"can_lose":true,"scored":63,"conceded":63}`
+  `"sheet":{"notes":[` + notes.join(",") + `]},"hints_taken":2`
+}
+
+test "a grid that was saved before there were figures opens with its notes and hints" {
+  tab = open_blank_tab()
+  tab.store(:local, county_key, "\{{saved_before_figures()}}")
+  tab.visit("/")
+  expect cell(tab, 0, 1) == "lost ?–?" and tab.count(css(".mine b")) == 0
+  write(tab, "Bolts' Won", "1")
+  fill_in(tab, first_answer)
+  expect tab.has_text(css(".full-time"), "with two hints,")
+}
+
+// No claim says which space a saved figure belongs to.
+test "figures that an earlier release saved keep their teams and columns" {
+  written =
+    "null,".repeat(7) + "1,2,3,null,null,-4,null," + "null,".repeat(10) + "6" + ",null".repeat(17)
+  tab = open_blank_tab()
+  tab.store(
+    :local,
+    county_key,
+    `{"figures":{"written":[` + written + "]}," + saved_before_figures() + "}",
+  )
+  tab.visit("/")
+  expect row(tab, 1) == "1 2 3 2 2 −4 4" and row(tab, 3) == "1 1 . 6 5 . ."
 }
