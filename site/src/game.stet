@@ -67,6 +67,8 @@ pub helper game(id: PuzzleId) {
     @figures.shown(@evidence, space)
   }
 
+  pub fn so_far(space: Space) -> Int? { standings.so_far(@sheet, @team_count, space) }
+
   pub fn can_write(space: Space) -> Bool { not @is_solved and space.surviving(@evidence) is none }
 
   pub fn is_cited(clue: Fact) -> Bool {

@@ -49,8 +49,23 @@ pub helper pen(game: game) {
     if not (number is some(figure) and game.write_figure(space, figure)) { @refused = space }
   }
 
+  // These two are also done by buttons, from which the focus goes back to the space.
+  pub fn write(number: Int) {
+    space = @picked else return
+    set_draft("{number}")
+    finish()
+    go_to(space)
+  }
+
   pub fn rub_out() {
+    space = @picked else return
     set_draft("")
-    if @picked is some(space) { game.rub_out(space) }
+    game.rub_out(space)
+    go_to(space)
+  }
+
+  pub fn put_down() {
+    finish()
+    (@picked, @refused) = (none, none)
   }
 }

@@ -1,6 +1,7 @@
 // The table that the player's own sheet adds up to, and how it compares with the evidence.
 import fields
 import ./fact { Fact, goals_balance, three_for_a_win_and_one_for_a_draw, total_of }
+import ./figures { Space }
 import ./note { Note }
 import ./puzzle { Puzzle, has_one_answer }
 import ./results { Results }
@@ -160,6 +161,21 @@ pub fn leaders(rows: [Standing]) -> List<Team> {
     row => (row.points, row.scored, row.conceded) == (top.points, top.scored, top.conceded)
   )
   level.map(row => row.team)
+}
+
+// How much of a figure the standings have. There's none for a goal difference, which can go down as
+// well as up.
+pub fn so_far(sheet: Sheet, count: TeamCount, space: Space) -> Int? {
+  row = try standings(sheet, count).first_where(it => it.team == space.team)
+  match space.column {
+    :won => row.won
+    :drawn => row.drawn
+    :lost => row.lost
+    :scored => row.scored
+    :conceded => row.conceded
+    :difference => none
+    :points => row.points
+  }
 }
 
 pub type Verdict = open | met | broken

@@ -2,7 +2,7 @@
 .printout {
   --holes: radial-gradient(circle, var(--background) 3.5px, transparent 4.5px);
   --foreground: #2b2a26;
-  padding: 0.9rem 1rem 1.4rem;
+  padding: 0.9rem 1.1rem 1.4rem;
   color: #2b2a26;
   font-family: var(--font-printer);
   background:
@@ -21,7 +21,7 @@ h2 {
 }
 
 /* Seven columns of figures have to fit a phone. */
-.printout :global(.data-table tr > :first-child) { width: 4.7rem; padding-left: 0; font-size: 0.75rem }
+.printout :global(.data-table tr > :first-child) { width: 4.5rem; padding-left: 0; font-size: 0.75rem }
 .printout :global(.data-table thead th) { font-size: 0.68rem }
 
 .printout :global(thead th) {

@@ -11,6 +11,7 @@ import ../rules/standings { Verdict }
 import ../words/figures as words { figure_text, refusal, space_name }
 import ../words/names
 import ./crest { TeamLabel }
+import ./pad { Pad }
 import ./verdict { VerdictMark }
 
 data Line { team: Team }
@@ -49,6 +50,7 @@ pub view Printout(game: game, pen: pen, ...section) {
     <div role="status">
       if pen.refused is some(space) { <p class="refusal">{refusal(space, game.team_count)}</p> }
     </div>
+    if pen.picked is some(space) { <Pad game={game} pen={pen} space={space}/> }
     <p class="small-print">
       "Win {Outcome.win.points}, draw {Outcome.draw.points}. Every pair met once. No team scored more than {max_goals} in a match."
     </p>

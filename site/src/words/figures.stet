@@ -18,3 +18,8 @@ pub fn range_text(column: Column, count: TeamCount) -> Text {
 pub fn refusal(space: Space, count: TeamCount) -> Text {
   "That won't go in. The {space_name(space)} has to be {range_text(space.column, count)}."
 }
+
+pub fn whats_left(figure: Int, found: Int) -> Text {
+  rest = if found > figure { "{found - figure} over" } else { "{figure - found} to find" }
+  "Your standings have {found} so far and {rest}."
+}

@@ -1,0 +1,53 @@
+// What goes with the space that's picked in the damaged table.
+import icons { Icon }
+import ../game { game }
+import ../pen { pen }
+import ../rules/figures { Space }
+import ../words/figures as words { figure_text, range_text, space_name, whats_left }
+
+pub view Pad(game: game, pen: pen, space: Space) {
+  live figure = game.figure(space)
+
+  <div class="pad light" role="group" aria-labelledby="pad-title" tabindex="-1">
+    <header>
+      <h3 id="pad-title">{space_name(space)}</h3>
+      if game.can_write(space) {
+        <button class="ghost small" disabled={@figure is none} on.click={pen.rub_out()}>
+          <Icon name={icons.eraser}/>"Rub out"
+        </button>
+      }
+      <button class="ghost small icon" aria-label="Put the pencil down" on.click={pen.put_down()}>
+        <Icon name={icons.x}/>
+      </button>
+    </header>
+    if game.can_write(space) {
+      <Numbers game={game} pen={pen} space={space}/>
+    }
+    <p class="left" role="status">
+      if @figure is none {
+        "Type or pick {range_text(space.column, game.team_count)}."
+      } else if @figure is some(total) and game.so_far(space) is some(found) {
+        {whats_left(total, found)}
+      }
+    </p>
+    if not game.can_write(space) { <p class="fixed">"This figure can't be changed."</p> }
+  </div>
+}
+
+// These are for a mouse or a finger. Tab skips them, since a keyboard can type any of them.
+view Numbers(game: game, pen: pen, space: Space) {
+  live range = space.column.range(game.team_count)
+
+  <div class="numbers">
+    for number in @range.low..=@range.high {
+      <button
+        tabindex="-1"
+        aria-label="Write {figure_text(space.column, number)}"
+        aria-pressed={game.figure(space) == number}
+        on.click={pen.write(number)}
+      >
+        {figure_text(space.column, number)}
+      </button>
+    }
+  </div>
+}
