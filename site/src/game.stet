@@ -2,6 +2,7 @@
 import json { Json }
 import storage
 import extra/undo
+import ./rules/clash { Clash }
 import ./rules/fact { Fact }
 import ./rules/figures { Figures, Space }
 import ./rules/hint { Hint, hint_for }
@@ -52,6 +53,8 @@ pub helper game(id: PuzzleId) {
   } else {
     []
   }
+
+  pub live clashes: List<Clash> = if @is_solved { [] } else { clash.clashes(@evidence, @figures) }
 
   // The work as of this tab's latest look, to tell whether a save from outside has changed it.
   var last_seen = @work

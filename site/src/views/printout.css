@@ -99,7 +99,7 @@ h2 {
   stroke-linecap: round;
 }
 
-.refusal {
+.refusal, .clash {
   margin: 0.5rem 0 0;
   color: #b3261e;
   font: 0.85rem/1.35 var(--font-sans);

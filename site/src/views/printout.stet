@@ -8,7 +8,7 @@ import ../rules/figures { Column, Space }
 import ../rules/schedule { Team, teams }
 import ../rules/score { Outcome, max_goals }
 import ../rules/standings { Verdict }
-import ../words/figures as words { figure_text, refusal, space_name }
+import ../words/figures as words { clash_text, figure_text, refusal, space_name }
 import ../words/names
 import ./crest { TeamLabel }
 import ./pad { Pad }
@@ -51,6 +51,12 @@ pub view Printout(game: game, pen: pen, ...section) {
       if pen.refused is some(space) { <p class="refusal">{refusal(space, game.team_count)}</p> }
     </div>
     if pen.picked is some(space) { <Pad game={game} pen={pen} space={space}/> }
+    // These come after the pad, so that one that appears doesn't move the buttons.
+    <div role="status">
+      for i, clash in game.clashes key i {
+        <p class="clash">{clash_text(clash, game.team_count)}</p>
+      }
+    </div>
     <p class="small-print">
       "Win {Outcome.win.points}, draw {Outcome.draw.points}. Every pair met once. No team scored more than {max_goals} in a match."
     </p>

@@ -1,4 +1,5 @@
 import test_tabs { BrowserTab, css, open_tab }
+import ../playing { row, write }
 import ../rules/fact { Fact }
 import ../rules/league { League }
 import ../rules/setter { set_puzzle }
@@ -42,4 +43,38 @@ test "the small print and the help give the rules that the deductions rely on" {
     "Batteries being what they are, no team scored more than 5 in a match.",
     "There's one answer, and you can reach it without guessing.",
   ]
+}
+
+fn clashes_after(tab: BrowserTab, space: Str, figure: Str) -> List<Text> {
+  write(tab, space, figure)
+  tab.texts(css(".clash"))
+}
+
+test "the page says which rows clash, and keeps their figures" {
+  tab = open_tab("/")
+  record = "row clashes: its Won, Drew, Lost and Pts can't come from three matches."
+  for figure in ["2", "0"] {
+    expect clashes_after(tab, "Bolts' Won", figure) == ["The Bolts' {record}"]
+    expect row(tab, 1) == "{figure} . . 2 2 . 4"
+  }
+
+  expect clashes_after(tab, "Bolts' Won", "1").is_empty()
+  expect clashes_after(tab, "Axles' Diff", "5")
+    == ["The Axles' row clashes: its Diff can't be For less Agst."]
+  expect clashes_after(tab, "Axles' Diff", "-5").is_empty()
+  expect clashes_after(tab, "Axles' Pts", "10").is_empty() and row(tab, 0) == ". . . 2 7 −5 ."
+  expect clashes_after(tab, "Axles' Pts", "8") == ["The Axles' {record}"]
+  expect tab.texts(css(".mine:has(.verdict.broken)")) == ["8"]
+}
+
+test "the columns of goals clash once they're both full, if their totals differ" {
+  tab = open_tab("/")
+  expect clashes_after(tab, "Diodes' For", "3")
+    == ["The columns of goals clash: For and Agst add up to 16 against 15."]
+  expect clashes_after(tab, "Diodes' For", "2").is_empty()
+  tab.visit("/?league=world&number=5")
+  for space in ["Fuses' For", "Diodes' Agst"] { expect clashes_after(tab, space, "1").is_empty() }
+
+  expect clashes_after(tab, "Engines' Agst", "1")
+    == ["The columns of goals clash: For and Agst add up to 24 against 27."]
 }
