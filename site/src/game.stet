@@ -23,8 +23,8 @@ data Progress {
 
 Progress is Json
 
-// A hint, and the sheet that it was given for.
-pub data Advice { hint: Hint, sheet: Sheet, is_explained: Bool = false }
+// A hint, and the work that it was given for.
+pub data Advice { hint: Hint, work: Work, is_explained: Bool = false }
 
 pub helper game(id: PuzzleId) {
   var history = undo.History<Work>.new()
@@ -80,6 +80,8 @@ pub helper game(id: PuzzleId) {
 
   pub fn is_hinted(pairing: Pairing) -> Bool { @advice?.hint.pairing() == pairing }
 
+  pub fn is_called_wrong(space: Space) -> Bool { @advice?.hint == :wrong_figure(space) }
+
   pub fn select(pairing: Pairing) { @selected = pairing }
 
   pub fn toggle_ruling_out() { @is_ruling_out = not @is_ruling_out }
@@ -131,18 +133,19 @@ pub helper game(id: PuzzleId) {
   // Moves on to the next stage of the hint, or asks for a new one.
   pub fn take_hint() {
     given = @advice else return ask_for_hint()
-    @selected = given.hint.pairing()
+    @selected = given.hint.pairing() else @selected
     match given.hint {
       :mistake(_) => clear_match()
+      :wrong_figure(space) => rub_out(space)
       :step(step) if given.is_explained => write(pencil.write_in(@note, step.note))
       :step(_) => @advice = Advice { ..given, is_explained: true }
     }
   }
 
   fn ask_for_hint() {
-    hint = hint_for(@puzzle, @sheet) else return
-    @advice = Advice { hint, sheet: @sheet }
-    @selected = hint.pairing()
+    hint = hint_for(@puzzle, @work) else return
+    @advice = Advice { hint, work: @work }
+    @selected = hint.pairing() else @selected
     @saved.change(it => it.hints_taken += 1)
   }
 
@@ -179,8 +182,7 @@ pub helper game(id: PuzzleId) {
 
   fn look_again() {
     @last_seen = @work
-    if @advice is some(given) and not given.hint.still_applies(given.sheet, @sheet) {
-      @advice = none
-    }
+    given = @advice else return
+    if @is_solved or not given.hint.still_applies(given.work, @work) { @advice = none }
   }
 }

@@ -3,6 +3,7 @@
 import json { Json }
 import ./evidence { Evidence }
 import ./fact { Fact, total_of }
+import ./puzzle { Puzzle }
 import ./results { Results }
 import ./schedule { Team, TeamCount, max_teams, teams }
 import ./score { Outcome, max_goals }
@@ -108,6 +109,14 @@ pub fn Figures.apply(edit self, seen: Figures, changed: Figures) {
   for at in 0..@written.size {
     if @written[at] == seen.written[at] { @written[at] = changed.written[at] }
   }
+}
+
+// The first of the player's figures, in reading order, that isn't the true one.
+pub fn Figures.first_wrong(self, puzzle: Puzzle) -> Space? {
+  count = puzzle.evidence.team_count
+  spaces(count).first_where(space => {
+    @shown(puzzle.evidence, space) is some(figure) and figure != space.true_figure(puzzle.answer, count)
+  })
 }
 
 // However the matches went, a column's range has room for the true figure.

@@ -1,48 +1,83 @@
 // Chooses what to tell a player who is stuck.
 import ./deduction { Deduction, deduce_all, deductions, is_dead_end }
 import ./evidence { Evidence }
+import ./figures { Column, Space, spaces }
 import ./note { Note }
-import ./premise { premises }
+import ./premise { Premise, premises }
 import ./puzzle { Puzzle }
 import ./results { Results }
-import ./schedule { Pairing, fixtures }
+import ./schedule { Pairing, fixtures, max_teams }
 import ./sheet { Sheet, narrower_has_less_doubt }
 import ./standings { is_solved }
+import ./work { Work }
 
-pub type Hint = mistake(Pairing) | step(Deduction)
+pub type Hint = mistake(Pairing) | wrong_figure(Space) | step(Deduction)
 
-pub fn Hint.pairing(self) -> Pairing {
+// The match that it's about, if any.
+pub fn Hint.pairing(self) -> Pairing? {
   match self {
     :mistake(pairing) => pairing
+    :wrong_figure(_) => none
     :step(step) => step.pairing
   }
 }
 
-// Whether a hint for the sheet `given` is still of use on the sheet `now`. A step lasts while the
-// player is partway through writing it down, and nothing else that it rests on has changed.
-pub fn Hint.still_applies(self, given: Sheet, now: Sheet) -> Bool {
+// Whether a hint for the work `given` is still of use `now`. A step lasts while the player is
+// partway through writing it down, and nothing else that it rests on has changed. This never sees
+// the answer, so a hint that stays or goes says nothing about what has been written since.
+pub fn Hint.still_applies(self, given: Work, now: Work) -> Bool {
   // A hint that's kept still has something to add, and what it says of the other matches is
   // current.
   claim if result and self is :step(step) {
-    not now.at(step.pairing).is_within(step.note) and every other: Pairing {
-      other.slot() == step.pairing.slot() or now.at(other) == given.at(other)
+    not now.sheet.at(step.pairing).is_within(step.note) and every other: Pairing {
+      other.slot() == step.pairing.slot() or now.sheet.at(other) == given.sheet.at(other)
     }
   }
 
   // So is what it says of its own match.
-  claim if result and self is :step(step) { now.at(step.pairing).is_within(given.at(step.pairing)) }
+  claim if result and self is :step(step) {
+    now.sheet.at(step.pairing).is_within(given.sheet.at(step.pairing))
+  }
+
+  // No figure has been written that the referee hasn't seen, except one that the step will replace.
+  claim every space: Space {
+    if result and self is :step(step) and worked_out(step.premise) != space {
+      now.figures.at(space) is none or now.figures.at(space) == given.figures.at(space)
+    }
+  }
 
   // A note that the player has put right is no longer called a mistake, or offered to be cleared.
-  claim if result and self is :mistake(pairing) { now.at(pairing) == given.at(pairing) }
+  claim if result and self is :mistake(pairing) { now.sheet.at(pairing) == given.sheet.at(pairing) }
 
-  // A hint doesn't go away while the grid stays as it was.
-  claim if given == now and (if self is :step(step) { step.narrows(given) }) { result }
+  claim if self is :wrong_figure(space) {
+    result == (now.figures.at(space) == given.figures.at(space))
+  }
 
-  :step(step) = self else return given == now
+  // A hint doesn't go away while the grid and the figures stay as they were.
+  claim if given == now and (if self is :step(step) { step.narrows(given.sheet) }) { result }
+
+  match self {
+    :mistake(_) => given.sheet == now.sheet
+    :wrong_figure(space) => now.figures.at(space) == given.figures.at(space)
+    :step(step) => is_under_way(step, given.sheet, now.sheet) and spaces(max_teams).all(space => {
+      figure = now.figures.at(space)
+      figure is none or figure == given.figures.at(space) or worked_out(step.premise) == space
+    })
+  }
+}
+
+fn is_under_way(step: Deduction, given: Sheet, now: Sheet) -> Bool {
   note = now.at(step.pairing)
   var rest = copy now
   rest.set(step.pairing, given.at(step.pairing))
   rest == given and note.is_within(given.at(step.pairing)) and not note.is_within(step.note)
+}
+
+// The space for a premise's total, if that has to be worked out.
+pub fn worked_out(premise: Premise) -> Space? {
+  if premise.source is :entry | :commentary { return none }
+  :team(team) = premise.fact.scope else return none
+  Space { team, column: try Column.all.first_where(it => it.stat == premise.fact.stat) }
 }
 
 // The player could have made this step from what's on the page, and it gets them somewhere.
@@ -53,26 +88,29 @@ pub spec fn is_fair(step: Deduction, evidence: Evidence, sheet: Sheet) -> Bool {
 }
 
 // Returns none once there's nothing left to find.
-pub fn hint_for(puzzle: Puzzle, sheet: Sheet) -> Hint? {
+pub fn hint_for(puzzle: Puzzle, work: Work) -> Hint? {
   // A note is only called a mistake if it is one, and no step is built on top of one.
   claim if result is some(:mistake(pairing)) {
-    not sheet.at(pairing).allows(puzzle.answer.at(pairing))
+    not work.sheet.at(pairing).allows(puzzle.answer.at(pairing))
   }
 
-  claim if result is not some(:mistake(_)) { sheet.allows(puzzle.answer) }
+  claim if result is not some(:mistake(_)) { work.sheet.allows(puzzle.answer) }
 
   // Following a hint never leads away from the answer.
   claim if result is some(:step(step)) { step.note.allows(puzzle.answer.at(step.pairing)) }
 
-  claim if result is some(:step(step)) { is_fair(step, puzzle.evidence, sheet) }
+  claim if result is some(:step(step)) { is_fair(step, puzzle.evidence, work.sheet) }
 
   // Whatever the player has noted, there's a hint until they've finished, and it doesn't take
   // forever to find.
-  claim if result is none { is_solved(puzzle, sheet) }
+  claim if result is none { is_solved(puzzle, work.sheet) }
   claim terminates
 
+  sheet = work.sheet
   proof only_the_answer_is_a_dead_end(puzzle, sheet)
   if sheet.first_conflict(puzzle.answer) is some(pairing) { return Hint.mistake(pairing) }
+  if is_solved(puzzle, sheet) { return none }
+  if work.figures.first_wrong(puzzle) is some(space) { return Hint.wrong_figure(space) }
   Hint.step(try best_step(puzzle.evidence, sheet))
 }
 

@@ -81,7 +81,7 @@ h2 {
 
 .entry.met { color: #17683f }
 .entry.broken { color: #b3261e; background: #f9d4cc }
-.entry.cited { background: #ffe07a; box-shadow: inset 0 0 0 2px var(--spotlight) }
+.entry.cited, .entry.faulted { background: #ffe07a; box-shadow: inset 0 0 0 2px var(--spotlight) }
 .entry.recovered { animation: wipe 1.4s ease-out }
 .entry :global(.verdict) { position: absolute; top: -2px; right: 0; scale: 0.8; transform-origin: top right }
 

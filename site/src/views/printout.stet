@@ -90,6 +90,7 @@ view Entry(game: game, pen: pen, space: Space) {
   <span
     class="entry {@kind.name} {@verdict.name}"
     class.cited={@is_surviving and @figure is some(total) and game.is_cited(space.fact(total))}
+    class.faulted={game.is_called_wrong(space)}
     class.picked={pen.picked == space}
   >
     if @kind == :mine and columns.find(space.column.stat) is some(column) {

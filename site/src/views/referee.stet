@@ -2,9 +2,11 @@
 import icons { Icon }
 import ../game { game }
 import ../rules/deduction { Deduction }
+import ../rules/figures { Space }
 import ../rules/schedule { Pairing }
 import ../rules/sheet { Sheet }
 import ../words/explanation { Explanation, explain, nudge }
+import ../words/figures as words { space_name }
 import ../words/names { match_name }
 import ./help { Help }
 
@@ -15,9 +17,10 @@ pub view Referee(game: game) {
       if game.advice is some(advice) {
         match advice.hint {
           :mistake(pairing) => <Mistake pairing={pairing}/>
+          :wrong_figure(space) => <WrongFigure space={space}/>
           :step(step) => <Step
             game={game}
-            sheet={advice.sheet}
+            sheet={advice.work.sheet}
             step={step}
             is_explained={advice.is_explained}
           />
@@ -44,12 +47,17 @@ fn button_label(game: game) -> Str {
   advice = game.advice else return "Give me a hint"
   match advice.hint {
     :mistake(_) => "Clear that match"
+    :wrong_figure(_) => "Rub out that figure"
     :step(_) => if advice.is_explained { "Write it in" } else { "Explain" }
   }
 }
 
 view Mistake(pairing: Pairing) {
   <p>"Peep! Something that you've noted for " <b>{match_name(pairing)}</b> " isn't right."</p>
+}
+
+view WrongFigure(space: Space) {
+  <p>"Peep! Your figure for the " <b>{space_name(space)}</b> " isn't right."</p>
 }
 
 view Step(game: game, sheet: Sheet, step: Deduction, is_explained: Bool) {

@@ -1,5 +1,5 @@
 import test_tabs { BrowserTab, css, open_tab }
-import ../playing { cell, fill_in, first_answer, note, standings }
+import ../playing { cell, fill_in, first_answer, note, standings, write }
 import ../rules/evidence { Evidence }
 import ../rules/fact { Fact }
 import ../rules/figures { Column }
@@ -7,6 +7,7 @@ import ../rules/hint { hint_for }
 import ../rules/league { League }
 import ../rules/pencil { loosened }
 import ../rules/setter { set_puzzle }
+import ../rules/work { Work }
 import ../words/auditor { audited, audited_nudge, named_clues }
 import ../words/reader { read_note, read_remark }
 
@@ -148,7 +149,7 @@ test "what the referee says on the page is true, and is what gets written in" {
   tab = open_tab("/?league={league.name}&number=2")
   var sheet = Sheet.blank()
   for _ in 0..12 {
-    some(:step(step)) = hint_for(puzzle, sheet) else break
+    some(:step(step)) = hint_for(puzzle, Work { sheet }) else break
     tab.click("Give me a hint")
     (first_stage, marked) = (advice(tab).join(" "), marked_clues(tab, puzzle.evidence))
     tab.click("Explain")
@@ -183,4 +184,59 @@ test "a hint goes when the note that it builds on is rubbed out" {
   expect advice(tab).has("The grid shows that the Cogs scored 3 and the Axles scored 1, 3, 4 or 5.")
   tab.click("Clear")
   expect tab.is_visible("Give me a hint")
+}
+
+test "the grid's mistakes come first, then wrong figures in reading order, and then steps" {
+  tab = open_tab("/")
+  for (space, figure) in [("Diodes' Pts", "3"), ("Cogs' Pts", "9"), ("Axles' Won", "1")] {
+    write(tab, space, figure)
+  }
+
+  note(tab, "Axles v Bolts", ["Axles won", "Give me a hint"])
+  expect advice(tab) == ["Peep! Something that you've noted for Axles v Bolts isn't right."]
+  for button in ["Clear that match", "Give me a hint"] { tab.click(button) }
+
+  expect advice(tab) == ["Peep! Your figure for the Axles' Won isn't right."]
+  expect tab.name_of(css(".faulted input")) == "Axles' Won" and tab.count(css(".hinted")) == 0
+  tab.click("Rub out that figure")
+  expect tab.texts(css(".mine b")) == ["9", "3"]
+  tab.click("Give me a hint")
+  expect advice(tab) == ["Peep! Your figure for the Diodes' Pts isn't right."]
+  for button in ["Rub out that figure", "Give me a hint"] { tab.click(button) }
+
+  expect advice(tab) == [
+    "The table's “Won” column says that the Cogs won three matches. What does that tell you about Cogs v Axles?",
+  ]
+  expect tab.texts(css(".mine b")) == ["9"]
+  fill_in(tab, first_answer)
+  expect tab.has_text(css(".full-time"), "with four hints,")
+}
+
+test "a figure is called wrong until it's changed, whether to the right one or not" {
+  tab = open_tab("/")
+  write(tab, "Axles' Won", "1")
+  tab.click("Give me a hint")
+  write(tab, "Axles' Lost", "2")
+  note(tab, "Cogs v Axles", ["Cogs won"])
+  expect tab.is_visible("Rub out that figure")
+  write(tab, "Axles' Won", each("0", "2"))
+  expect tab.is_visible("Give me a hint") and tab.count(css(".faulted")) == 0
+}
+
+test "a step goes when a figure is written, right or wrong, but not when one is rubbed out" {
+  tab = open_tab("/")
+  write(tab, "Cogs' Pts", "9")
+  tab.click("Give me a hint")
+  tab.press_in("Cogs' Pts", "delete")
+  expect tab.is_visible("Explain")
+  write(tab, "Axles' Won", each("0", "1"))
+  expect tab.is_visible("Give me a hint")
+}
+
+test "a step never marks a figure of mine as a clue" {
+  tab = open_tab("/")
+  write(tab, "Diodes' For", "2")
+  for _ in 0..11 * 3 + 1 { tab.press_in("Axles v Bolts", "h") }
+
+  expect tab.texts(css(".cited")) == ["2", "7", "2", "2", "9", "1", "5"]
 }
