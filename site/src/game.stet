@@ -5,7 +5,7 @@ import extra/undo
 import ./rules/clash { Clash }
 import ./rules/fact { Fact }
 import ./rules/figures { Figures, Space }
-import ./rules/hint { Hint, hint_for }
+import ./rules/hint { Hint, hint_for, written_in }
 import ./rules/note { Mark, Note }
 import ./rules/pencil
 import ./rules/schedule { Pairing, Team }
@@ -137,7 +137,7 @@ pub helper game(id: PuzzleId) {
     match given.hint {
       :mistake(_) => clear_match()
       :wrong_figure(space) => rub_out(space)
-      :step(step) if given.is_explained => write(pencil.write_in(@note, step.note))
+      :step(step) if given.is_explained => replace_work(written_in(@work, @evidence, step))
       :step(_) => @advice = Advice { ..given, is_explained: true }
     }
   }

@@ -3,6 +3,7 @@ import ./deduction { Deduction, deduce_all, deductions, is_dead_end }
 import ./evidence { Evidence }
 import ./figures { Column, Space, spaces }
 import ./note { Note }
+import ./pencil
 import ./premise { Premise, premises }
 import ./puzzle { Puzzle }
 import ./results { Results }
@@ -78,6 +79,20 @@ pub fn worked_out(premise: Premise) -> Space? {
   if premise.source is :entry | :commentary { return none }
   :team(team) = premise.fact.scope else return none
   Space { team, column: try Column.all.first_where(it => it.stat == premise.fact.stat) }
+}
+
+// Writes a step's note in the grid, and a total that it worked out in the table.
+pub fn written_in(work: Work, evidence: Evidence, step: Deduction) -> Work {
+  var next = copy work
+  next.sheet.set(step.pairing, pencil.write_in(work.sheet.at(step.pairing), step.note))
+  if worked_out(step.premise) is some(space) {
+    is_written = next.figures.write(evidence, space, step.premise.fact.total)
+    if not is_written {
+      panic("a total that was worked out has no room in the table")
+    }
+  }
+
+  next
 }
 
 // The player could have made this step from what's on the page, and it gets them somewhere.

@@ -1,5 +1,5 @@
 import test_tabs { BrowserTab, css, open_tab }
-import ../playing { cell, fill_in, first_answer, note, standings, write }
+import ../playing { cell, fill_in, first_answer, note, row, standings, write }
 import ../rules/evidence { Evidence }
 import ../rules/fact { Fact }
 import ../rules/figures { Column }
@@ -239,4 +239,37 @@ test "a step never marks a figure of mine as a clue" {
   for _ in 0..11 * 3 + 1 { tab.press_in("Axles v Bolts", "h") }
 
   expect tab.texts(css(".cited")) == ["2", "7", "2", "2", "9", "1", "5"]
+}
+
+fn follow_hints(tab: BrowserTab, count: Int) {
+  for _ in 0..count {
+    for stage in ["Give me a hint", "Explain", "Write it in"] { tab.click(stage) }
+  }
+}
+
+test "a total that was worked out is pencilled in, and one Undo takes it back with its note" {
+  tab = open_tab("/")
+  follow_hints(tab, 11)
+  before = cell(tab, 3, 0)
+  expect tab.count(css(".mine b")) == 0
+  follow_hints(tab, 1)
+  expect cell(tab, 3, 0) == "won 2–1" and row(tab, 3) == "1 1 . 2 5 . ."
+  tab.click("Undo")
+  expect cell(tab, 3, 0) == before and tab.count(css(".mine b")) == 0
+  tab.click("Redo")
+  follow_hints(tab, 6)
+  expect tab.has_text(css(".full-time"), "with 18 hints,")
+}
+
+test "a step stays while I work out its total, and then replaces my figure" {
+  tab = open_tab("/")
+  follow_hints(tab, 11)
+  tab.click("Give me a hint")
+  mine = each("2", "4")
+  write(tab, "Diodes' For", mine)
+  for stage in ["Explain", "Write it in"] { tab.click(stage) }
+
+  expect row(tab, 3) == "1 1 . 2 5 . ."
+  tab.click("Undo")
+  expect row(tab, 3) == "1 1 . {mine} 5 . ."
 }
