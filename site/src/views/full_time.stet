@@ -27,6 +27,10 @@ pub view FullTime(game: game, id: PuzzleId) {
         </a>
       }
       <button on.click={@shows_working = true}>"See the referee's working"</button>
+      // The editor's Undo has gone, and a phone has no keys.
+      if game.can_undo {
+        <button on.click={game.undo()}><Icon name={icons.undo_2}/>"Undo"</button>
+      }
     </div>
   </section>
   if @shows_working {

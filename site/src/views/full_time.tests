@@ -1,5 +1,5 @@
 import test_tabs { css, open_tab }
-import ../playing { cell, fill_in, first_answer }
+import ../playing { cell, fill_in, first_answer, row, write }
 
 with test_tabs
 
@@ -58,4 +58,35 @@ test "teams that can't be split share the cup" {
   fill_in(tab, [("Axles", 1, 1, "Bolts"), ("Axles", 0, 0, "Cogs"), ("Bolts", 0, 0, "Cogs")])
   expect tab.texts(css(".winner")) == ["The Axles and the Bolts share the cup."]
   expect tab.count(css(".trophy")) == 2
+}
+
+test "every space shows its true figure and can't be changed, until Undo brings mine back" {
+  tab = open_tab("/")
+  write(tab, "Axles' Won", "1")
+  write(tab, "Bolts' Won", "2")
+  write(tab, "Cogs' Drew", "4")
+  for (team, scored, conceded, rival) in first_answer {
+    tab.click("{team} v {rival}")
+    for goals in [scored, conceded] { tab.press("{goals}") }
+  }
+
+  // The wrong figures aren't called mistakes now, or said to clash.
+  tab.press("h")
+  tab.click("Axles' Won")
+  for key in ["2", "enter", "backspace"] { tab.press(key) }
+
+  expect row(tab, 0) == "0 0 3 2 7 −5 0" and tab.has_text(css(".full-time"), "with no hints,")
+  expect tab.count(css(".clash, .refusal, .faulted, .numbers, .printout input")) == 0
+  if each(true, false) { tab.click("Undo") } else { tab.press("ctrl+z") }
+  expect row(tab, 0) == "1 . . 2 7 . ." and tab.count(css(".clash")) == 1
+  expect tab.texts(css(".mine:has(.verdict.broken)")) == ["1", "2"]
+}
+
+test "a figure that's half typed doesn't hide the true one when another tab finishes" {
+  (mine, other) = (open_tab("/"), open_tab("/"))
+  mine.type("Axles' Won", "1")
+  fill_in(other, first_answer)
+  expect row(mine, 0) == "0 0 3 2 7 −5 0"
+  mine.click("Bolts' Won")
+  expect mine.count(css(".refusal")) == 0
 }

@@ -48,7 +48,7 @@ pub view Printout(game: game, pen: pen, ...section) {
       }
     </data_table.Table>
     <div role="status">
-      if pen.refused is some(space) { <p class="refusal">{refusal(space, game.team_count)}</p> }
+      if pen.refused is some(space) and game.can_write(space) { <p class="refusal">{refusal(space, game.team_count)}</p> }
     </div>
     if pen.picked is some(space) { <Pad game={game} pen={pen} space={space}/> }
     // These come after the pad, so that one that appears doesn't move the buttons.
@@ -71,7 +71,7 @@ fn table_columns() -> List<data_table.Column> {
 
 view Entry(game: game, pen: pen, space: Space) {
   live is_surviving = space.surviving(game.evidence) is not none
-  live is_typing = pen.picked == space and not pen.draft.is_empty()
+  live is_typing = game.can_write(space) and pen.picked == space and not pen.draft.is_empty()
   live figure = game.figure(space)
   live kind: Kind = if @is_surviving {
     :surviving
