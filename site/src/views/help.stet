@@ -39,7 +39,22 @@ pub view Help() {
       <p>
         "A clue gets a tick once your grid is sure to meet it, and a cross as soon as it can't."
       </p>
+      <h3>"Pencilling in figures"</h3>
+      <p>
+        "Pick a stain in the table, or a space under “Lost” or “Diff”, which is For less Agst. Then press a number below the table, or type one and press Enter. "
+        <b>"Rub out"</b>
+        " or Backspace removes it. A column runs from 0 to the most that a team could reach, and Diff goes as far below 0. Your figures are slanted and underlined, and the surviving ones can't be changed."
+      </p>
+      <p>
+        "Your figures are never clues, but each gets a tick or a cross as a clue does. The page says if a row's figures clash, or if For and Agst are both full and their totals differ. Pick any figure but Diff to see how much of it your standings have, and how much is still to find or is over."
+      </p>
+      <p>
+        "The referee points out mistakes in the grid, and then wrong figures, before offering a step. Writing in a step also pencils in a total that it worked out. Undo, Redo and Start again cover your figures, which are saved with the grid. At full time the table shows the true figures, and Undo brings yours back."
+      </p>
       <h3>"Keys"</h3>
+      <p>
+        "Tab reaches the table, where the arrows move from space to space, and Escape drops a figure that's half typed. Undo and Redo work there too. The other keys are for the grid, once you've left the table."
+      </p>
       <p>
         "The arrows move round the grid, and two digits type a score. While "
         <b>"Rule out"</b>

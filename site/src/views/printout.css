@@ -35,7 +35,7 @@ h2 {
   position: relative;
   display: grid;
   place-items: center;
-  height: 2.3rem;
+  height: 2.4rem;
   border-radius: 6px;
   font-size: 1.1rem;
 }

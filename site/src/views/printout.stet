@@ -48,7 +48,9 @@ pub view Printout(game: game, pen: pen, ...section) {
       }
     </data_table.Table>
     <div role="status">
-      if pen.refused is some(space) and game.can_write(space) { <p class="refusal">{refusal(space, game.team_count)}</p> }
+      if pen.refused is some(space) and game.can_write(space) {
+        <p class="refusal">{refusal(space, game.team_count)}</p>
+      }
     </div>
     if pen.picked is some(space) { <Pad game={game} pen={pen} space={space}/> }
     // These come after the pad, so that one that appears doesn't move the buttons.

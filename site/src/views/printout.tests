@@ -1,8 +1,10 @@
 import test_tabs { BrowserTab, css, open_tab }
-import ../playing { row, write }
+import ../playing { fill_in, first_answer, row, standings, write }
 import ../rules/fact { Fact }
+import ../rules/figures { spaces }
 import ../rules/league { League }
 import ../rules/setter { set_puzzle }
+import ../words/names { team_name }
 import ../words/reader { read_heading, read_number, read_remark, read_team }
 
 with test_tabs
@@ -77,4 +79,76 @@ test "the columns of goals clash once they're both full, if their totals differ"
 
   expect clashes_after(tab, "Engines' Agst", "1")
     == ["The columns of goals clash: For and Agst add up to 24 against 27."]
+}
+
+test "my figures change neither the standings, a clue's mark, nor when it's full time" {
+  set_time_limit(2m)
+  (written, plain) = (open_tab("/"), open_tab("/", browser: "other"))
+  evidence = set_puzzle(:county, 1).evidence
+  for space in spaces(4).filter(it => it.surviving(evidence) is none) {
+    write(written, space_name(space), "3")
+  }
+
+  for result in first_answer {
+    for tab in [written, plain] { fill_in(tab, [result]) }
+
+    expect standings(written) == standings(plain)
+    for part in [".surviving.met", ".surviving.broken", "li.met", "li.broken", ".full-time"] {
+      expect written.texts(css(part)) == plain.texts(css(part))
+    }
+  }
+
+  expect written.is_visible("Full time") and written.count(css(".surviving.met")) == 11
+}
+
+test "the widest figures of six teams can be read and picked, on a phone, a tablet and a laptop" {
+  set_time_limit(2m)
+  tab = open_tab("/?league=world&number=5")
+  tab.resize(360, 800)
+  tab.click("Draw")
+  for name in teams(6).map(team => "{team_name(team)}") {
+    write(tab, "{name}' Lost", "5")
+    write(tab, "{name}' Diff", "−25")
+  }
+
+  write(tab, "Fuses' For", "25")
+  write(tab, "Fuses' Diff", "-26")
+  expect tab.texts(css(".refusal"))
+    == ["That won't go in. The Fuses' Diff has to be a whole number from −25 to 25."]
+  expect row(tab, 5) == "3 . 5 25 1 −25 ." and tab.count(css(".mine .verdict")) == 4
+  for space in spaces(6) {
+    tab.click(space_name(space))
+    expect tab.texts(css("#pad-title")) == [space_name(space)]
+  }
+
+  tab.click("Fuses' Diff")
+  for width in [360, 780, 1130] {
+    tab.resize(width, 800)
+    expect not tab.overflows_horizontally(
+      css("html, .printout, .printout .data-table, .printout th, .numbers button")
+    )
+    expect tab.bounding_boxes(css(".control, .numbers button"))
+      .all(it => min(it.width, it.height) >= 28.0)
+    parts = tab.bounding_boxes(css(".printout .team-name, .entry b, .entry .verdict"))
+    for at, part in parts { expect not parts[..at].any(it => it.overlaps(part)) }
+
+    wholes = tab.bounding_boxes(css(".entry:has(b)"))
+    for at, figure in tab.bounding_boxes(css(".entry b")) {
+      expect figure.width <= wholes[at].width and figure.height >= 16.0
+    }
+  }
+}
+
+test "the help explains figures" {
+  tab = open_tab("/")
+  tab.click("How to play")
+  for words in [
+    "type one and press Enter",
+    "never clues",
+    "clash",
+    "still to find",
+    "wrong figures",
+  ] {
+    expect tab.has_text(css(".help"), words)
+  }
 }
