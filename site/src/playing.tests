@@ -32,9 +32,7 @@ pub fn row(tab: BrowserTab, team: Int) -> Text {
   figures.map(it => if it.is_empty() { "." } else { it }).join(" ")
 }
 
-pub fn is_grid_empty(tab: BrowserTab) -> Bool {
-  tab.texts(css(".cell")).all(it => it == "?–?")
-}
+pub fn is_grid_empty(tab: BrowserTab) -> Bool { tab.texts(css(".cell")).all(it => it == "?–?") }
 
 pub fn standings(tab: BrowserTab) -> List<Text> {
   tab.texts(css(".standings td")).chunks(7).map(row => row.join(" "))

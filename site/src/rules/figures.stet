@@ -37,7 +37,16 @@ pub data Space { team: Team, column: Column }
 
 // They're in reading order.
 pub fn spaces(count: TeamCount) -> List<Space> {
+  claim every space: Space { result.has(space) == (space.team < count) }
+  claim every later in 0..result.size {
+    every earlier in 0..later { result[earlier].is_before(result[later]) }
+  }
+
   teams(count).flat_map(team => Column.all.map(column => Space { team, column }))
+}
+
+pub spec fn Space.is_before(self, other: Space) -> Bool {
+  @team < other.team or (@team == other.team and Int(@column) < Int(other.column))
 }
 
 fn Space.position(self) -> Int { @team * column_count + Int(@column) }
@@ -111,11 +120,32 @@ pub fn Figures.apply(edit self, seen: Figures, changed: Figures) {
   }
 }
 
+// The player has written a figure in a space of theirs, and these results don't give it.
+pub spec fn Figures.is_wrong(self, evidence: Evidence, results: Results, space: Space) -> Bool {
+  space.team < evidence.team_count
+    and space.surviving(evidence) is none
+    and @at(space) is some(figure)
+    and figure != total_of(results, evidence.team_count, :team(space.team), space.column.stat)
+}
+
+pub spec fn Figures.are_true(self, evidence: Evidence, results: Results) -> Bool {
+  every space: Space { not @is_wrong(evidence, results, space) }
+}
+
 // The first of the player's figures, in reading order, that isn't the true one.
 pub fn Figures.first_wrong(self, puzzle: Puzzle) -> Space? {
+  claim if result is some(space) {
+    @is_wrong(puzzle.evidence, puzzle.answer, space) and every other: Space {
+      not (other.is_before(space) and @is_wrong(puzzle.evidence, puzzle.answer, other))
+    }
+  } else {
+    @are_true(puzzle.evidence, puzzle.answer)
+  }
+
   count = puzzle.evidence.team_count
   spaces(count).first_where(space => {
-    @shown(puzzle.evidence, space) is some(figure) and figure != space.true_figure(puzzle.answer, count)
+    @shown(puzzle.evidence, space) is some(figure)
+      and figure != space.true_figure(puzzle.answer, count)
   })
 }
 

@@ -1,7 +1,7 @@
 // Chooses what to tell a player who is stuck.
 import ./deduction { Deduction, deduce_all, deductions, is_dead_end }
 import ./evidence { Evidence }
-import ./figures { Column, Space, spaces }
+import ./figures { Column, Space, spaces, true_figures_are_in_range }
 import ./note { Note }
 import ./pencil
 import ./premise { Premise, premises }
@@ -76,6 +76,12 @@ fn is_under_way(step: Deduction, given: Sheet, now: Sheet) -> Bool {
 
 // The space for a premise's total, if that has to be worked out.
 pub fn worked_out(premise: Premise) -> Space? {
+  claim every space: Space {
+    (result == space)
+      == (premise.source is not :entry | :commentary
+        and space.fact(premise.fact.total) == premise.fact)
+  }
+
   if premise.source is :entry | :commentary { return none }
   :team(team) = premise.fact.scope else return none
   Space { team, column: try Column.all.first_where(it => it.stat == premise.fact.stat) }
@@ -83,6 +89,15 @@ pub fn worked_out(premise: Premise) -> Space? {
 
 // Writes a step's note in the grid, and a total that it worked out in the table.
 pub fn written_in(work: Work, evidence: Evidence, step: Deduction) -> Work {
+  claim every space: Space {
+    result.figures.at(space)
+      == if worked_out(step.premise) == space {
+        some(step.premise.fact.total)
+      } else {
+        work.figures.at(space)
+      }
+  }
+
   var next = copy work
   next.sheet.set(step.pairing, pencil.write_in(work.sheet.at(step.pairing), step.note))
   if worked_out(step.premise) is some(space) {
@@ -111,6 +126,23 @@ pub fn hint_for(puzzle: Puzzle, work: Work) -> Hint? {
 
   claim if result is not some(:mistake(_)) { work.sheet.allows(puzzle.answer) }
 
+  // So is a figure. The first that's wrong is pointed out, and no step is offered until none is.
+  claim if result is some(:wrong_figure(space)) {
+    work.figures.is_wrong(puzzle.evidence, puzzle.answer, space) and every other: Space {
+      not (other.is_before(space) and work.figures.is_wrong(puzzle.evidence, puzzle.answer, other))
+    }
+  }
+
+  claim if result is some(:step(_)) { work.figures.are_true(puzzle.evidence, puzzle.answer) }
+
+  // The step is chosen without a look at the figures.
+  claim if result is some(:step(step)) { best_step(puzzle.evidence, work.sheet) == step }
+
+  // A step's total is true, so one that's pencilled in is too.
+  claim if result is some(:step(step)) {
+    step.premise.fact.holds(puzzle.answer, puzzle.evidence.team_count)
+  }
+
   // Following a hint never leads away from the answer.
   claim if result is some(:step(step)) { step.note.allows(puzzle.answer.at(step.pairing)) }
 
@@ -127,6 +159,21 @@ pub fn hint_for(puzzle: Puzzle, work: Work) -> Hint? {
   if is_solved(puzzle, sheet) { return none }
   if work.figures.first_wrong(puzzle) is some(space) { return Hint.wrong_figure(space) }
   Hint.step(try best_step(puzzle.evidence, sheet))
+}
+
+// A hint's total is never refused: its space is one of the player's, and it's in range.
+pub proof fn a_worked_out_total_has_room(
+  puzzle: Puzzle,
+  work: Work,
+  step: Deduction,
+  space: Space,
+) {
+  require hint_for(puzzle, work) == :step(step) and worked_out(step.premise) == space
+
+  claim space.surviving(puzzle.evidence) is none
+  claim space.column.allows(puzzle.evidence.team_count, step.premise.fact.total) by {
+    true_figures_are_in_range(puzzle.answer, puzzle.evidence.team_count, space)
+  }
 }
 
 // The steps that lead from an empty sheet to the answer, each with the sheet that it starts from.
@@ -178,6 +225,7 @@ fn best_step(evidence: Evidence, sheet: Sheet) -> Deduction? {
   claim every results: Results {
     if evidence.fits(results) and sheet.allows(results) and result is some(step) {
       step.note.allows(results.at(step.pairing))
+        and step.premise.fact.holds(results, evidence.team_count)
     }
   }
 
@@ -236,7 +284,10 @@ fn is_same_move(a: Deduction, b: Deduction) -> Bool {
 fn open_steps(evidence: Evidence, sheet: Sheet) -> List<Deduction> {
   claim every results: Results {
     if evidence.fits(results) and sheet.allows(results) {
-      every step in result { step.note.allows(results.at(step.pairing)) }
+      every step in result {
+        step.note.allows(results.at(step.pairing))
+          and step.premise.fact.holds(results, evidence.team_count)
+      }
     }
   }
 

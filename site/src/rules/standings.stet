@@ -166,6 +166,8 @@ pub fn leaders(rows: [Standing]) -> List<Team> {
 // How much of a figure the standings have. There's none for a goal difference, which can go down as
 // well as up.
 pub fn so_far(sheet: Sheet, count: TeamCount, space: Space) -> Int? {
+  claim (result is none) == (space.column == :difference or space.team >= count)
+
   row = try standings(sheet, count).first_where(it => it.team == space.team)
   match space.column {
     :won => row.won

@@ -29,6 +29,7 @@ pub fn clash_text(clash: Clash, count: TeamCount) -> Text {
   match clash {
     :record(team) => "The {team_name(team)}' row clashes: its Won, Drew, Lost and Pts can't come from {counted(count - 1, "match", "matches")}."
     :difference(team) => "The {team_name(team)}' row clashes: its Diff can't be For less Agst."
-    :columns(scored, conceded) => "The columns of goals clash: For and Agst add up to {scored} against {conceded}."
+    :columns(scored, conceded) =>
+      "The columns of goals clash: For and Agst add up to {scored} against {conceded}."
   }
 }

@@ -22,14 +22,14 @@ pub fn scoreline(pairing: Pairing, score: Score) -> Text {
 }
 
 pub table heading(column: Stat) -> Str {
-  :won      => "Won"
-  :drawn    => "Drew"
-  :lost => "Lost"
-  :scored   => "For"
-  :conceded => "Agst"
+  :won             => "Won"
+  :drawn           => "Drew"
+  :lost            => "Lost"
+  :scored          => "For"
+  :conceded        => "Agst"
   :goal_difference => "Diff"
-  :points   => "Pts"
-  else      => panic("the damaged table has no such column")
+  :points          => "Pts"
+  else             => panic("the damaged table has no such column")
 }
 
 // As in "no matches", "one match" and "12 matches".
