@@ -31,6 +31,12 @@ h2 {
 
 .printout :global(tbody tr:nth-child(odd)) { background: #b9d8ae47 }
 
+/* A tick stands a little above its cell, to keep clear of the figure. */
+.printout :global(.data-table td) { overflow: visible }
+
+/* The table's own hover would spill over the holes. */
+.printout :global(.data-table tbody tr) { --row-background: transparent; box-shadow: none }
+
 .entry {
   position: relative;
   display: grid;
