@@ -22,13 +22,19 @@ Your standings recalculate as you go, and each clue gets a tick once it's certai
 it can't hold. The referee's hints come in three stages: which clue to use, why, and the note
 itself. **How to play** lists the keys.
 
+You can also pencil figures into the damaged table, over a stain or under Lost and Diff. Pick a
+space, and press a number below the table, or type one and press Enter. **Rub out** or Backspace
+removes it, and the arrows move from space to space. Your figures are slanted and underlined. The
+page ticks or crosses them, says which rows or columns clash, and says how much of the picked figure
+is left to find.
+
 There are leagues of three to six teams, each with numbered puzzles. A puzzle's address gives a
 friend the same one, and your notes are saved in the browser. If it won't save them, the page says
 so, and they last only while that puzzle is open.
 
-Tabs with the same puzzle share one grid, and a change to it in one empties Undo in the others. A
-tab that was asleep catches up at its next change, which is dropped for any match that has been
-written in meanwhile.
+Tabs with the same puzzle share one grid and its figures, and a change to those in one empties Undo
+in the others. A tab that was asleep catches up at its next change, which is dropped for any match
+or figure that has been written meanwhile.
 
 ## The rules
 
@@ -101,7 +107,8 @@ Decided here, where the owner didn't say:
   wrong one would give the answer away. The exception is the figure that the step asks you to work
   out, which writing it in replaces.
 - A typed figure is written at Enter, or when you leave its space, so 10 is never taken for a 1.
-  While the focus is in the table, Undo and Redo are the only keys that can reach the grid.
+  While a space has the focus, Undo and Redo are the only keys that can reach the grid.
+- Full time has an Undo button while there's something to undo, since a phone has no keys.
 - A conclusion doesn't need the grid if it follows from the step's total, the limits that the
   explanation gives, and the small print.
 
@@ -132,6 +139,22 @@ don't rule out a panic. No proof covers the words or the page, or what the page 
   the puzzle is solved, those are the true figures.
 - The rows go by points, goal difference and goals, and the cup goes to those with nobody ahead.
 
+**Your figures**
+
+- A figure is taken exactly when it's in its column's range and nothing survives in its space.
+  Writing it or rubbing it out changes no other. Every range has room for the true figure.
+- A change that's made from out-of-date figures leaves alone each one that has changed since, and
+  takes effect in the rest.
+- A row is said to clash exactly when no numbers in range would make it add up. For and Agst are
+  said to exactly when both are full and their totals differ, and those are the totals given.
+- True figures never clash.
+- When you ask, a figure is called wrong only if it is, the grid has no mistakes, and no figure
+  before it is wrong. That hint lasts exactly as long as the figure is unchanged.
+- When you ask, a step is offered only if no figure is wrong, and it's chosen from the clues and the
+  grid alone. It's kept only while no figure has been written, apart from the one that it works out.
+- A total that a step worked out is true, and is never refused. Writing the step in puts it in its
+  own space, and changes no other figure.
+
 **Puzzles**
 
 - A puzzle's clues are true of its answer, and deductions lead from an empty grid to every score.
@@ -150,7 +173,7 @@ don't rule out a panic. No proof covers the words or the page, or what the page 
   grid, and its note keeps just the outcomes and goals of the scores that fit that share.
 - A deduction rules out at least one score, and lets none back in. So the search for deductions,
   for a hint and for the walkthrough always ends.
-- From any grid, with any partial notes, there's a hint until the puzzle is solved.
+- From any grid, with any partial notes and figures, there's a hint until the puzzle is solved.
 - A hint never leads away from the answer. It calls a note a mistake only if it is one, and offers
   a step only if the grid has no mistakes when you ask.
 - A mistake is pointed out only while that note is unchanged. A step is kept only while it has
@@ -171,17 +194,26 @@ don't rule out a panic. No proof covers the words or the page, or what the page 
   - It reads every kind of fact, with totals up to 25, and every possible note back from its words.
   - For walkthroughs and half-filled grids in every league, it checks each sentence of an
     explanation against the clues and the grid, and that the conclusion follows. It also checks that
-    the first stage names the clue that's marked and explained, and says no more.
+    the first stage names the clue that's marked and explained, and says no more, and that the grid
+    is quoted just when the conclusion needs it.
   - It reads the cell of every possible note, and finds just the outcomes and goals that are left.
   - Grammar, the small print and the help's rules are compared with text that was written by hand.
+- That no joke is told twice.
+- That a column's range goes no further than a team could, and what's said to be left of a figure.
+- That your figures are never clues. The rules for the standings, the ticks and full time aren't
+  given them, and those for clashes and for keeping a hint aren't given the answer. A test fills in
+  one puzzle with every space written in, and compares it with one that has no figures.
+- That hints alone finish from whatever figures you've written, in every league.
 - That a hint marks the right clues, and that it picks an easy step.
 - All of the page itself: what it draws, the keys, the focus, undo, addresses, saving and narrow
   screens. In each league, the clues and the referee's words are read back from the page. Each key is
-  tried held down, and the fullest cells are measured at widths from 360 pixels.
-- That two tabs keep each other's notes. Each kind of press is tried in a tab that has missed
-  another's saves. Browsers have no lock on their storage, so one of two saves within a few
+  tried held down, and the fullest cells and widest figures are measured at widths from 360 pixels.
+  Figures are written by keyboard, by mouse and by touch. No real screen reader has been tried.
+- That two tabs keep each other's notes and figures. Each kind of press is tried in a tab that has
+  missed another's saves. Browsers have no lock on their storage, so one of two saves within a few
   milliseconds can still be lost.
-- That a saved grid keeps its meaning. One is pinned in saving.tests.
+- That a saved grid and saved figures keep their meaning. Both are pinned in saving.tests, as is a
+  grid from before there were figures.
 
 As a second opinion on the proofs, a test tries all 46,656 three-team tournaments against a few
 puzzles, and finds only the answer. Another follows hints to the end from partial notes.
@@ -190,10 +222,10 @@ puzzles, and finds only the answer. Another follows hints to the end from partia
 
 | In site/src | What it has |
 |-|-|
-| rules/ | Scores, notes, facts, deductions, hints and the setter. It has no vars or views. |
+| rules/ | Scores, notes, figures, facts, deductions, hints and the setter. It has no vars or views. |
 | rules/proofs/ | Lemmas that the rules' claims rest on |
 | words/ | The sentences for facts, notes and explanations. New wording has to be taught to reader.tests or auditor.tests. |
-| game.stet, keys.stet, shelf.stet | The state of a puzzle, the keyboard, and which puzzle is open |
+| game.stet, pen.stet, keys.stet, shelf.stet | The state of a puzzle, the figure that's being typed, the keyboard, and which puzzle is open |
 | views/ | The parts of the page, each with its own styles |
 
 A puzzle is set afresh from its league and number. So a change to the setter or to the deductions
@@ -203,4 +235,7 @@ notice that.
 The page uses Stet's look, icons, dialog, shortcuts and undo, and extra/data_table for both league
 tables. The grid of results is a plain table. extra/data_table's grid edits the fields of records
 as text, but here two cells share one match, the diagonal has to be skipped, and a cell holds
-several marks. The leagues are links and not widgets/tabs, since each goes to its own address.
+several marks. The damaged table doesn't use that grid either. It checks an edit by the row's type,
+but a figure's range depends on the league, and its editors need typing or a list to be opened,
+where a mouse or a finger should write with one press. The leagues are links and not widgets/tabs,
+since each goes to its own address.
