@@ -3,6 +3,8 @@ import ./game { game }
 import ./rules/figures { Column, Space }
 import ./rules/schedule { Team }
 
+type Pointer = up | down | down_outside
+
 pub helper pen(game: game) {
   pub var picked: Space? = none
 
@@ -11,6 +13,8 @@ pub helper pen(game: game) {
 
   // Where the latest figure was refused.
   pub var refused: Space? = none
+
+  var pointer = Pointer.up
 
   // Leaving a space finishes its figure, so a refusal has to outlast that one move.
   pub fn pick(space: Space) {
@@ -39,6 +43,20 @@ pub helper pen(game: game) {
   pub fn set_draft(text: Str) {
     @draft = text
     @refused = none
+    @pointer = :up
+  }
+
+  // A press elsewhere only finishes the figure as it's let go. Any sooner, and a refusal or a clash
+  // would move the page under the pointer, so that the click missed.
+  pub fn leave() {
+    if @pointer == :up { finish() } else { @pointer = :down_outside }
+  }
+
+  pub fn hear_press() { @pointer = :down }
+
+  pub fn hear_release() {
+    if @pointer == :down_outside { finish() }
+    @pointer = :up
   }
 
   pub fn finish() {

@@ -98,3 +98,26 @@ test "a screen reader is told whose each figure is" {
     it => tab.attribute(it, "aria-description")
   ) == ["Your figure: 1", "Empty", "Surviving figure: 4"]
 }
+
+// Finishing a figure can add a line to the page, which moves everything below it.
+test "a click that finishes a figure still lands" {
+  set_time_limit(2m)
+  (typed, kept, says) = each(("9000000000000000", ".", ".refusal"), ("2", "2", ".clash"))
+  tab = open_tab("/")
+  tab.resize(360, 1400)
+  tab.type("Bolts' Won", typed)
+  tab.click("Cogs v Diodes")
+  expect tab.texts(css("#editor-title")) == ["Cogs v Diodes"]
+  expect row(tab, 1) == "{kept} . . 2 2 . 4" and tab.count(css(says)) == 1
+  tab.type("Axles' Diff", typed)
+  tab.click("Put the pencil down")
+  expect tab.count(css(".pad")) == 0
+  expect row(tab, 0) == if kept == "2" { ". . . 2 7 +2 ." } else { ". . . 2 7 . ." }
+}
+
+test "a figure is finished before the click that finishes it acts" {
+  tab = open_tab("/")
+  tab.type("Axles' Won", "1")
+  tab.click("Give me a hint")
+  expect tab.is_visible("Rub out that figure")
+}

@@ -133,7 +133,7 @@ view Control(game: game, pen: pen, space: Space, description: Str) {
       value={if pen.picked == space { pen.draft } else { "" }}
       on.focus={pen.pick(space)}
       on.input={pen.set_draft(value)}
-      on.blur={pen.finish()}
+      on.blur={pen.leave()}
     />
   } else {
     <button
