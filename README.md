@@ -149,7 +149,7 @@ don't rule out a panic. No proof covers the words or the page, or what the page 
   said to exactly when both are full and their totals differ, and those are the totals given.
 - True figures never clash.
 - When you ask, a figure is called wrong only if it is, the grid has no mistakes, and no figure
-  before it is wrong. That hint lasts exactly as long as the figure is unchanged.
+  before it is wrong. Until full time, that hint lasts just as long as the figure is unchanged.
 - When you ask, a step is offered only if no figure is wrong, and it's chosen from the clues and the
   grid alone. It's kept only while no figure has been written, apart from the one that it works out.
 - A total that a step worked out is true, and is never refused. Writing the step in puts it in its
