@@ -79,6 +79,8 @@ Decided by the owner:
 - That the setter finishes may stay tested rather than proved.
 - No joke comes twice in a puzzle's commentary.
 - An explanation quotes the match's note ("The grid shows that…") only if its conclusion needs it.
+  A conclusion doesn't need the grid if it follows from the step's total, the limits that the
+  explanation gives, and the small print.
 
 Your own figures, as the owner asked:
 
@@ -100,17 +102,32 @@ Your own figures, as the owner asked:
   takes back both.
 - Undo, Redo, Start again, saving and tabs treat each figure as they treat a match. At full time
   every space shows its true figure and can't be changed, and Undo brings yours back.
-
-Decided here, where the owner didn't say:
-
 - A step that's showing goes as soon as you write any figure, right or wrong, since going only for a
   wrong one would give the answer away. The exception is the figure that the step asks you to work
   out, which writing it in replaces.
 - A typed figure is written at Enter, or when you leave its space, so 10 is never taken for a 1.
   While a space has the focus, Undo and Redo are the only keys that can reach the grid.
 - Full time has an Undo button while there's something to undo, since a phone has no keys.
-- A conclusion doesn't need the grid if it follows from the step's total, the limits that the
-  explanation gives, and the small print.
+- A refusal goes at the next change to the grid.
+
+Taking back a slip, as the owner asked:
+
+- When the referee points out a mistake in the grid, **Take it back** or the hint key returns that
+  match to the note that it had before your slip, however you made it and from whichever cell.
+- No other match changes, and no figure. Both of the match's cells agree afterwards, and the
+  standings, ticks and crosses follow the note that it returned to.
+- It's one change for Undo and Redo, and isn't counted as another hint.
+
+Decided here, where the owner didn't say:
+
+- Your slip is the change that last turned the match's note from right to wrong. What you've written
+  in that match since goes with it, right or wrong, so one press always ends the mistake. Each digit
+  of a typed score is a change of its own, as it is for Undo.
+- The note from before a slip is saved with the grid, so it outlasts a reload and is the same in
+  every tab. A wrong note that Undo or Redo brings back still goes back to where it did. If an
+  earlier release saved the wrong note, nothing is known of the one before, and the match is cleared.
+- Any change to the grid ends a refusal, including Undo, a hint that's written in and a note from
+  another tab. So does one that's made by the very click that finishes the figure.
 
 ## What's proved
 
