@@ -16,6 +16,13 @@ pub helper pen(game: game) {
 
   var pointer = Pointer.up
 
+  // A player who has gone back to the grid is done with the refusal.
+  task drop_refusal {
+    restart on game.sheet
+
+    @refused = none
+  }
+
   // Leaving a space finishes its figure, so a refusal has to outlast that one move.
   pub fn pick(space: Space) {
     if space == @picked { return }

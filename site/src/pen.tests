@@ -121,3 +121,43 @@ test "a figure is finished before the click that finishes it acts" {
   tab.click("Give me a hint")
   expect tab.is_visible("Rub out that figure")
 }
+
+test "a refusal goes at the next change to the grid, and doesn't come back with Undo" {
+  tab = open_tab("/")
+  write(tab, "Bolts' Won", "4")
+  tab.click("Axles v Bolts")
+  expect refusals(tab).size == 1
+  tab.click("Bolts won")
+  expect refusals(tab).is_empty() and row(tab, 1) == ". . . 2 2 . 4"
+  tab.click("Undo")
+  expect refusals(tab).is_empty() and is_grid_empty(tab)
+}
+
+test "a refusal outlasts a press that leaves the grid alone, and no press that changes it" {
+  set_time_limit(2m)
+  tab = open_tab("/")
+  note(tab, "Cogs v Diodes", ["Cogs won", "Cogs scored 4", "Undo"])
+  write(tab, "Bolts' Won", "4")
+  for button in ["Give me a hint", "Explain", "Cogs v Diodes", "Rule out"] { tab.click(button) }
+
+  expect refusals(tab).size == 1
+  tab.click(each("Diodes scored 3", "Clear", "Undo", "Redo", "Write it in", "Start again"))
+  expect refusals(tab).is_empty()
+}
+
+test "a refusal goes when another tab changes the grid, but not when it writes a figure" {
+  (mine, other) = (open_tab("/"), open_tab("/"))
+  write(mine, "Bolts' Won", "4")
+  write(other, "Bolts' Drew", "1")
+  expect refusals(mine).size == 1
+  note(other, "Axles v Bolts", ["Bolts won"])
+  expect refusals(mine).is_empty()
+}
+
+test "a click that finishes a figure and changes the grid leaves no refusal" {
+  tab = open_tab("/")
+  tab.type("Bolts' Won", "4")
+  tab.click("Bolts won")
+  expect refusals(tab).is_empty() and row(tab, 1) == ". . . 2 2 . 4"
+  expect cell(tab, 0, 1) == "lost ?–?"
+}
