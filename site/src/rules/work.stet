@@ -1,5 +1,42 @@
 // All that a player has written, which is what one Undo goes back to.
 import ./figures { Figures }
+import ./note { Note }
+import ./results { Results }
+import ./schedule { Pairing }
 import ./sheet { Sheet }
+import ./slips { Slips }
 
-pub data Work { sheet: Sheet = Sheet.blank(), figures: Figures = Figures.blank() }
+pub data Work {
+  sheet: Sheet = Sheet.blank(),
+  figures: Figures = Figures.blank(),
+  slips: Slips = Slips.blank(),
+}
+
+// The work after a change to the grid and figures of `next`, with any slip in that remembered.
+pub fn Work.changed_to(self, next: Work, answer: Results) -> Work {
+  claim result.sheet == next.sheet and result.figures == next.figures
+
+  var slips = copy @slips
+  slips.follow(@sheet, next.sheet, answer)
+  Work { ..next, slips }
+}
+
+// Returns a match that's wrong to the note that it had before its slip.
+pub fn Work.taken_back(self, pairing: Pairing, answer: Results) -> Work {
+  // Nothing else that the player has written is touched.
+  claim result.figures == @figures
+  claim every other: Pairing {
+    other == pairing or other == pairing.flipped() or result.sheet.at(other) == @sheet.at(other)
+  }
+
+  claim result.sheet.at(pairing.flipped()) == result.sheet.at(pairing).flipped()
+
+  // Whatever was saved, the referee never leaves a mistake in the match.
+  claim result.sheet.at(pairing).allows(answer.at(pairing))
+
+  // A save can hold anything, such as the notes of a puzzle that has since been set differently.
+  before = @slips.at(pairing)
+  var next = copy self
+  next.sheet.set(pairing, if before.allows(answer.at(pairing)) { before } else { Note.blank() })
+  next
+}
