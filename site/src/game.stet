@@ -11,6 +11,7 @@ import ./rules/pencil
 import ./rules/schedule { Pairing, Team }
 import ./rules/setter { set_puzzle }
 import ./rules/sheet { Sheet }
+import ./rules/slips { Slips }
 import ./rules/standings { Verdict }
 import ./rules/work { Work }
 import ./shelf { PuzzleId }
@@ -19,6 +20,7 @@ data Progress {
   sheet: Sheet = Sheet.blank(),
   hints_taken: Size = 0,
   figures: Figures = Figures.blank(),
+  slips: Slips = Slips.blank(),
 }
 
 Progress is Json
@@ -40,7 +42,7 @@ pub helper game(id: PuzzleId) {
 
   pub live sheet = @saved.value.sheet
   pub live figures = @saved.value.figures
-  pub live work = Work { sheet: @sheet, figures: @figures }
+  pub live work = Work { sheet: @sheet, figures: @figures, slips: @saved.value.slips }
   pub live hints_taken = @saved.value.hints_taken
   pub live puzzle = set_puzzle(id.league, id.number)
   pub live evidence = @puzzle.evidence
@@ -135,7 +137,7 @@ pub helper game(id: PuzzleId) {
     given = @advice else return ask_for_hint()
     @selected = given.hint.pairing() else @selected
     match given.hint {
-      :mistake(_) => clear_match()
+      :mistake(pairing) => replace_work(@work.taken_back(pairing, @puzzle.answer))
       :wrong_figure(space) => rub_out(space)
       :step(step) if given.is_explained => replace_work(written_in(@work, @evidence, step))
       :step(_) => @advice = Advice { ..given, is_explained: true }
@@ -160,14 +162,16 @@ pub helper game(id: PuzzleId) {
   fn replace_work(next: Work) {
     if next == @work { return }
     @history.record(@work)
-    show(next)
+    show(@work.changed_to(next, @puzzle.answer))
   }
 
   // A tab that was frozen hasn't heard what others saved meanwhile, so it can't just save `next`.
   fn show(next: Work) {
     seen = copy @work
     @saved.change(it => {
+      newest = copy it.sheet
       it.sheet.apply(seen.sheet, next.sheet)
+      it.slips.apply(newest, it.sheet, next.slips)
       it.figures.apply(seen.figures, next.figures)
     })
 
@@ -176,7 +180,7 @@ pub helper game(id: PuzzleId) {
 
   // Another tab has saved this puzzle. If it wrote anything, Undo would wipe that out.
   fn catch_up() {
-    if @work != @last_seen { @history.clear() }
+    if @sheet != @last_seen.sheet or @figures != @last_seen.figures { @history.clear() }
     look_again()
   }
 

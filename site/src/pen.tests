@@ -1,11 +1,7 @@
 import test_tabs { BrowserTab, css, open_tab }
-import ./playing { cell, hold, is_grid_empty, note, row, standings, write }
+import ./playing { cell, hold, is_grid_empty, note, press_all, row, standings, write }
 
 with test_tabs
-
-fn press_all(tab: BrowserTab, keys: Str) {
-  for key in keys.words() { tab.press(key) }
-}
 
 fn refusals(tab: BrowserTab) -> List<Text> { tab.texts(css(".refusal")) }
 

@@ -53,3 +53,12 @@ pub fn fill_in(tab: BrowserTab, scores: [(Text, Int, Int, Text)]) {
     note(tab, "{team} v {rival}", ["{team} scored {scored}", "{rival} scored {conceded}"])
   }
 }
+
+// Asks for a hint, which has to be about a mistake in the grid, and takes the slip back.
+pub fn take_back(tab: BrowserTab) {
+  for button in ["Give me a hint", "Take it back"] { tab.click(button) }
+}
+
+pub fn press_all(tab: BrowserTab, keys: Str) {
+  for key in keys.words() { tab.press(key) }
+}

@@ -47,7 +47,7 @@ pub fn Hint.still_applies(self, given: Work, now: Work) -> Bool {
     }
   }
 
-  // A note that the player has put right is no longer called a mistake, or offered to be cleared.
+  // A note that the player has put right is no longer called a mistake, or offered to be taken back.
   claim if result and self is :mistake(pairing) { now.sheet.at(pairing) == given.sheet.at(pairing) }
 
   claim if self is :wrong_figure(space) {

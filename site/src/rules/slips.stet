@@ -36,3 +36,16 @@ pub fn Slips.follow(edit self, was: Sheet, now: Sheet, answer: Results) {
     }
   }
 }
+
+// A slip goes with its match. So when `Sheet.apply` has turned `was` into `now`, this takes from
+// `changed` the slips of just those matches that it wrote in.
+pub fn Slips.apply(edit self, was: Sheet, now: Sheet, changed: Slips) {
+  claim every pairing: Pairing {
+    @at(pairing)
+      == if now.at(pairing) == was.at(pairing) { (old self).at(pairing) } else { changed.at(pairing) }
+  }
+
+  for pairing in fixtures(max_teams) {
+    if now.at(pairing) != was.at(pairing) { @before.set(pairing, changed.at(pairing)) }
+  }
+}

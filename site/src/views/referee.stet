@@ -46,7 +46,7 @@ pub view Referee(game: game) {
 fn button_label(game: game) -> Str {
   advice = game.advice else return "Give me a hint"
   match advice.hint {
-    :mistake(_) => "Clear that match"
+    :mistake(_) => "Take it back"
     :wrong_figure(_) => "Rub out that figure"
     :step(_) => if advice.is_explained { "Write it in" } else { "Explain" }
   }

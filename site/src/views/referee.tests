@@ -63,7 +63,7 @@ test "a mistake is pointed out, even one that breaks no clue yet" {
   expect tab.count(css(".verdict.broken")) == 0
   tab.click("Give me a hint")
   expect advice(tab) == ["Peep! Something that you've noted for Axles v Diodes isn't right."]
-  tab.click("Clear that match")
+  tab.click("Take it back")
   expect cell(tab, 0, 3) == "?–?" and cell(tab, 2, 0) == "won ?–?"
 }
 
@@ -171,7 +171,7 @@ test "what the referee says on the page is true, and is what gets written in" {
 test "a note that has been put right is no longer called a mistake" {
   tab = open_tab("/")
   note(tab, "Axles v Diodes", ["Draw", "Give me a hint"])
-  expect tab.is_visible("Clear that match")
+  expect tab.is_visible("Take it back")
   tab.click("Diodes won")
   expect tab.is_visible("Give me a hint")
 }
@@ -194,7 +194,7 @@ test "the grid's mistakes come first, then wrong figures in reading order, and t
 
   note(tab, "Axles v Bolts", ["Axles won", "Give me a hint"])
   expect advice(tab) == ["Peep! Something that you've noted for Axles v Bolts isn't right."]
-  for button in ["Clear that match", "Give me a hint"] { tab.click(button) }
+  for button in ["Take it back", "Give me a hint"] { tab.click(button) }
 
   expect advice(tab) == ["Peep! Your figure for the Axles' Won isn't right."]
   expect tab.name_of(css(".faulted input")) == "Axles' Won" and tab.count(css(".hinted")) == 0
