@@ -1,7 +1,7 @@
 // What's saved, and what happens when a puzzle is open in two tabs.
 import json { Json }
 import test_tabs { BrowserTab, css, open_blank_tab, open_tab }
-import ./playing { cell, fill_in, first_answer, note, row, write }
+import ./playing { cell, fill_in, first_answer, note, row, take_back, write }
 import ./rules/schedule { fixtures }
 import ./rules/sheet { Sheet }
 
@@ -249,4 +249,79 @@ test "figures that an earlier release saved keep their teams and columns" {
   )
   tab.visit("/")
   expect row(tab, 1) == "1 2 3 2 2 −4 4" and row(tab, 3) == "1 1 . 6 5 . ."
+}
+
+// The Cogs won 3–1.
+fn slip(tab: BrowserTab) {
+  note(tab, first, ["Cogs won", "Axles scored 1", "Cogs scored 2"])
+}
+
+test "a slip can be taken back after a reload, or from another tab" {
+  (mine, other) = (open_tab("/"), open_tab("/"))
+  slip(mine)
+  note(other, "Cogs v Diodes", ["Cogs won"])
+  mine.reload()
+  take_back(if each(true, false) { mine } else { other })
+  for tab in [mine, other] {
+    expect cell(tab, 2, 0) == "won 2+–1" and cell(tab, 2, 3) == "won ?–?"
+  }
+}
+
+test "a frozen tab's press doesn't change where a slip that it missed goes back to" {
+  set_time_limit(2m)
+  (frozen, other) = (open_tab("/"), open_tab("/", browser: "other"))
+  play(frozen, opening)
+  other.store(:local, county_key, frozen.stored(:local, county_key))
+  note(other, first, ["Axles scored 1", "Cogs scored 2"])
+  miss_writes(frozen, other)
+  play(frozen, [each(every_press)])
+  frozen.reload()
+  take_back(frozen)
+  expect cell(frozen, 2, 0) == "won 2+–1"
+}
+
+test "a frozen tab doesn't take back a note that has been put right meanwhile" {
+  (frozen, other) = (open_tab("/"), open_tab("/", browser: "other"))
+  slip(frozen)
+  frozen.click("Give me a hint")
+  other.store(:local, county_key, frozen.stored(:local, county_key))
+  note(other, first, ["Cogs scored 3"])
+  miss_writes(frozen, other)
+  frozen.click("Take it back")
+  expect cell(frozen, 2, 0) == "won 3–1"
+}
+
+test "a slip that an earlier release saved is cleared, and that save doesn't take away Undo" {
+  tab = open_tab("/")
+  slip(tab)
+  tab.store(:local, county_key, json.encode(Saved { sheet: saved_sheet(tab), hints_taken: 1 }))
+  expect tab.is_enabled("Undo")
+  take_back(tab)
+  expect cell(tab, 2, 0) == "?–?"
+}
+
+test "a right note that an earlier release saved comes back after a slip" {
+  tab = open_blank_tab()
+  tab.store(:local, county_key, "\{{saved_before_figures()}}")
+  tab.visit("/")
+  note(tab, "Axles v Bolts", ["Draw"])
+  take_back(tab)
+  expect cell(tab, 0, 1) == "lost ?–?"
+}
+
+// No claim says which match a saved slip belongs to, or from whose side it's seen.
+test "a slip that was saved keeps its match, side and goals" {
+  var notes = List<Text>.filled(
+    15,
+    `{"can_win":true,"can_draw":true,"can_lose":true,"scored":63,"conceded":63}`,
+  )
+  notes[1] = `{"can_win":false,"can_draw":false,"can_lose":true,"scored":2,"conceded":63}`
+  slips = `"slips":{"before":{"notes":[` + notes.join(",") + "]}}"
+  notes[1] = `{"can_win":false,"can_draw":false,"can_lose":true,"scored":2,"conceded":4}`
+  tab = open_blank_tab()
+  tab.store(:local, county_key, `{"sheet":{"notes":[` + notes.join(",") + "]}," + slips + "}")
+  tab.visit("/")
+  expect cell(tab, 2, 0) == "won 2–1"
+  take_back(tab)
+  expect cell(tab, 2, 0) == "won 2+–1"
 }
