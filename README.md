@@ -20,7 +20,8 @@ each digit crosses off that many goals for the row's team.
 
 Your standings recalculate as you go, and each clue gets a tick once it's certain, or a cross once
 it can't hold. The referee's hints come in three stages: which clue to use, why, and the note
-itself. **How to play** lists the keys.
+itself. If the grid has a mistake, the referee points that out instead, and **Take it back** returns
+the match to the note that it had before your slip. **How to play** lists the keys.
 
 You can also pencil figures into the damaged table, over a stain or under Lost and Diff. Pick a
 space, and press a number below the table, or type one and press Enter. **Rub out** or Backspace

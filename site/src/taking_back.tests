@@ -157,3 +157,12 @@ test "taking back the last slip can finish the puzzle" {
   take_back(tab)
   expect tab.has_text(css(".full-time"), "with one hint,")
 }
+
+test "the help explains taking a slip back" {
+  tab = open_tab("/")
+  tab.click("How to play")
+  expect tab.has_text(
+    css(".help"),
+    "Take it back or the hint key returns that match to the note that it had before your slip.",
+  )
+}

@@ -39,6 +39,11 @@ pub view Help() {
       <p>
         "A clue gets a tick once your grid is sure to meet it, and a cross as soon as it can't."
       </p>
+      <p>
+        "When the referee points out a mistake in the grid, "
+        <b>"Take it back"</b>
+        " or the hint key returns that match to the note that it had before your slip. What you've written in that match since goes too, but other matches and your figures stay. It isn't counted as another hint, and Undo reverses it."
+      </p>
       <h3>"Pencilling in figures"</h3>
       <p>
         "Pick a stain in the table, or a space under “Lost” or “Diff”, which is For less Agst. Then press a number below the table, or type one and press Enter. "
