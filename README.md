@@ -198,6 +198,15 @@ don't rule out a panic. No proof covers the words or the page, or what the page 
   something to add, no other match has changed, and no score has been let back into its own.
 - The walkthrough is an unbroken chain of such deductions, from an empty grid to the answer.
 
+**Taking back a slip**
+
+- It changes no other match and no figure, and the match's two cells agree afterwards.
+- It leaves no mistake in that match, whatever was saved.
+- The match returns to exactly the note that it had when it was last right, however many changes
+  have been made to the grid since. That this lasts through Undo, Redo and saving is only tested.
+- A change that's made from an out-of-date grid keeps the slip of each match that it leaves alone.
+- What's remembered of your slips has no say in whether a hint stays.
+
 ## What's only tested
 
 - That the setter finishes, that it erases anything, and that it writes at least two lines of
@@ -222,6 +231,8 @@ don't rule out a panic. No proof covers the words or the page, or what the page 
   given them, and those for clashes and for keeping a hint aren't given the answer. A test fills in
   one puzzle with every space written in, and compares it with one that has no figures.
 - That hints alone finish from whatever figures you've written, in every league.
+- That taking back a slip is one change and no further hint, and that the standings, ticks and
+  crosses on the page follow it. A test also compares the rule with a full history of random changes.
 - That a hint marks the right clues, and that it picks an easy step.
 - All of the page itself: what it draws, the keys, the focus, undo, addresses, saving and narrow
   screens. In each league, the clues and the referee's words are read back from the page. Each key is
@@ -230,8 +241,8 @@ don't rule out a panic. No proof covers the words or the page, or what the page 
 - That two tabs keep each other's notes and figures. Each kind of press is tried in a tab that has
   missed another's saves. Browsers have no lock on their storage, so one of two saves within a few
   milliseconds can still be lost.
-- That a saved grid and saved figures keep their meaning. Both are pinned in saving.tests, as is a
-  grid from before there were figures.
+- That a saved grid, its slips and saved figures keep their meaning. All are pinned in saving.tests,
+  as is a grid from before there were figures.
 
 As a second opinion on the proofs, a test tries all 46,656 three-team tournaments against a few
 puzzles, and finds only the answer. Another follows hints to the end from partial notes.
@@ -240,7 +251,7 @@ puzzles, and finds only the answer. Another follows hints to the end from partia
 
 | In site/src | What it has |
 |-|-|
-| rules/ | Scores, notes, figures, facts, deductions, hints and the setter. It has no vars or views. |
+| rules/ | Scores, notes, slips, figures, facts, deductions, hints and the setter. It has no vars or views. |
 | rules/proofs/ | Lemmas that the rules' claims rest on |
 | words/ | The sentences for facts, notes and explanations. New wording has to be taught to reader.tests or auditor.tests. |
 | game.stet, pen.stet, keys.stet, shelf.stet | The state of a puzzle, the figure that's being typed, the keyboard, and which puzzle is open |

@@ -47,7 +47,8 @@ pub fn Hint.still_applies(self, given: Work, now: Work) -> Bool {
     }
   }
 
-  // A note that the player has put right is no longer called a mistake, or offered to be taken back.
+  // A note that the player has put right is no longer called a mistake, or offered to be taken
+  // back.
   claim if result and self is :mistake(pairing) { now.sheet.at(pairing) == given.sheet.at(pairing) }
 
   claim if self is :wrong_figure(space) {
@@ -65,6 +66,14 @@ pub fn Hint.still_applies(self, given: Work, now: Work) -> Bool {
       figure is none or figure == given.figures.at(space) or worked_out(step.premise) == space
     })
   }
+}
+
+// The work's slips do depend on the answer, but they have no say in whether a hint stays.
+pub proof fn slips_never_end_a_hint(hint: Hint, given: Work, now: Work) {
+  claim hint.still_applies(given, now) == hint.still_applies(
+    Work { sheet: given.sheet, figures: given.figures },
+    Work { sheet: now.sheet, figures: now.figures },
+  )
 }
 
 fn is_under_way(step: Deduction, given: Sheet, now: Sheet) -> Bool {

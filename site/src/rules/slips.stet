@@ -2,7 +2,7 @@
 import json { Json }
 import ./note { Note }
 import ./results { Results }
-import ./schedule { Pairing, fixtures, max_teams }
+import ./schedule { Pairing, each_cell_has_a_fixture, fixtures, max_teams }
 import ./sheet { Sheet }
 
 // Each match that's wrong has the note from before its slip, and the rest are blank. That tells
@@ -28,7 +28,22 @@ pub fn Slips.follow(edit self, was: Sheet, now: Sheet, answer: Results) {
       }
   }
 
-  for pairing in fixtures(max_teams) {
+  matches = fixtures(max_teams)
+  proof each_cell_has_a_fixture(max_teams)
+  for at, pairing in matches {
+    invariant every it: Pairing {
+      @at(it)
+        == if not is_among(it, matches[..at]) {
+          (old self).at(it)
+        } else if now.at(it).allows(answer.at(it)) {
+          Note.blank()
+        } else if was.at(it).allows(answer.at(it)) {
+          was.at(it)
+        } else {
+          (old self).at(it)
+        }
+    }
+
     if now.at(pairing).allows(answer.at(pairing)) {
       @before.set(pairing, Note.blank())
     } else if was.at(pairing).allows(answer.at(pairing)) {
@@ -42,10 +57,29 @@ pub fn Slips.follow(edit self, was: Sheet, now: Sheet, answer: Results) {
 pub fn Slips.apply(edit self, was: Sheet, now: Sheet, changed: Slips) {
   claim every pairing: Pairing {
     @at(pairing)
-      == if now.at(pairing) == was.at(pairing) { (old self).at(pairing) } else { changed.at(pairing) }
+      == if now.at(pairing) == was.at(pairing) {
+        (old self).at(pairing)
+      } else {
+        changed.at(pairing)
+      }
   }
 
-  for pairing in fixtures(max_teams) {
+  matches = fixtures(max_teams)
+  proof each_cell_has_a_fixture(max_teams)
+  for at, pairing in matches {
+    invariant every it: Pairing {
+      @at(it)
+        == if is_among(it, matches[..at]) and now.at(it) != was.at(it) {
+          changed.at(it)
+        } else {
+          (old self).at(it)
+        }
+    }
+
     if now.at(pairing) != was.at(pairing) { @before.set(pairing, changed.at(pairing)) }
   }
+}
+
+spec fn is_among(pairing: Pairing, matches: [Pairing]) -> Bool {
+  matches.has(pairing) or matches.has(pairing.flipped())
 }

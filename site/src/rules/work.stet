@@ -40,3 +40,29 @@ pub fn Work.taken_back(self, pairing: Pairing, answer: Results) -> Work {
   next.sheet.set(pairing, if before.allows(answer.at(pairing)) { before } else { Note.blank() })
   next
 }
+
+spec fn Work.after(self, changes: [Work], answer: Results) -> Work {
+  last = changes.last() else return self
+  @after(changes[..changes.size - 1], answer).changed_to(last, answer)
+}
+
+// However many changes a match has been wrong for, and whatever they did to the rest, it goes back
+// to the very note that it had when it was last right.
+pub proof fn goes_back_to_the_last_right_note(
+  start: Work,
+  changes: [Work],
+  answer: Results,
+  pairing: Pairing,
+) {
+  require start.sheet.at(pairing).allows(answer.at(pairing))
+  require changes.size > 0
+  require every change in changes { not change.sheet.at(pairing).allows(answer.at(pairing)) }
+
+  spec now = start.after(changes, answer)
+  claim now.slips.at(pairing) == start.sheet.at(pairing)
+  claim now.taken_back(pairing, answer).sheet.at(pairing) == start.sheet.at(pairing)
+
+  if changes.size > 1 {
+    goes_back_to_the_last_right_note(start, changes[..changes.size - 1], answer, pairing)
+  }
+}
