@@ -132,19 +132,23 @@ Decided here, where the owner didn't say:
 
 ## What's proved
 
-These hold for every input, of the code in site/src/rules. They're about calls that return, so they
-don't rule out a panic. No proof covers the words or the page, or what the page passes to the rules.
+These are proved of the rules in site/src/rules, for every input. They share three gaps:
+
+- No proof covers the words or the page, which includes the keys, Undo, saving, and what the page
+  passes to the rules.
+- The proofs take a few definitions as given: what counts as a win, a clean sheet and so on, each
+  column's range, and which figure a space shows.
+- They don't rule out a panic.
 
 **The grid**
 
 - The schedule has each pair of teams exactly once.
 - A match's two cells hold the same note, seen from opposite sides. Writing in one match changes no
   other, and no match is ever left without a possible score.
-- A mark that you choose always stands, and keeps every score of yours that fits it. If any does, it
-  lets no other score back in. One side's goals never rub out the other's.
-- A hint that's written in lets no score that you had ruled out back in, unless the two clash.
-- A change that's made from an out-of-date grid leaves alone each match that has changed since, and
-  takes effect in the rest.
+- An outcome or a number of goals that you choose always stands. If it fits your note, it removes
+  just the scores that disagree with it. Choosing one side's goals never rubs out the other's.
+- Adding a hint to your note keeps just the scores that both allow, or the hint's if the two clash.
+  That **Write it in** does this to the hint's match, and to no other, is only tested.
 - A puzzle counts as solved exactly when every cell allows the answer's score and no other.
 - A clue is ticked exactly when it's true however the grid is finished, and crossed exactly when no
   way of finishing makes it true. A full grid that isn't the answer has a clue to cross.
@@ -161,15 +165,13 @@ don't rule out a panic. No proof covers the words or the page, or what the page 
 
 - A figure is taken exactly when it's in its column's range and nothing survives in its space.
   Writing it or rubbing it out changes no other. Every range has room for the true figure.
-- A change that's made from out-of-date figures leaves alone each one that has changed since, and
-  takes effect in the rest.
-- A row is said to clash exactly when no numbers in range would make it add up. For and Agst are
-  said to exactly when both are full and their totals differ, and those are the totals given.
+- A row clashes exactly when no numbers in range for its empty spaces would make it add up.
+- For and Agst clash exactly when both are full and their totals differ. The totals given are right.
 - True figures never clash.
 - When you ask, a figure is called wrong only if it is, the grid has no mistakes, and no figure
   before it is wrong. Until full time, that hint lasts just as long as the figure is unchanged.
 - When you ask, a step is offered only if no figure is wrong, and it's chosen from the clues and the
-  grid alone. It's kept only while no figure has been written, apart from the one that it works out.
+  grid alone. It goes when you write any figure but the one that it asks you to work out.
 - A total that a step worked out is true, and is never refused. Writing the step in puts it in its
   own space, and changes no other figure.
 
@@ -178,34 +180,40 @@ don't rule out a panic. No proof covers the words or the page, or what the page 
 - A puzzle's clues are true of its answer, and deductions lead from an empty grid to every score.
   This holds because it's checked on every call: the setter runs the deductions before it accepts a
   puzzle, and again before each erasure.
-- No other set of scores fits a puzzle's clues.
-- A puzzle has its league's number of teams, and keeps to the league's limit on commentary. Each
-  entry belongs to a cell of the table, and something survives in every column. The commentary names
-  only teams that played, and a count that isn't one team's is the same from either side of a match.
+- No other set of scores fits a puzzle's clues, given that no team scores more than five in a match.
+- A puzzle has its league's number of teams, and keeps to the league's limit on commentary.
+- Every surviving figure has a place in the table, and one survives in each column but Lost and Diff.
+- The commentary names only teams that played. What it says of a match or of the whole tournament
+  doesn't depend on which team is named first.
 
 **Deductions and hints**
 
 - No deduction ever rules out results that fit the table, the commentary and the notes so far.
-- A deduction's total is a clue, or is worked out from the clues and the grid in the way that it
-  says. Its other matches are the rest of those in that total, its share is what they leave on this
-  grid, and its note keeps just the outcomes and goals of the scores that fit that share.
+- A deduction starts from a clue, or from a total that's rightly worked out from the clues and the
+  grid. It finds what that total's other matches leave for this one, and keeps just the outcomes and
+  goals that fit.
 - A deduction rules out at least one score, and lets none back in. So the search for deductions,
   for a hint and for the walkthrough always ends.
 - From any grid, with any partial notes and figures, there's a hint until the puzzle is solved.
 - A hint never leads away from the answer. It calls a note a mistake only if it is one, and offers
   a step only if the grid has no mistakes when you ask.
-- A mistake is pointed out only while that note is unchanged. A step is kept only while it has
-  something to add, no other match has changed, and no score has been let back into its own.
-- The walkthrough is an unbroken chain of such deductions, from an empty grid to the answer.
+- A hint about a mistake goes when you change that note. A step goes when it has nothing left to
+  add, when another match changes, or when you let a score back into its match.
+- The walkthrough is an unbroken chain of deductions, from an empty grid to the answer.
 
 **Taking back a slip**
 
 - It changes no other match and no figure, and the match's two cells agree afterwards.
 - It leaves no mistake in that match, whatever was saved.
-- The match returns to exactly the note that it had when it was last right, however many changes
-  have been made to the grid since. That this lasts through Undo, Redo and saving is only tested.
-- A change that's made from an out-of-date grid keeps the slip of each match that it leaves alone.
-- What's remembered of your slips has no say in whether a hint stays.
+- The match returns to exactly the note that it had when it was last right, however much you've
+  written since. This doesn't cover a wrong note that Undo or Redo brought back, or that an earlier
+  release saved. Their rules are under "The rules", and are only tested.
+- Whether a hint stays on show doesn't depend on which of your changes were slips.
+
+**A tab that has missed another's saves**
+
+- Its change leaves alone each match and figure that has changed meanwhile, and takes effect in the
+  rest. A match that's left alone keeps its note from before a slip.
 
 ## What's only tested
 
@@ -215,8 +223,8 @@ don't rule out a panic. No proof covers the words or the page, or what the page 
   first 20,000 with six. None hung, panicked, kept its whole table or had fewer than two lines.
 - That a league and a number keep their puzzle. Twenty of each league are pinned, with their scores,
   entries and commentary.
-- What each stat counts, such as a win or a clean sheet. The proofs take those definitions as given,
-  and a test tries each on all 36 scores.
+- What each stat counts, such as a win or a clean sheet. A test tries each on all 36 scores.
+- That a clash counts the surviving figures as well as yours.
 - That the words are true. The tests have a reader, which shares no code with what writes them.
   - It reads every kind of fact, with totals up to 25, and every possible note back from its words.
   - For walkthroughs and half-filled grids in every league, it checks each sentence of an
