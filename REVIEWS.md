@@ -65,3 +65,65 @@ sent mouse events to the released page.
   one made clashes ignore the surviving figures. The committed code is right in both.
 
 I tried no other browser, no real touch screen and no screen reader.
+
+## 2027-01-09, a second look, of e5705e6
+
+One small new bug, and one more way to meet the first bug above. The code hasn't changed since that
+review, so its two bugs stand. Each case starts afresh in County League 1 unless it names another
+puzzle, in Chromium.
+
+### Bugs
+
+**3. After a right click on a cell, or a click that slides off it, that cell has the focus and the
+keys write over another match.**
+
+- Input: click Axles v Bolts and type 0 and 2. Right-click Cogs v Diodes, press Escape, and type 4
+  and 0. Or, in place of the right click, press near the foot of Cogs v Diodes and let go 8 pixels
+  lower, just outside it.
+- Right answer: the keys write in the cell that has the focus, so either Cogs v Diodes is picked or
+  it doesn't get the focus. keys.tests has that rule, and 9625a62 mended the same harm for Tab.
+- It did: Cogs v Diodes got the focus ring and stayed empty, and the true 0–2 in Axles v Bolts became
+  "won 4–0". The white outline and the buttons did stay with Axles v Bolts, and Undo is a remedy.
+
+`tab.right_click` shows it in a test.
+
+**More of bug 1: in a wide window too, a tap on the pad is lost after a figure that's refused.**
+
+- Input: on a 1300 × 900 touch screen with a keyboard, tap the Bolts' Won and type 9, without Enter.
+  Tap the pad's 1.
+- Right answer: the 1 is written, as it is by mouse, or by touch after Enter.
+- It did: it refused the 9 and wrote nothing. A tap on Rub out is lost in the same way.
+
+### For the owner to decide
+
+- If the browser is killed, the latest notes can be lost, which README.md doesn't say. A note was
+  lost when it was killed 10 seconds later, and kept at 70. `stet doc PAGES.Saving` has a remedy.
+- The pad can say "Type or pick…" while typing doesn't reach its space. Pick the Bolts' Won, click
+  the pad's title or a column's heading, and type 1 and Enter: nothing is written. Click "Final
+  table" or the small print instead, and the 1 goes into Axles v Bolts.
+- Looking at another tab finishes a figure. In National Final 1, type 1 in the Axles' For, go to
+  another tab and back, and type 0 and Enter. The figure is 0, and not 10.
+- Taking a choice back also forgets what was crossed off in its row. Rule out 3, 4 and 5 for the
+  Axles, and press their 1 twice. The cell goes from "≤2–?" to "?–?".
+- Start again doesn't ask, and a reload ends Undo, so the two together lose a grid for good.
+- README.md says that a step goes when you write any figure. It stays if you rub out a figure that
+  you had when you asked, and write the same one again. That gives nothing away.
+- In high contrast mode (forced colors), a crossed-off number has no stroke, and the table doesn't
+  mark a hint's clue. With a Russian keyboard layout, the W key does nothing, though Ctrl+Z works.
+
+### What I tried
+
+- The referee's words, in the working of 1,200 puzzles, 300 from each league. A separate reader took
+  all 34,613 steps. Each reason was true, each conclusion followed from the words alone and was just
+  what got written in, and every working ended at the answer.
+- 200 of those on the released page. Each had the same answer and working as the native code, and
+  neither the puzzle nor its working took more than 0.6 seconds to open.
+- 4,000 random clicks, taps and keys, in two live tabs of one puzzle, one by mouse and one by touch.
+  The tabs always agreed, a reload kept everything, and nothing panicked. It met bug 1 five times.
+- A tab that was really frozen, one brought back by Back, storage that's blocked or cleared, a slow
+  network, and moving between puzzles.
+- Double clicks and taps on the last score, on each button at full time and on the working's Close.
+- Keys after a button is disabled or the help is closed, an input method, and dropped text.
+- Dark mode, a 320-pixel phone and a phone on its side.
+
+I too tried no other browser, no real touch screen and no screen reader.
