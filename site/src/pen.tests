@@ -157,3 +157,20 @@ test "a click that finishes a figure and changes the grid leaves no refusal" {
   expect refusals(tab).is_empty() and row(tab, 1) == ". . . 2 2 . 4"
   expect cell(tab, 0, 1) == "lost ?–?"
 }
+
+test "a figure is written when its space is left by a drag that ends below the page" {
+  set_time_limit(2m)
+  tab = open_tab("/")
+  tab.resize(1300, 1000)
+  tab.click("Bolts' Won")
+  tab.press("2")
+  tab.hover(css(".small-print"))
+  tab.pointer_down()
+  tab.point_at(css("html"), 200.0, 990.0)
+  tab.pointer_up()
+  expect tab.count(css(".clash"), showing: "The Bolts' row clashes") == 1
+  note(tab, "Cogs v Axles", ["Cogs won", "Give me a hint"])
+  expect tab.texts(css(".advice p")) == ["Peep! Your figure for the Bolts' Won isn't right."]
+  tab.reload()
+  expect row(tab, 1) == "2 . . 2 2 . 4" and cell(tab, 2, 0) == "won ?–?"
+}
