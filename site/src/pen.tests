@@ -174,3 +174,39 @@ test "a figure is written when its space is left by a drag that ends below the p
   tab.reload()
   expect row(tab, 1) == "2 . . 2 2 . 4" and cell(tab, 2, 0) == "won ?–?"
 }
+
+// In a 1300 by 1000 window, these are on the grid, in the margin and on the background below.
+const drag_ends: List<(F64, F64)> = [(650.0, 300.0), (2.0, 400.0), (200.0, 990.0)]
+
+fn expect_written(tab: BrowserTab) {
+  expect row(tab, 1) == "2 . . 2 2 . 4" and tab.value("Bolts' Won") == ""
+  tab.press("ctrl+z")
+  expect row(tab, 1) == ". . . 2 2 . 4"
+}
+
+test "a press that leaves a space writes its figure, wherever it begins and ends" {
+  set_time_limit(2m)
+  tab = open_tab("/")
+  tab.resize(1300, 1000)
+  start: Text? =
+    each(css(".small-print"), css("#pad-title"), "Cogs v Diodes", "Redo", "Garage Cup", none)
+  for (x, y) in drag_ends {
+    tab.type("Bolts' Won", "2")
+    if start is some(target) { tab.hover(target) } else { tab.point_at(css("html"), 900.0, 990.0) }
+    tab.pointer_down()
+    tab.point_at(css("html"), x, y)
+    tab.pointer_up()
+    expect_written(tab)
+  }
+}
+
+test "so does a press that the page never sees let go, once you look at another tab" {
+  set_time_limit(2m)
+  tab = open_tab("/")
+  tab.type("Bolts' Won", "2")
+  tab.hover(css(".small-print"))
+  tab.pointer_down()
+  tab.hide()
+  tab.show()
+  expect_written(tab)
+}
