@@ -46,9 +46,6 @@ view PuzzlePage(id: PuzzleId) {
   <div
     role="presentation"
     on.keydown={@keys.press(event)}
-    on.pointerdown={if event.button == 0 { @writer.hear_press() }}
-    on.pointerup={@writer.hear_release()}
-    on.pointercancel={@writer.hear_release()}
     on.click={@keys.interrupt()}
     on.contextmenu={@keys.interrupt()}
   >

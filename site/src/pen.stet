@@ -1,4 +1,5 @@
 // Which space of the damaged table is picked, and what's being typed in it.
+import browser
 import ./game { game }
 import ./rules/figures { Column, Space }
 import ./rules/schedule { Team }
@@ -21,6 +22,14 @@ pub helper pen(game: game) {
     restart on game.sheet
 
     @refused = none
+  }
+
+  // These are on the window, since a press can begin or end outside the page's own elements.
+  task follow_presses {
+    window.on_pointerdown(event => if event.button == 0 { @pointer = :down }, capture: true)
+    window.on_pointerup(_ => end_press(), capture: true)
+    window.on_pointercancel(_ => end_press(), capture: true)
+    window.on_blur(_ => end_press())
   }
 
   // Leaving a space finishes its figure, so a refusal has to outlast that one move.
@@ -59,9 +68,7 @@ pub helper pen(game: game) {
     if @pointer == :up { finish() } else { @pointer = :down_outside }
   }
 
-  pub fn hear_press() { @pointer = :down }
-
-  pub fn hear_release() {
+  fn end_press() {
     if @pointer == :down_outside { finish() }
     @pointer = :up
   }
