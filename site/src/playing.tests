@@ -1,5 +1,21 @@
 // Steps and readings that the page tests share.
-import test_tabs { BrowserTab, css }
+import test_tabs { BrowserTab, css, open_blank_tab }
+
+// Opens County League 1 in Chromium, which is where a test goes once it has measured something. In
+// the simulated browser nothing ever moves, so no press could miss.
+pub fn open_window(
+  width: Int,
+  height: Int,
+  has_touch: Bool = false,
+  browser: Str = "tab",
+) -> BrowserTab {
+  tab = open_blank_tab(browser: browser)
+  if has_touch { tab.add_touch_screen() }
+  tab.visit("/")
+  tab.resize(width, height)
+  _ = tab.bounding_box(css("main"))
+  tab
+}
 
 // Selects a match, and then presses each of the buttons.
 pub fn note(tab: BrowserTab, match_name: Str, buttons: [Str]) {
