@@ -1,5 +1,5 @@
 import test_tabs { BrowserTab, css, open_tab }
-import ./playing { cell, hold, is_grid_empty, note, press_all, row, standings, write }
+import ./playing { cell, hold, is_grid_empty, note, open_window, press_all, row, standings, write }
 
 with test_tabs
 
@@ -99,8 +99,7 @@ test "a screen reader is told whose each figure is" {
 test "a click that finishes a figure still lands" {
   set_time_limit(2m)
   (typed, kept, says) = each(("9000000000000000", ".", ".refusal"), ("2", "2", ".clash"))
-  tab = open_tab("/")
-  tab.resize(360, 1400)
+  tab = open_window(360, 1400)
   tab.type("Bolts' Won", typed)
   tab.click("Cogs v Diodes")
   expect tab.texts(css("#editor-title")) == ["Cogs v Diodes"]
@@ -160,8 +159,7 @@ test "a click that finishes a figure and changes the grid leaves no refusal" {
 
 test "a figure is written when its space is left by a drag that ends below the page" {
   set_time_limit(2m)
-  tab = open_tab("/")
-  tab.resize(1300, 1000)
+  tab = open_window(1300, 1000)
   tab.click("Bolts' Won")
   tab.press("2")
   tab.hover(css(".small-print"))
@@ -186,8 +184,7 @@ fn expect_written(tab: BrowserTab) {
 
 test "a press that leaves a space writes its figure, wherever it begins and ends" {
   set_time_limit(2m)
-  tab = open_tab("/")
-  tab.resize(1300, 1000)
+  tab = open_window(1300, 1000)
   start: Text? =
     each(css(".small-print"), css("#pad-title"), "Cogs v Diodes", "Redo", "Garage Cup", none)
   for (x, y) in drag_ends {
