@@ -107,7 +107,9 @@ Your own figures, as the owner asked:
   wrong one would give the answer away. The exception is the figure that the step asks you to work
   out, which writing it in replaces.
 - A typed figure is written at Enter, or when you leave its space, so 10 is never taken for a 1.
-  If you leave by a press, that's as you let go, wherever that is.
+  If you leave by a press, it's written wherever you let go.
+- A click, right click or tap acts on what was under it when you pressed. One that leaves a space
+  finishes its figure first.
 - While a space has the focus, Undo and Redo are the only keys that can reach the grid.
 - Full time has an Undo button while there's something to undo, since a phone has no keys.
 - A refusal goes at the next change to the grid.

@@ -57,11 +57,11 @@ view PuzzlePage(id: PuzzleId) {
         <Commentary game={@current}/>
       </div>
       <div class="play">
-        <Grid game={@current}/>
+        <Grid game={@current} pen={@writer}/>
         if @current.is_solved {
           <FullTime game={@current} id={id}/>
         } else {
-          <Editor game={@current}/>
+          <Editor game={@current} pen={@writer}/>
         }
       </div>
       <div class="progress">

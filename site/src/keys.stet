@@ -80,8 +80,7 @@ pub helper keyboard(game: game, pen: pen) {
     interrupt()
 
     // Backspace and Delete correct a figure that's being typed.
-    is_typing = not pen.draft.is_empty()
-    commands = table_commands.filter(it => not is_typing or it.id != :clear)
+    commands = table_commands.filter(it => not pen.is_typing or it.id != :clear)
     move = @listener.press(KeyEvent { ..event, in_text_field: false }, commands)
     if event.repeat and move?.repeats() != true {
       if event.in_text_field and event.key != "Tab" { event.prevent_default() }
@@ -91,8 +90,8 @@ pub helper keyboard(game: game, pen: pen) {
     match move {
       some(:step(down, across)) => pen.step(down, across)
       some(:clear) => pen.rub_out()
-      some(:undo) => if is_typing { pen.set_draft("") } else { game.undo() }
-      some(:redo) => if not is_typing { game.redo() }
+      some(:undo) => if pen.is_typing { pen.set_draft("") } else { game.undo() }
+      some(:redo) => if not pen.is_typing { game.redo() }
       none if event.key == "Enter" => pen.finish()
       none if event.key == "Escape" => pen.set_draft("")
       else => {}

@@ -4,18 +4,23 @@ import ./game { game }
 import ./rules/figures { Column, Space }
 import ./rules/schedule { Team }
 
-type Pointer = up | down | down_outside
+const right_button = 2
 
 pub helper pen(game: game) {
   pub var picked: Space? = none
 
   // It's only written once it's finished, so that a 10 that's refused doesn't leave a 1.
   pub var draft = ""
+  pub live is_typing = not @draft.is_empty()
 
   // Where the latest figure was refused.
   pub var refused: Space? = none
 
-  var pointer = Pointer.up
+  // Whether typing reaches the picked space.
+  var has_focus = false
+
+  // Whether a press has begun, and the browser has yet to settle what it lands on.
+  var is_pressing = false
 
   // A player who has gone back to the grid is done with the refusal.
   task drop_refusal {
@@ -24,12 +29,22 @@ pub helper pen(game: game) {
     @refused = none
   }
 
-  // These are on the window, since a press can begin or end outside the page's own elements.
+  // These are on the window, since a press can begin or end outside the page's own elements, and
+  // they capture, so that the figure is finished before the press acts.
   task follow_presses {
-    window.on_pointerdown(event => if event.button == 0 { @pointer = :down }, capture: true)
-    window.on_pointerup(_ => end_press(), capture: true)
+    window.on_pointerdown(_ => begin_press(), capture: true)
+    window.on_pointerup(event => let_go(event.button), capture: true)
     window.on_pointercancel(_ => end_press(), capture: true)
+    window.on_contextmenu(_ => end_press(), capture: true)
+
+    // A tap is played again as a mouse's press once the finger is up, and only then moves the
+    // focus.
+    window.on_mousedown(_ => begin_press(), capture: true)
+    window.on_mouseup(event => let_go(event.button), capture: true)
+
+    // A release can go unheard, but the player has moved on by either of these.
     window.on_blur(_ => end_press())
+    window.on_keydown(_ => if @has_focus { end_press() }, capture: true)
   }
 
   // Leaving a space finishes its figure, so a refusal has to outlast that one move.
@@ -59,23 +74,41 @@ pub helper pen(game: game) {
   pub fn set_draft(text: Str) {
     @draft = text
     @refused = none
-    @pointer = :up
   }
 
-  // A press elsewhere only finishes the figure as it's let go. Any sooner, and a refusal or a clash
-  // would move the page under the pointer, so that the click missed.
+  pub fn enter(space: Space) {
+    pick(space)
+    @has_focus = true
+  }
+
+  // A press elsewhere only finishes the figure once it has landed. Any sooner, and a refusal or a
+  // clash would move the page under the pointer, so that the press missed.
   pub fn leave() {
-    if @pointer == :up { finish() } else { @pointer = :down_outside }
+    @has_focus = false
+    if not @is_pressing { finish() }
+  }
+
+  fn begin_press() {
+    let_go.stop()
+    @is_pressing = true
+  }
+
+  // On Windows, a right click only lands just after its button is up.
+  action let_go(button: Int) {
+    restart if running
+
+    if button == right_button { await sleep(0ms) }
+    end_press()
   }
 
   fn end_press() {
-    if @pointer == :down_outside { finish() }
-    @pointer = :up
+    @is_pressing = false
+    if not @has_focus { finish() }
   }
 
   pub fn finish() {
     space = @picked else return
-    if @draft.is_empty() { return }
+    if not @is_typing { return }
     number = @draft.trim().replace("−", "-").to_int()
     @draft = ""
     if not (number is some(figure) and game.write_figure(space, figure)) { @refused = space }

@@ -12,7 +12,11 @@ pub view Pad(game: game, pen: pen, space: Space) {
     <header>
       <h3 id="pad-title">{space_name(space)}</h3>
       if game.can_write(space) {
-        <button class="ghost small" disabled={@figure is none} on.click={pen.rub_out()}>
+        <button
+          class="ghost small"
+          disabled={@figure is none and not pen.is_typing}
+          on.click={pen.rub_out()}
+        >
           <Icon name={icons.eraser}/>"Rub out"
         </button>
       }

@@ -73,7 +73,7 @@ fn table_columns() -> List<data_table.Column> {
 
 view Entry(game: game, pen: pen, space: Space) {
   live is_surviving = space.surviving(game.evidence) is not none
-  live is_typing = game.can_write(space) and pen.picked == space and not pen.draft.is_empty()
+  live is_typing = game.can_write(space) and pen.picked == space and pen.is_typing
   live figure = game.figure(space)
   live kind: Kind = if @is_surviving {
     :surviving
@@ -131,7 +131,7 @@ view Control(game: game, pen: pen, space: Space, description: Str) {
       aria-description={description}
       tabindex={if @is_tab_stop { 0 } else { -1 }}
       value={if pen.picked == space { pen.draft } else { "" }}
-      on.focus={pen.pick(space)}
+      on.focus={pen.enter(space)}
       on.input={pen.set_draft(value)}
       on.blur={pen.leave()}
     />
