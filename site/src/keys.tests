@@ -263,3 +263,24 @@ test "a key that stands for a right click crosses off once, however long it's he
   hold(tab, each("ContextMenu", "shift+f10"), 1)
   expect cell(tab, 0, 1) == "no draw ?–?"
 }
+
+test "a cell that gets the focus without a click takes the score that's typed next" with test_tabs {
+  set_time_limit(2m)
+  tab = open_tab("/")
+  tab.click("Axles v Bolts")
+  press_all(tab, ["0", "2"])
+  if each(true, false) {
+    tab.right_click("Cogs v Diodes")
+    tab.press("escape")
+  } else {
+    foot = tab.bounding_box("Cogs v Diodes").height
+    tab.point_at("Cogs v Diodes", 20.0, foot - 3.0)
+    tab.pointer_down()
+    tab.point_at("Cogs v Diodes", 20.0, foot + 5.0)
+    tab.pointer_up()
+  }
+
+  press_all(tab, ["4", "0"])
+  expect tab.attribute("Cogs v Diodes", "aria-pressed") == "true"
+  expect cell(tab, 2, 3) == "won 4–0" and cell(tab, 0, 1) == "lost 0–2"
+}

@@ -83,3 +83,12 @@ test "each column but Diff is compared with its own in the standings" {
       "4 so far and 2 to find.", "7 so far and 1 over.", "", "5 so far and 3 over.",
     ]
 }
+
+test "the pad stops saying that you can type once its space has lost the focus" {
+  tab = open_tab("/")
+  expect left_of(tab, "Bolts' Won") == "Type or pick a whole number from 0 to 3."
+  tab.click(css("#printout-title"))
+  expect tab.texts(css(".left")) == ["Pick a whole number from 0 to 3."]
+  tab.click("Write 1")
+  expect row(tab, 1) == "1 . . 2 2 . 4" and is_grid_empty(tab)
+}
