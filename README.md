@@ -110,6 +110,9 @@ Your own figures, as the owner asked:
   If you leave by a press, it's written wherever you let go.
 - A click, right click or tap acts on what was under it when you pressed. One that leaves a space
   finishes its figure first.
+- A digit goes only to the cell or space that the page shows is taking it. A cell is picked whenever
+  it gets the focus, by any means. The pad says "Type or pick" only while typing reaches its space,
+  and otherwise "Pick".
 - While a space has the focus, Undo and Redo are the only keys that can reach the grid.
 - Full time has an Undo button while there's something to undo, since a phone has no keys.
 - A refusal goes at the next change to the grid.

@@ -17,7 +17,7 @@ pub helper pen(game: game) {
   pub var refused: Space? = none
 
   // Whether typing reaches the picked space.
-  var has_focus = false
+  pub var has_focus = false
 
   // Whether a press has begun, and the browser has yet to settle what it lands on.
   var is_pressing = false
@@ -27,6 +27,13 @@ pub helper pen(game: game) {
     restart on game.sheet
 
     @refused = none
+  }
+
+  // Full time removes every field, and one that has the focus isn't told that it has lost it.
+  task leave_at_full_time {
+    run while game.is_solved
+
+    leave()
   }
 
   // These are on the window, since a press can begin or end outside the page's own elements, and

@@ -46,7 +46,8 @@ pub view Grid(game: game, pen: pen) {
   </section>
 }
 
-// The keys write in the selected match, so Tab stops at no other. The arrows reach the rest.
+// The keys write in the selected match, so the focus selects one, and Tab stops at no other. The
+// arrows reach the rest. Safari gives a button no focus when it's clicked.
 view Cell(game: game, pairing: Pairing) {
   live note = game.sheet.at(pairing).tightened()
 
@@ -59,6 +60,7 @@ view Cell(game: game, pairing: Pairing) {
     aria-description={describe(pairing, @note)}
     aria-pressed={game.selected == pairing}
     tabindex={if game.selected == pairing { 0 } else { -1 }}
+    on.focus={game.select(pairing)}
     on.click={game.select(pairing)}
   >
     <span class="outcome">{outcome_label(@note)}</span>

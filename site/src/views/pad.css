@@ -15,6 +15,11 @@ h3 { margin: 0 auto 0 0; font: inherit; font-weight: 700 }
 p { margin: 0 }
 .fixed { color: #5d594d }
 
+/* The words change as a press begins. They keep the longer ones' room, so that it doesn't miss. */
+.prompt { display: grid }
+.prompt span, .prompt::after { grid-area: 1 / 1 }
+.prompt::after { content: attr(data-longer); visibility: hidden }
+
 .numbers {
   display: grid;
   grid-template-columns: repeat(auto-fit, minmax(1.9rem, 1fr));

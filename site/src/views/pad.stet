@@ -29,13 +29,23 @@ pub view Pad(game: game, pen: pen, space: Space) {
     }
     <p class="left" role="status">
       if @figure is none {
-        "Type or pick {range_text(space.column, game.team_count)}."
+        <Prompt range={range_text(space.column, game.team_count)} can_type={pen.has_focus}/>
       } else if @figure is some(total) and game.so_far(space) is some(found) {
         {whats_left(total, found)}
       }
     </p>
     if not game.can_write(space) { <p class="fixed">"This figure can't be changed."</p> }
   </div>
+}
+
+view Prompt(range: Str, can_type: Bool) {
+  longer = "Type or pick {range}."
+
+  <span class="prompt" data-longer={longer}>
+    <span>
+      if can_type { "{longer}" } else { "Pick {range}." }
+    </span>
+  </span>
 }
 
 // These are for a mouse or a finger. Tab skips them, since a keyboard can type any of them.
