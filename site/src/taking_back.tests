@@ -166,3 +166,21 @@ test "the help explains taking a slip back" {
     "Take it back or the hint key returns that match to the note that it had before your slip.",
   )
 }
+
+test "the referee doesn't turn my match round" {
+  tab = open_tab("/")
+  tab.click("Cogs v Axles")
+  press_all(tab, "w 2 h")
+  expect_mistake_in(tab, "Axles v Cogs")
+  expect tab.texts(css("#editor-title")) == ["Cogs v Axles"] and tab.is_focused("Cogs v Axles")
+  press_all(tab, "h 3")
+  expect cell(tab, 2, 0) == "won 3–≤2"
+}
+
+test "nor the buttons under the grid" {
+  tab = open_tab("/")
+  note(tab, "Cogs v Axles", ["Cogs won", "Cogs scored 2"])
+  take_back(tab)
+  expect tab.texts(css("#editor-title")) == ["Cogs v Axles"]
+  expect tab.texts(css(".outcomes .mark")) == ["Cogs won", "Draw", "Axles won"]
+}
