@@ -4,6 +4,8 @@ import ./playing {
   cell, fill_in, first_answer, hold, is_grid_empty, note, press_all, row, standings, take_back,
   write,
 }
+import ./rules/schedule { fixtures }
+import ./words/names
 
 with test_tabs
 
@@ -183,4 +185,38 @@ test "nor the buttons under the grid" {
   take_back(tab)
   expect tab.texts(css("#editor-title")) == ["Cogs v Axles"]
   expect tab.texts(css(".outcomes .mark")) == ["Cogs won", "Draw", "Axles won"]
+}
+
+fn pick_after_hint(tab: BrowserTab, picked: Str, is_by_key: Bool) -> Text {
+  tab.click(picked)
+  if is_by_key { tab.press("h") } else { tab.click(css(".referee .primary")) }
+  now = tab.name_of(css(`.cell[aria-pressed="true"]`))
+  expect not is_by_key or tab.is_focused(now)
+  now
+}
+
+test "from every cell, a mistake moves the pick only if that's in another match" {
+  set_time_limit(2m)
+  (wrong, is_by_key) = (each(fixtures(3)), each(true, false))
+  tab = open_tab("/")
+  tab.click(names.match_name(wrong))
+  tab.press("5")
+  for picked in fixtures(3).flat_map(it => [it, it.flipped()]) {
+    expected = names.match_name(if picked.slot() == wrong.slot() { picked } else { wrong })
+    expect pick_after_hint(tab, names.match_name(picked), is_by_key) == expected
+    expect_mistake_in(tab, names.match_name(wrong))
+    expect pick_after_hint(tab, names.match_name(picked), is_by_key) == expected
+    expect is_grid_empty(tab)
+    tab.press("ctrl+z")
+  }
+}
+
+test "each stage of a step picks the step's own cell, even from that match's other one" {
+  (picked, is_by_key) = (each("Cogs v Axles", "Axles v Cogs", "Bolts v Diodes"), each(true, false))
+  tab = open_tab("/")
+  for _ in 0..3 {
+    expect pick_after_hint(tab, picked, is_by_key) == "Cogs v Axles"
+  }
+
+  expect cell(tab, 2, 0) == "won ?–?"
 }
