@@ -124,6 +124,8 @@ Taking back a slip, as the owner asked:
 - No other match changes, and no figure. Both of the match's cells agree afterwards, and the
   standings, ticks and crosses follow the note that it returned to.
 - It's one change for Undo and Redo, and isn't counted as another hint.
+- If you have either cell of that match picked, pointing out the mistake and taking it back leave
+  the pick there. Otherwise, and for a step, the referee picks the cell that it marks.
 
 Decided here, where the owner didn't say:
 

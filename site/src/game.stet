@@ -135,7 +135,7 @@ pub helper game(id: PuzzleId) {
   // Moves on to the next stage of the hint, or asks for a new one.
   pub fn take_hint() {
     given = @advice else return ask_for_hint()
-    @selected = given.hint.pairing() else @selected
+    point_at(given.hint)
     match given.hint {
       :mistake(pairing) => replace_work(@work.taken_back(pairing, @puzzle.answer))
       :wrong_figure(space) => rub_out(space)
@@ -147,8 +147,13 @@ pub helper game(id: PuzzleId) {
   fn ask_for_hint() {
     hint = hint_for(@puzzle, @work) else return
     @advice = Advice { hint, work: @work }
-    @selected = hint.pairing() else @selected
+    point_at(hint)
     @saved.change(it => it.hints_taken += 1)
+  }
+
+  // A mistake is in both of its match's cells, so the player keeps the side they were writing from.
+  fn point_at(hint: Hint) {
+    if hint != :mistake(@selected.flipped()) { @selected = hint.pairing() else @selected }
   }
 
   // A solved grid is left alone, and so is a match that would have no score left.
