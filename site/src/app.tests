@@ -79,10 +79,34 @@ test "saved notes that can't be read give an empty grid" {
   expect cell(tab, 0, 1) == "drew ?–?"
 }
 
-test "a mangled address still leads to a puzzle" {
+test "a mangled address says so, and still leads to a puzzle" {
   tab = open_tab(each("/?league=moon", "/?league=county&number=0", "/?number=x", "/nowhere"))
-  if tab.is_visible("Back to the league") { tab.click("Back to the league") }
+  expect tab.is_visible("There's no such puzzle")
+  tab.click("Back to the league")
   expect tab.address() == "/?league=county&number=1"
+}
+
+test "a damaged link opens no puzzle, and doesn't change where I left off" {
+  set_time_limit(2m)
+  tab = open_tab("/?league=world&number=3")
+  for address in [
+    "/?league=world&number=7.",
+    "/?league=World&number=7",
+    "/?league=world&number=0",
+    "/?league=world&number=1000000",
+    "/?league=world&number=",
+    "/index.html?league=moon",
+  ] {
+    tab.visit(address)
+    expect tab.is_visible("There's no such puzzle")
+    tab.click("Back to the league")
+    expect tab.title() == "World Series 3 · The Robot League Table"
+  }
+
+  tab.visit("/?league=world")
+  expect tab.title() == "World Series 3 · The Robot League Table"
+  tab.visit("/?league=world&number=7&from=mail")
+  expect tab.title() == "World Series 7 · The Robot League Table"
 }
 
 test "the largest league fits a small phone, a tablet and a laptop" {
