@@ -73,6 +73,10 @@ Decided by the owner:
   and what to work out, but not the result.
 - /index.html does what / does, with or without a league and a number. Any other unknown address
   says that there's no such puzzle.
+- An address never opens a puzzle other than the one that it names. If it gives a league that isn't
+  exactly one of the four, or a number that isn't a whole number from 1 to 999999, it says that
+  there's no such puzzle, and doesn't change where you left off. If it leaves out either, that's
+  taken from where you left off, and anything else in the query is ignored.
 - An outcome that clashes with the goals rubs out both sides' goals, and a hint that clashes replaces
   what was added to its match since you asked. Undo is the remedy.
 - Start again doesn't ask first, and keeps the count of hints.

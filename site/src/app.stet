@@ -3,8 +3,7 @@ import router
 import ./game { game }
 import ./keys { keyboard }
 import ./pen { pen }
-import ./rules/league { League }
-import ./shelf { PuzzleId, PuzzleNumber }
+import ./shelf { PuzzleId, Request }
 import ./views/commentary { Commentary }
 import ./views/editor { Editor }
 import ./views/full_time { FullTime }
@@ -16,14 +15,23 @@ import ./views/printout { Printout }
 import ./views/referee { Referee }
 
 // A puzzle is set from its league and number, so its address is all that a friend needs.
-view Home(league: League? = none, number: PuzzleNumber? = none) at "/" {
-  live bookmarked = shelf.latest_in(league else shelf.latest_league())
-  live id = PuzzleId { ..@bookmarked, number: number else @bookmarked.number }
+// The query is read here, since a screen's parameter that's damaged would pass for one left out.
+view Home() at "/" {
+  if shelf.request_in(router.shown_url()) is some(request) {
+    <Requested request={request}/>
+  } else {
+    <NoSuchPuzzle/>
+  }
+}
+
+view Requested(request: Request) {
+  live bookmarked = shelf.latest_in(request.league else shelf.latest_league())
+  live id = PuzzleId { ..@bookmarked, number: request.number else @bookmarked.number }
 
   task keep_place {
     restart on @id
 
-    if league is none or number is none { router.replace(@id.address()) }
+    if request.league is none or request.number is none { router.replace(@id.address()) }
     shelf.bookmark(@id)
   }
 
@@ -72,7 +80,9 @@ view PuzzlePage(id: PuzzleId) {
   </div>
 }
 
-view Lost(_error: CallError) at else {
+view Lost(_error: CallError) at else { <NoSuchPuzzle/> }
+
+view NoSuchPuzzle() {
   <title>"The Robot League Table"</title>
   <main class="flow narrow">
     <h1>"There's no such puzzle"</h1>

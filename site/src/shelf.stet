@@ -1,6 +1,7 @@
 // Which puzzle is open in each league, so that a player comes back to where they left off.
 import json { Json }
 import storage
+import url
 import ./rules/league { League }
 
 pub const last_number = 999_999
@@ -29,6 +30,26 @@ pub fn bookmark(id: PuzzleId) {
 }
 
 pub fn PuzzleId.address(self) -> Href { "/?league={@league.name}&number={@number}" }
+
+// What an address asks for. It may leave out either part.
+pub data Request { league: League? = none, number: PuzzleNumber? = none }
+
+// Returns none if the address gives a league or a number that there isn't. If it gives two that
+// there are, the first counts.
+pub fn request_in(address: Str) -> Request? {
+  (before_fragment, _) = address.cut('#')
+  (_, query) = before_fragment.cut('?')
+  var request = Request {}
+  for param in reverse url.parse_query(query else "") {
+    match param.name {
+      "league" => request.league = try League.from_name(param.value)
+      "number" => request.number = try PuzzleNumber.of(try param.value.to_int())
+      else => {}
+    }
+  }
+
+  request
+}
 
 // The puzzle that many further on in the same league, if there is one.
 pub fn PuzzleId.plus(self, steps: Int) -> PuzzleId? {
