@@ -44,8 +44,7 @@ pub helper pen(game: game) {
     window.on_pointercancel(_ => end_press(), capture: true)
     window.on_contextmenu(_ => end_press(), capture: true)
 
-    // A tap is played again as a mouse's press once the finger is up, and only then moves the
-    // focus.
+    // A tap only moves the focus once the finger is up, when it's replayed as a mouse's press.
     window.on_mousedown(_ => begin_press(), capture: true)
     window.on_mouseup(event => let_go(event.button), capture: true)
 

@@ -15,7 +15,11 @@ pub view Grid(game: game, pen: pen) {
   <section aria-labelledby="grid-title">
     <header>
       <h2 id="grid-title">"Results " <small>"read along a team's row"</small></h2>
-      <button class="link" disabled={game.work == Work {} and not pen.is_typing} on.click={game.start_again()}>
+      <button
+        class="link"
+        disabled={game.work == Work {} and not pen.is_typing}
+        on.click={game.start_again()}
+      >
         "Start again"
       </button>
     </header>
