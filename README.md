@@ -131,7 +131,7 @@ Taking back a slip, as the owner asked:
 - If you have either cell of that match picked, pointing out the mistake and taking it back leave
   the pick there. Otherwise, and for a step, the referee picks the cell that it marks.
 
-Decided here, where the owner didn't say:
+Also decided by the owner:
 
 - Your slip is the change that last turned the match's note from right to wrong. What you've written
   in that match since goes with it, right or wrong, so one press always ends the mistake. Each digit
@@ -141,6 +141,22 @@ Decided here, where the owner didn't say:
   earlier release saved the wrong note, nothing is known of the one before, and the match is cleared.
 - Any change to the grid ends a refusal, including Undo, a hint that's written in and a note from
   another tab. So does one that's made by the very click that finishes the figure.
+
+Decided here, where the owner didn't say:
+
+- A press that finishes a figure does what it would after Enter. So Undo, Start again and Rub out
+  aren't greyed while you're typing one, and if the figure ends a hint, the referee's button gives a
+  new one.
+- An address may write 7 as 007. If it gives a league or a number twice, both have to be valid, and
+  the first counts.
+
+## Limits
+
+- A browser that's killed can lose the last minute's notes.
+- An unfinished figure is lost at a reload or Back, and finished by looking at another tab.
+- Taking a choice back forgets what was crossed off in its row.
+- A step stays if you rub out a figure and write the same one again.
+- The letter keys need a Latin layout, and high contrast mode hides some notes and marks.
 
 ## What's proved
 
@@ -258,6 +274,11 @@ These are proved of the rules in site/src/rules, for every input. They share thr
   screens. In each league, the clues and the referee's words are read back from the page. Each key is
   tried held down, and the fullest cells and widest figures are measured at widths from 360 pixels.
   Figures are written by keyboard, by mouse and by touch. No real screen reader has been tried.
+- That presses, digits and links go where they're aimed. In Chromium, clicks, right clicks and taps
+  that finish a figure are compared with the same after Enter, in each layout. A digit is typed after
+  every pair of twelve ways to move the focus, and addresses are tried with each part damaged or left
+  out. A right click that lands on release, as on Windows, and a drag out of the window were only
+  tried by hand. A long press on a touch screen hasn't been tried.
 - That two tabs keep each other's notes and figures. Each kind of press is tried in a tab that has
   missed another's saves. Browsers have no lock on their storage, so one of two saves within a few
   milliseconds can still be lost.
@@ -280,6 +301,9 @@ puzzles, and finds only the answer. Another follows hints to the end from partia
 A puzzle is set afresh from its league and number. So a change to the setter or to the deductions
 can change the puzzles behind saved grids and shared links. The pins in setter.tests are there to
 notice that.
+
+A page test only has a layout once it's in Chromium, and `resize` alone doesn't send it there. So a
+test of where a press lands starts with `open_window`, from playing.tests.
 
 The page uses Stet's look, icons, dialog, shortcuts and undo, and extra/data_table for both league
 tables. The grid of results is a plain table. extra/data_table's grid edits the fields of records
