@@ -1,5 +1,5 @@
 import test_tabs { css, open_tab }
-import ./playing { cell, note }
+import ./playing { cell, note, press_all }
 
 with test_tabs
 
@@ -144,7 +144,7 @@ test "the puzzle can still be played when the browser won't save it" {
 
 test "the page's own file opens the puzzle that it names, or else the latest" {
   tab = open_tab("/")
-  for key in ["2", "1"] { tab.press(key) }
+  press_all(tab, "2 1")
   tab.click("Garage Cup")
   tab.visit("/index.html?league=county&number=1")
   expect tab.title() == "County League 1 · The Robot League Table" and cell(tab, 0, 1) == "won 2–1"

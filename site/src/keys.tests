@@ -1,5 +1,5 @@
-import test_tabs { BrowserTab, css, open_tab }
-import ./playing { cell, fill_in, first_answer, hold }
+import test_tabs { css, open_tab }
+import ./playing { cell, fill_in, first_answer, hold, press_all }
 import ./rules/schedule { fixtures }
 import ./words/names { match_name }
 
@@ -20,9 +20,9 @@ test "the arrows skip the diagonal and stop at the edge" with test_tabs {
 
 test "two digits type a score, over whatever was there" with test_tabs {
   tab = open_tab("/")
-  for key in ["l", "2", "1"] { tab.press(key) }
+  press_all(tab, "l 2 1")
   expect cell(tab, 0, 1) == "won 2–1"
-  for key in ["2", "2", "9"] { tab.press(key) }
+  press_all(tab, "2 2 9")
   expect cell(tab, 0, 1) == "drew 2–2"
   tab.press("backspace")
   expect cell(tab, 0, 1) == "?–?"
@@ -32,7 +32,7 @@ test "two digits type a score, over whatever was there" with test_tabs {
 
 test "a score that's half typed doesn't spill into the next thing" with test_tabs {
   tab = open_tab("/")
-  for key in ["3", "right", "1"] { tab.press(key) }
+  press_all(tab, "3 right 1")
   expect cell(tab, 0, 1) == "3–?" and cell(tab, 0, 2) == "1–?"
   tab.click("Clear")
   tab.press("4")
@@ -41,7 +41,7 @@ test "a score that's half typed doesn't spill into the next thing" with test_tab
 
 test "letters note outcomes, rule them out, and take hints" with test_tabs {
   tab = open_tab("/")
-  for key in ["x", "w", "x", "right", "l", "h", "h", "h"] { tab.press(key) }
+  press_all(tab, "x w x right l h h h")
   expect cell(tab, 0, 1) == "no win ?–?" and cell(tab, 0, 2) == "lost ?–?"
   expect cell(tab, 2, 1) == "won ?–?"
 }
@@ -53,7 +53,7 @@ test "keys do nothing behind the help, or to a solved grid" with test_tabs {
   tab.press("escape")
   expect cell(tab, 0, 1) == "?–?"
   fill_in(tab, first_answer)
-  for key in ["5", "backspace", "h"] { tab.press(key) }
+  press_all(tab, "5 backspace h")
   expect cell(tab, 2, 3) == "won 4–0" and tab.is_visible("Full time")
 }
 
@@ -130,17 +130,13 @@ test "after anything else that's done to a match, two digits are a whole score" 
     }
   }
 
-  for key in ["2", "1"] { tab.press(key) }
+  press_all(tab, "2 1")
   expect cell(tab, 0, 1) == "won 2–1"
-}
-
-fn press_all(tab: BrowserTab, keys: [Str]) {
-  for key in keys { tab.press(key) }
 }
 
 test "with Rule out on, a digit crosses off goals, or brings them back" with test_tabs {
   tab = open_tab("/")
-  press_all(tab, ["x", "0", "5"])
+  press_all(tab, "x 0 5")
   expect cell(tab, 0, 1) == "1..4–?"
   expect tab.texts(css(".crossed")) == ["0", "5"]
   tab.press("5")
@@ -151,9 +147,9 @@ test "with Rule out on, a digit crosses off goals, or brings them back" with tes
 
 test "a digit that rules out doesn't begin a score, or cross off the last one" with test_tabs {
   tab = open_tab("/")
-  press_all(tab, ["x", "3", "x", "2", "1"])
+  press_all(tab, "x 3 x 2 1")
   expect cell(tab, 0, 1) == "won 2–1"
-  press_all(tab, ["x", "2"])
+  press_all(tab, "x 2")
   expect cell(tab, 0, 1) == "won 2–1"
   tab.press("1")
   expect cell(tab, 0, 1) == "no loss 1/2–1"
@@ -161,7 +157,7 @@ test "a digit that rules out doesn't begin a score, or cross off the last one" w
 
 test "a digit that rules out doesn't end a score that was half typed" with test_tabs {
   tab = open_tab("/")
-  press_all(tab, ["3", "x", "1"])
+  press_all(tab, "3 x 1")
   expect cell(tab, 0, 1) == "1/3–?"
 }
 
@@ -179,11 +175,11 @@ const mark_keys: List<(Text, Text)> = [("w", "Cogs won"), ("d", "Draw"), ("l", "
 // Every mark is pressed twice, so that it's both crossed off and brought back where it can be.
 test "with Rule out on, every key does just what its button does" with test_tabs {
   set_time_limit(2m)
-  opening: List<Text> = each([], ["3"], ["2", "1"], ["w"], ["d", "0"])
+  opening = each("", "3", "2 1", "w", "d 0")
   (typed, clicked) = (open_tab("/"), open_tab("/", browser: "other"))
   for tab in [typed, clicked] {
     tab.click("Cogs v Bolts")
-    press_all(tab, opening + ["x"])
+    press_all(tab, "{opening} x")
   }
 
   for (key, button) in mark_keys + mark_keys.reversed() {
@@ -241,11 +237,11 @@ test "every key that's held acts once, except that the arrows, Undo and Redo rep
   (held, pressed) = (open_tab("/"), open_tab("/", browser: "other"))
   for tab in [held, pressed] {
     tab.click(if key == "up" or key == "left" { "Diodes v Cogs" } else { "Axles v Bolts" })
-    press_all(tab, ["2", "1", "4", "0", "ctrl+z", "ctrl+z"])
+    press_all(tab, "2 1 4 0 ctrl+z ctrl+z")
   }
 
   hold(held, key, 1)
-  press_all(pressed, if repeating_keys.has(key) { [key, key] } else { [key] })
+  press_all(pressed, if repeating_keys.has(key) { "{key} {key}" } else { key })
   expect held.screen() == pressed.screen()
 
   // These show up a score that's half typed in just one tab, or an extra step to undo.
@@ -268,7 +264,7 @@ test "a cell that gets the focus without a click takes the score that's typed ne
   set_time_limit(2m)
   tab = open_tab("/")
   tab.click("Axles v Bolts")
-  press_all(tab, ["0", "2"])
+  press_all(tab, "0 2")
   if each(true, false) {
     tab.right_click("Cogs v Diodes")
     tab.press("escape")
@@ -280,7 +276,7 @@ test "a cell that gets the focus without a click takes the score that's typed ne
     tab.pointer_up()
   }
 
-  press_all(tab, ["4", "0"])
+  press_all(tab, "4 0")
   expect tab.attribute("Cogs v Diodes", "aria-pressed") == "true"
   expect cell(tab, 2, 3) == "won 4–0" and cell(tab, 0, 1) == "lost 0–2"
 }

@@ -1,5 +1,7 @@
 import test_tabs { BrowserTab, css, open_tab }
-import ./playing { cell, hold, is_grid_empty, note, open_window, press_all, row, standings, write }
+import ./playing {
+  cell, click_all, hold, is_grid_empty, note, open_window, press_all, row, standings, write,
+}
 
 with test_tabs
 
@@ -133,8 +135,7 @@ test "a refusal outlasts a press that leaves the grid alone, and no press that c
   tab = open_tab("/")
   note(tab, "Cogs v Diodes", ["Cogs won", "Cogs scored 4", "Undo"])
   write(tab, "Bolts' Won", "4")
-  for button in ["Give me a hint", "Explain", "Cogs v Diodes", "Rule out"] { tab.click(button) }
-
+  click_all(tab, ["Give me a hint", "Explain", "Cogs v Diodes", "Rule out"])
   expect refusals(tab).size == 1
   tab.click(each("Diodes scored 3", "Clear", "Undo", "Redo", "Write it in", "Start again"))
   expect refusals(tab).is_empty()

@@ -17,10 +17,19 @@ pub fn open_window(
   tab
 }
 
+// Presses each of some keys, such as "x 3 ctrl+z".
+pub fn press_all(tab: BrowserTab, keys: Str) {
+  for key in keys.words() { tab.press(key) }
+}
+
+pub fn click_all(tab: BrowserTab, targets: [Str]) {
+  for target in targets { tab.click(target) }
+}
+
 // Selects a match, and then presses each of the buttons.
 pub fn note(tab: BrowserTab, match_name: Str, buttons: [Str]) {
   tab.click(match_name)
-  for button in buttons { tab.click(button) }
+  click_all(tab, buttons)
 }
 
 // Keeps a key such as "h" or "ctrl+z" down until it has repeated this many times.
@@ -71,10 +80,9 @@ pub fn fill_in(tab: BrowserTab, scores: [(Text, Int, Int, Text)]) {
 }
 
 // Asks for a hint, which has to be about a mistake in the grid, and takes the slip back.
-pub fn take_back(tab: BrowserTab) {
-  for button in ["Give me a hint", "Take it back"] { tab.click(button) }
-}
+pub fn take_back(tab: BrowserTab) { click_all(tab, ["Give me a hint", "Take it back"]) }
 
-pub fn press_all(tab: BrowserTab, keys: Str) {
-  for key in keys.words() { tab.press(key) }
+// Takes this many steps from the referee, each through all three of its stages.
+pub fn follow_hints(tab: BrowserTab, count: Int) {
+  for _ in 0..count { click_all(tab, ["Give me a hint", "Explain", "Write it in"]) }
 }

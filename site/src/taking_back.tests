@@ -1,8 +1,8 @@
 // The referee takes back a slip. County League 1's scores are in playing.tests.
 import test_tabs { BrowserTab, css, open_tab }
 import ./playing {
-  cell, fill_in, first_answer, hold, is_grid_empty, note, press_all, row, standings, take_back,
-  write,
+  cell, click_all, fill_in, first_answer, follow_hints, hold, is_grid_empty, note, press_all, row,
+  standings, take_back, write,
 }
 import ./rules/schedule { fixtures }
 import ./words/names
@@ -143,11 +143,8 @@ test "a note that was cleared doesn't come back with a later slip" {
 
 test "a note that the referee wrote in comes back" {
   tab = open_tab("/")
-  for button in ["Give me a hint", "Explain", "Write it in", "Draw"] { tab.click(button) }
-
-  tab.click("Give me a hint")
-  tab.click("Bolts v Diodes")
-  tab.click("Take it back")
+  follow_hints(tab, 1)
+  click_all(tab, ["Draw", "Give me a hint", "Bolts v Diodes", "Take it back"])
   expect cell(tab, 2, 0) == "won ?–?" and cell(tab, 1, 3) == "?–?"
 }
 

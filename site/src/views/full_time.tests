@@ -1,5 +1,5 @@
 import test_tabs { css, open_tab }
-import ../playing { cell, fill_in, first_answer, row, write }
+import ../playing { cell, fill_in, first_answer, press_all, row, write }
 
 with test_tabs
 
@@ -67,14 +67,13 @@ test "every space shows its true figure and can't be changed, until Undo brings 
   write(tab, "Cogs' Drew", "4")
   for (team, scored, conceded, rival) in first_answer {
     tab.click("{team} v {rival}")
-    for goals in [scored, conceded] { tab.press("{goals}") }
+    press_all(tab, "{scored} {conceded}")
   }
 
   // The wrong figures aren't called mistakes now, or said to clash.
   tab.press("h")
   tab.click("Axles' Won")
-  for key in ["2", "enter", "backspace"] { tab.press(key) }
-
+  press_all(tab, "2 enter backspace")
   expect row(tab, 0) == "0 0 3 2 7 −5 0" and tab.has_text(css(".full-time"), "with no hints,")
   expect tab.count(css(".clash, .refusal, .faulted, .numbers, .printout input")) == 0
   if each(true, false) { tab.click("Undo") } else { tab.press("ctrl+z") }

@@ -1,5 +1,5 @@
 import test_tabs { BoundingBox, BrowserTab, css, open_tab }
-import ../playing { cell, note }
+import ../playing { cell, follow_hints, note, press_all }
 import ../rules/league { League }
 import ../rules/samples { all_notes }
 import ../rules/score { all_goals, all_scores }
@@ -23,12 +23,10 @@ test "a number that's crossed off in a draw goes from both sides" with test_tabs
 test "a hint that only crosses off a number in the middle changes the grid" with test_tabs {
   set_time_limit(2m)
   tab = open_tab("/?league=national&number=15")
-  for _ in 0..22 * 3 { tab.press("h") }
-
+  press_all(tab, "h h h ".repeat(22))
   for _ in 23..=24 {
     before = tab.texts(css(".cell"))
-    for stage in ["Give me a hint", "Explain", "Write it in"] { tab.click(stage) }
-
+    follow_hints(tab, 1)
     expect tab.texts(css(".cell")) != before
   }
 }
@@ -103,8 +101,7 @@ test "the fullest cells fit in every league, on a phone, a tablet and a laptop" 
   set_time_limit(2m)
   (league, (text, keys)) = (each(League.all), each(fullest))
   tab = open_tab("/?league={league.name}&number=1")
-  for key in keys.words() { tab.press(key) }
-
+  press_all(tab, keys)
   expect cell(tab, 0, 1) == text
   for width in [360, 780, 1130] {
     tab.resize(width, 800)

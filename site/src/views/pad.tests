@@ -1,5 +1,5 @@
 import test_tabs { BrowserTab, css, open_blank_tab, open_tab }
-import ../playing { cell, is_grid_empty, note, row, write }
+import ../playing { cell, click_all, is_grid_empty, note, press_all, row, write }
 
 with test_tabs
 
@@ -12,8 +12,7 @@ test "a figure is written, changed and rubbed out by mouse alone" {
   tab = open_tab("/")
   tab.click("Bolts' Won")
   expect tab.texts(css(".numbers button")) == ["0", "1", "2", "3"] and tab.is_disabled("Rub out")
-  for button in ["Write 2", "Write 1", "Bolts' Diff", "Write −15"] { tab.click(button) }
-
+  click_all(tab, ["Write 2", "Write 1", "Bolts' Diff", "Write −15"])
   expect row(tab, 1) == "1 . . 2 2 −15 4" and tab.count(css(".numbers button")) == 31
   tab.click("Rub out")
   expect row(tab, 1) == "1 . . 2 2 . 4" and is_grid_empty(tab)
@@ -36,8 +35,8 @@ test "and by touch alone" {
 
 test "keys stay with the figure after a click on the pad, until the pencil is put down" {
   tab = open_tab("/")
-  for target in ["Bolts' Won", "Write 2", each("Write 3", "Rub out")] { tab.click(target) }
-  for key in ["1", "enter"] { tab.press(key) }
+  click_all(tab, ["Bolts' Won", "Write 2", each("Write 3", "Rub out")])
+  press_all(tab, "1 enter")
   tab.click(css("#pad-title"))
   tab.press("w")
   expect row(tab, 1) == "1 . . 2 2 . 4" and is_grid_empty(tab)
@@ -48,9 +47,9 @@ test "keys stay with the figure after a click on the pad, until the pencil is pu
 
 test "picking a surviving figure says what's left of it, but it can't be changed" {
   tab = open_tab("/")
-  for (name, keys) in [("Cogs v Bolts", ["2", "0"]), ("Cogs v Diodes", ["4", "0"])] {
+  for (name, keys) in [("Cogs v Bolts", "2 0"), ("Cogs v Diodes", "4 0")] {
     tab.click(name)
-    for key in keys { tab.press(key) }
+    press_all(tab, keys)
   }
 
   expect left_of(tab, "Cogs' For") == "6 so far and 3 to find."

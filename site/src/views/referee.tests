@@ -1,5 +1,7 @@
 import test_tabs { BrowserTab, css, open_tab }
-import ../playing { cell, fill_in, first_answer, note, row, standings, write }
+import ../playing {
+  cell, click_all, fill_in, first_answer, follow_hints, note, row, standings, write,
+}
 import ../rules/evidence { Evidence }
 import ../rules/fact { Fact }
 import ../rules/figures { Column }
@@ -50,9 +52,9 @@ test "a hint stays until it has been written down, or the grid moves on" {
 
 test "a hint that's written in keeps what the player has noted since, unless the two clash" {
   tab = open_tab("/")
-  for button in ["Give me a hint", "Cogs scored 3", "Explain", "Write it in"] { tab.click(button) }
+  click_all(tab, ["Give me a hint", "Cogs scored 3", "Explain", "Write it in"])
   expect cell(tab, 2, 0) == "won 3–≤2"
-  for button in ["Give me a hint", "Draw", "Explain", "Write it in"] { tab.click(button) }
+  click_all(tab, ["Give me a hint", "Draw", "Explain", "Write it in"])
   expect cell(tab, 2, 1) == "won ?–?"
 }
 
@@ -76,10 +78,7 @@ test "a full grid that's wrong is told so" {
 
 test "hints alone solve the puzzle" {
   tab = open_tab("/")
-  for _ in 0..18 {
-    for stage in ["Give me a hint", "Explain", "Write it in"] { tab.click(stage) }
-  }
-
+  follow_hints(tab, 18)
   expect standings(tab)
     == ["Cogs 3 0 0 9 1 9", "Bolts 1 1 1 2 2 4", "Diodes 1 1 1 2 5 4", "Axles 0 0 3 2 7 0"]
 }
@@ -90,7 +89,7 @@ test "a hint marks the clues that it rests on" {
   for _ in 0..12 {
     tab.click("Give me a hint")
     marked.push(tab.texts(css(".cited")))
-    for stage in ["Explain", "Write it in"] { tab.click(stage) }
+    click_all(tab, ["Explain", "Write it in"])
   }
 
   expect marked[3] == ["The Bolts kept exactly two clean sheets. Lying across the goal does work."]
@@ -106,7 +105,7 @@ test "a hint's first stage names its clue, or says what to work out" {
   for _ in 0..12 {
     tab.click("Give me a hint")
     said.append(advice(tab))
-    for stage in ["Explain", "Write it in"] { tab.click(stage) }
+    click_all(tab, ["Explain", "Write it in"])
   }
 
   expect said[0]
@@ -127,7 +126,8 @@ test "a record that's worked out marks only that team's entries" {
 
 test "a winner that a hint wrote in can be taken back with one press" {
   tab = open_tab("/")
-  for button in ["Give me a hint", "Explain", "Write it in", "Cogs won"] { tab.click(button) }
+  follow_hints(tab, 1)
+  tab.click("Cogs won")
   expect cell(tab, 2, 0) == "?–?"
 }
 
@@ -179,8 +179,7 @@ test "a note that has been put right is no longer called a mistake" {
 test "a hint goes when the note that it builds on is rubbed out" {
   tab = open_tab("/")
   note(tab, "Cogs v Axles", ["Cogs scored 3", "Rule out", "Axles scored 0", "Axles scored 2"])
-  for stage in ["Give me a hint", "Explain"] { tab.click(stage) }
-
+  click_all(tab, ["Give me a hint", "Explain"])
   expect advice(tab).has("The grid shows that the Cogs scored 3 and the Axles scored 1, 3, 4 or 5.")
   tab.click("Clear")
   expect tab.is_visible("Give me a hint")
@@ -194,16 +193,14 @@ test "the grid's mistakes come first, then wrong figures in reading order, and t
 
   note(tab, "Axles v Bolts", ["Axles won", "Give me a hint"])
   expect advice(tab) == ["Peep! Something that you've noted for Axles v Bolts isn't right."]
-  for button in ["Take it back", "Give me a hint"] { tab.click(button) }
-
+  click_all(tab, ["Take it back", "Give me a hint"])
   expect advice(tab) == ["Peep! Your figure for the Axles' Won isn't right."]
   expect tab.name_of(css(".faulted input")) == "Axles' Won" and tab.count(css(".hinted")) == 0
   tab.click("Rub out that figure")
   expect tab.texts(css(".mine b")) == ["9", "3"]
   tab.click("Give me a hint")
   expect advice(tab) == ["Peep! Your figure for the Diodes' Pts isn't right."]
-  for button in ["Rub out that figure", "Give me a hint"] { tab.click(button) }
-
+  click_all(tab, ["Rub out that figure", "Give me a hint"])
   expect advice(tab) == [
     "The table's “Won” column says that the Cogs won three matches. What does that tell you about Cogs v Axles?",
   ]
@@ -241,12 +238,6 @@ test "a step never marks a figure of mine as a clue" {
   expect tab.texts(css(".cited")) == ["2", "7", "2", "2", "9", "1", "5"]
 }
 
-fn follow_hints(tab: BrowserTab, count: Int) {
-  for _ in 0..count {
-    for stage in ["Give me a hint", "Explain", "Write it in"] { tab.click(stage) }
-  }
-}
-
 test "a total that was worked out is pencilled in, and one Undo takes it back with its note" {
   tab = open_tab("/")
   follow_hints(tab, 11)
@@ -267,8 +258,7 @@ test "a step stays while I work out its total, and then replaces my figure" {
   tab.click("Give me a hint")
   mine = each("2", "4")
   write(tab, "Diodes' For", mine)
-  for stage in ["Explain", "Write it in"] { tab.click(stage) }
-
+  click_all(tab, ["Explain", "Write it in"])
   expect row(tab, 3) == "1 1 . 2 5 . ."
   tab.click("Undo")
   expect row(tab, 3) == "1 1 . {mine} 5 . ."
