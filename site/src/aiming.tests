@@ -1,7 +1,7 @@
 // Finishing a figure can add a line to the page or take one away, which moves everything below it.
 // The press that finishes it still has to land.
-import test_tabs { BrowserTab, css }
-import ./playing { cell, open_window, press_all, row }
+import test_tabs { css }
+import ./playing { Gesture, cell, open_window, press_all, row }
 
 with test_tabs
 
@@ -36,15 +36,7 @@ test "a tap on the pad writes its number after one that's refused" {
   expect row(tab, 1) == "1 . . 2 2 . 4" and tab.count(css(".refusal")) == 0
 }
 
-type Press = click | right_click | tap
-
-fn Press.on(self, tab: BrowserTab, target: Str) {
-  match self {
-    :click => tab.click(target)
-    :right_click => tab.right_click(target)
-    :tap => tab.tap(target)
-  }
-}
+const presses: List<Gesture> = [:click, :right_click, :tap]
 
 // What's typed for the Bolts' Won, and what's pressed next. A 2 adds a clash, a 9 adds a refusal,
 // and the 1 takes away the referee's step. The first three have nothing to act on but that figure.
@@ -64,14 +56,14 @@ const aims: List<(Text, Text)> = [
 
 test "any press that finishes a figure does what it would after Enter, in each layout" {
   set_time_limit(3m)
-  (press, width) = (each(Press.all), each(360, 800, 1300))
+  (press, width) = (each(presses), each(360, 800, 1300))
   unfinished = open_window(width, 1400, has_touch: press == :tap)
   entered = open_window(width, 1400, has_touch: press == :tap, browser: "other")
   for (typed, target) in aims {
     for (tab, keys) in [(unfinished, typed), (entered, "{typed} enter")] {
       tab.press_in("Bolts' Won", "backspace")
       press_all(tab, keys)
-      press.on(tab, target)
+      press.make(tab, target)
     }
 
     expect unfinished.screen() == entered.screen()
@@ -80,10 +72,10 @@ test "any press that finishes a figure does what it would after Enter, in each l
 
 test "the figure comes before the note, so Undo takes back the note first" {
   set_time_limit(2m)
-  press = each(Press.all)
+  press = each(presses)
   tab = open_window(480, 1400, has_touch: press == :tap)
   tab.type("Bolts' Won", "2")
-  press.on(tab, "Draw")
+  press.make(tab, "Draw")
   expect cell(tab, 0, 1) == if press == :right_click { "no draw ?–?" } else { "drew ?–?" }
   tab.click("Undo")
   expect cell(tab, 0, 1) == "?–?" and row(tab, 1) == "2 . . 2 2 . 4"

@@ -1,5 +1,5 @@
 import test_tabs { css, open_tab }
-import ./playing { cell, fill_in, first_answer, hold, press_all }
+import ./playing { Gesture, cell, fill_in, first_answer, hold, press_all }
 import ./rules/schedule { fixtures }
 import ./words/names { match_name }
 
@@ -107,28 +107,20 @@ test "a right click ends a score that's half typed" with test_tabs {
   expect cell(tab, 0, 1) == "won 2–1"
 }
 
-type Interruption = click(Text) | right_click(Text) | key(Text)
-
-const interruptions: List<Interruption> = [
-  :click("Axles v Bolts"), :click("Draw"), :click("Rule out"), :click("Undo"),
-  :right_click("Draw"), :right_click("Axles scored 0"), :right_click("Bolts scored 0"),
-  :key("w"), :key("x"), :key("left"), :key("backspace"), :key("ctrl+z"),
+const interruptions: List<(Gesture, Text)> = [
+  (:click, "Axles v Bolts"), (:click, "Draw"), (:click, "Rule out"), (:click, "Undo"),
+  (:right_click, "Draw"), (:right_click, "Axles scored 0"), (:right_click, "Bolts scored 0"),
+  (:key, "w"), (:key, "x"), (:key, "left"), (:key, "backspace"), (:key, "ctrl+z"),
 ]
 
 test "after anything else that's done to a match, two digits are a whole score" with test_tabs {
   tab = open_tab("/")
   tab.press("3")
-  interruption = each(interruptions)
+  (gesture, target) = each(interruptions)
 
   // Digits only type a score once Rule out is off again.
-  times = if interruption is :click("Rule out") | :key("x") { 2 } else { 1 }
-  for _ in 0..times {
-    match interruption {
-      :click(target) => tab.click(target)
-      :right_click(target) => tab.right_click(target)
-      :key(key) => tab.press(key)
-    }
-  }
+  times = if target is "Rule out" | "x" { 2 } else { 1 }
+  for _ in 0..times { gesture.make(tab, target) }
 
   press_all(tab, "2 1")
   expect cell(tab, 0, 1) == "won 2–1"

@@ -26,6 +26,19 @@ pub fn click_all(tab: BrowserTab, targets: [Str]) {
   for target in targets { tab.click(target) }
 }
 
+// One thing that a player does. Its target is an element, or for `key` the key to press.
+pub type Gesture = click | right_click | tap | focus | key
+
+pub fn Gesture.make(self, tab: BrowserTab, target: Str) {
+  match self {
+    :click => tab.click(target)
+    :right_click => tab.right_click(target)
+    :tap => tab.tap(target)
+    :focus => tab.focus(target)
+    :key => tab.press(target)
+  }
+}
+
 // Selects a match, and then presses each of the buttons.
 pub fn note(tab: BrowserTab, match_name: Str, buttons: [Str]) {
   tab.click(match_name)

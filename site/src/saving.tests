@@ -124,12 +124,17 @@ test "a frozen tab's first note can be undone, if all that it missed was a hint"
   expect cell(frozen, 0, 1) == "?–?"
 }
 
-// No claim says which match a saved note belongs to, or from whose side it's seen.
-test "a grid that an earlier release saved keeps its matches, sides and goals" {
-  var notes = List<Text>.filled(
+// The pinned saves are literal text, so that they can't change along with the code that reads them.
+fn blank_notes() -> List<Text> {
+  List<Text>.filled(
     15,
     `{"can_win":true,"can_draw":true,"can_lose":true,"scored":63,"conceded":63}`,
   )
+}
+
+// No claim says which match a saved note belongs to, or from whose side it's seen.
+test "a grid that an earlier release saved keeps its matches, sides and goals" {
+  var notes = blank_notes()
   notes[0] = `{"can_win":false,"can_draw":false,"can_lose":true,"scored":63,"conceded":63}`
   notes[2] = `{"can_win":true,"can_draw":true,"can_lose":true,"scored":8,"conceded":2}`
   notes[3] = `{"can_win":true,"can_draw":true,"can_lose":false,"scored":63,"conceded":63}`
@@ -219,10 +224,7 @@ test "a tab that was frozen keeps each figure that it hasn't seen" {
 }
 
 fn saved_before_figures() -> Text {
-  var notes = List<Text>.filled(
-    15,
-    `{"can_win":true,"can_draw":true,"can_lose":true,"scored":63,"conceded":63}`,
-  )
+  var notes = blank_notes()
   notes[0] = `{"can_win":false,"can_draw":false,"can_lose":true,"scored":63,"conceded":63}`
   `"sheet":{"notes":[` + notes.join(",") + `]},"hints_taken":2`
 }
@@ -311,10 +313,7 @@ test "a right note that an earlier release saved comes back after a slip" {
 
 // No claim says which match a saved slip belongs to, or from whose side it's seen.
 test "a slip that was saved keeps its match, side and goals" {
-  var notes = List<Text>.filled(
-    15,
-    `{"can_win":true,"can_draw":true,"can_lose":true,"scored":63,"conceded":63}`,
-  )
+  var notes = blank_notes()
   notes[1] = `{"can_win":false,"can_draw":false,"can_lose":true,"scored":2,"conceded":63}`
   slips = `"slips":{"before":{"notes":[` + notes.join(",") + "]}}"
   notes[1] = `{"can_win":false,"can_draw":false,"can_lose":true,"scored":2,"conceded":4}`

@@ -1,27 +1,16 @@
 // A digit goes only to the cell or the space that the page shows is taking it.
 import test_tabs { BrowserTab, css, open_tab }
-import ./playing { fill_in, first_answer, is_grid_empty, open_window, row }
+import ./playing { Gesture, fill_in, first_answer, is_grid_empty, open_window, row }
 
 with test_tabs
 
-type Move = click(Text) | right_click(Text) | focus(Text) | key(Text)
-
 // Each can move the focus, a pick or both.
-const moves: List<Move> = [
-  :click("Axles v Cogs"), :right_click("Cogs v Diodes"), :focus("Diodes v Bolts"),
-  :click("Bolts' Won"), :right_click("Axles' Lost"), :click("Cogs' Won"),
-  :click(css("#printout-title")), :click(css("#pad-title")), :click(css("#editor-title")),
-  :key("tab"), :key("shift+tab"), :key("down"),
+const moves: List<(Gesture, Text)> = [
+  (:click, "Axles v Cogs"), (:right_click, "Cogs v Diodes"), (:focus, "Diodes v Bolts"),
+  (:click, "Bolts' Won"), (:right_click, "Axles' Lost"), (:click, "Cogs' Won"),
+  (:click, css("#printout-title")), (:click, css("#pad-title")), (:click, css("#editor-title")),
+  (:key, "tab"), (:key, "shift+tab"), (:key, "down"),
 ]
-
-fn Move.make(self, tab: BrowserTab) {
-  match self {
-    :click(target) => tab.click(target)
-    :right_click(target) => tab.right_click(target)
-    :focus(target) => tab.focus(target)
-    :key(key) => tab.press(key)
-  }
-}
 
 // Types a 1 with nothing written yet, sees where it went, and takes it out again.
 fn expect_digit_goes_where_shown(tab: BrowserTab) {
@@ -49,7 +38,7 @@ test "after any two moves, a digit goes to the cell or the space that shows it's
   tab.click("Bolts' Won")
   first = each(moves)
   for second in moves {
-    for move in [first, second] { move.make(tab) }
+    for (gesture, target) in [first, second] { gesture.make(tab, target) }
 
     expect_digit_goes_where_shown(tab)
   }
