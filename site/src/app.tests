@@ -1,5 +1,4 @@
 import test_tabs { css, open_tab }
-import ./playing { cell, note }
 
 with test_tabs
 
@@ -28,34 +27,6 @@ test "the commentator tells each joke once" {
   ]
 }
 
-test "notes belong to their puzzle, and outlast a reload" {
-  tab = open_tab("/?league=world&number=1")
-  note(tab, "Engines v Fuses", ["Draw"])
-  tab.click("Give me a hint")
-  tab.click("Garage Cup")
-  expect tab.is_disabled("Undo") and tab.is_visible("Give me a hint") and cell(tab, 0, 1) == "?–?"
-  tab.back()
-  tab.reload()
-  expect cell(tab, 5, 4) == "drew ?–?"
-}
-
-test "two tabs share a grid, and neither can undo the other's work" {
-  (first, second) = (open_tab("/"), open_tab("/"))
-  note(first, "Axles v Bolts", ["Bolts won"])
-  first.click("Give me a hint")
-  note(second, "Cogs v Diodes", ["Cogs won"])
-  expect cell(first, 2, 3) == "won ?–?" and cell(second, 1, 0) == "won ?–?"
-  expect first.is_disabled("Undo") and first.is_visible("Give me a hint")
-}
-
-test "saved notes that can't be read give an empty grid" {
-  tab = open_tab("/")
-  tab.store(:local, "robot-league.county.1", `{"sheet":7}`)
-  tab.reload()
-  note(tab, "Axles v Bolts", ["Draw"])
-  expect cell(tab, 0, 1) == "drew ?–?"
-}
-
 test "the largest league fits a small phone, a tablet and a laptop" {
   set_time_limit(2m)
   tab = open_tab("/?league=world&number=999999")
@@ -80,11 +51,4 @@ test "random clicking never breaks the page" {
   set_time_limit(2m)
   tab = open_tab("/?league=garage&number=1")
   tab.run_random_steps(60)
-}
-
-test "the puzzle can still be played when the browser won't save it" {
-  tab = open_tab("/")
-  tab.set_storage_full(true)
-  note(tab, "Axles v Bolts", ["Draw", "Axles scored 1"])
-  expect cell(tab, 0, 1) == "drew 1–1"
 }

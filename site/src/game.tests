@@ -1,5 +1,5 @@
 import test_tabs { css, open_tab }
-import ./playing { cell, fill_in, first_answer, note, standings }
+import ./playing { cell, fill_in, first_answer, note, row, standings, write }
 
 with test_tabs
 
@@ -109,4 +109,21 @@ test "the buttons show what's chosen, what's crossed off and what follows" {
   expect tab.name_of(css(`.mark[aria-pressed="true"]`)) == "Bolts scored 0"
   expect tab.texts(css(".outcomes .implied")) == ["Axles won"]
   expect tab.texts(css(".outcomes .unlikely")) == ["Draw", "Bolts won"]
+}
+
+test "Undo and Redo take figures and matches in turn" {
+  tab = open_tab("/")
+  write(tab, "Bolts' Won", "2")
+  note(tab, "Axles v Bolts", ["Draw"])
+
+  // Neither the same figure again nor one that's refused is a step.
+  for figure in ["1", "1", "7"] { write(tab, "Bolts' Won", figure) }
+
+  var seen = List<Text>()
+  for button in ["Undo", "Undo", "Undo", "Redo", "Redo", "Redo"] {
+    tab.click(button)
+    seen.push("{row(tab, 1)[..1]} {cell(tab, 0, 1)}")
+  }
+
+  expect seen == ["2 drew ?–?", "2 ?–?", ". ?–?", "2 ?–?", "2 drew ?–?", "1 drew ?–?"]
 }

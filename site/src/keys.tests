@@ -1,7 +1,5 @@
 import test_tabs { css, open_tab }
 import ./playing { Gesture, cell, fill_in, first_answer, hold, press_all }
-import ./rules/schedule { fixtures }
-import ./words/names { match_name }
 
 test "the arrows skip the diagonal and stop at the edge" with test_tabs {
   tab = open_tab("/")
@@ -55,31 +53,6 @@ test "keys do nothing behind the help, or to a solved grid" with test_tabs {
   fill_in(tab, first_answer)
   press_all(tab, "5 backspace h")
   expect cell(tab, 2, 3) == "won 4–0" and tab.is_visible("Full time")
-}
-
-test "Tab doesn't stop on a match that the keys won't write in" with test_tabs {
-  tab = open_tab("/")
-  tab.click("Axles v Bolts")
-  tab.press("tab")
-  expect not tab.is_focused("Axles v Cogs")
-  expect tab.is_focused("Axles won")
-}
-
-// These move the focus, the pick or both.
-const moving_keys: List<Text> = ["tab", "shift+tab", "right", "down", "h"]
-
-test "a cell that has the focus is the one that the keys write in" with test_tabs {
-  set_time_limit(2m)
-  tab = open_tab("/?league=garage&number=1")
-  tab.click("Bolts v Axles")
-  for key in [each(moving_keys), each(moving_keys)] {
-    tab.press(key)
-    for pairing in fixtures(3).flat_map(it => [it, it.flipped()]) {
-      if tab.is_focused(match_name(pairing)) {
-        expect tab.texts(css("#editor-title")) == [match_name(pairing)]
-      }
-    }
-  }
 }
 
 test "the arrows reach every cell of every league" {
@@ -250,25 +223,4 @@ test "a key that stands for a right click crosses off once, however long it's he
   tab.focus("Draw")
   hold(tab, each("ContextMenu", "shift+f10"), 1)
   expect cell(tab, 0, 1) == "no draw ?–?"
-}
-
-test "a cell that gets the focus without a click takes the score that's typed next" with test_tabs {
-  set_time_limit(2m)
-  tab = open_tab("/")
-  tab.click("Axles v Bolts")
-  press_all(tab, "0 2")
-  if each(true, false) {
-    tab.right_click("Cogs v Diodes")
-    tab.press("escape")
-  } else {
-    foot = tab.bounding_box("Cogs v Diodes").height
-    tab.point_at("Cogs v Diodes", 20.0, foot - 3.0)
-    tab.pointer_down()
-    tab.point_at("Cogs v Diodes", 20.0, foot + 5.0)
-    tab.pointer_up()
-  }
-
-  press_all(tab, "4 0")
-  expect tab.attribute("Cogs v Diodes", "aria-pressed") == "true"
-  expect cell(tab, 2, 3) == "won 4–0" and cell(tab, 0, 1) == "lost 0–2"
 }

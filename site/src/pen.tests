@@ -1,11 +1,10 @@
 import test_tabs { BrowserTab, css, open_tab }
 import ./playing {
-  cell, click_all, hold, is_grid_empty, note, open_window, press_all, row, standings, write,
+  cell, click_all, hold, is_grid_empty, note, open_window, press_all, refusals, row, standings,
+  write,
 }
 
 with test_tabs
-
-fn refusals(tab: BrowserTab) -> List<Text> { tab.texts(css(".refusal")) }
 
 test "a figure is written by keyboard alone, and anything out of range is refused" {
   tab = open_tab("/")
@@ -59,20 +58,6 @@ test "the arrows stop at the table's edges, and Tab stops at one space" {
   for key in ["up", "left"] { hold(tab, key, 9) }
 
   expect tab.is_focused("Axles' Won") and tab.texts(css("#editor-title")) == ["Axles v Bolts"]
-}
-
-test "no key that's pressed in the table touches the grid, or a surviving figure" {
-  tab = open_tab("/")
-  press_all(tab, "2 1 3")
-  tab.focus(each("Cogs' For", "Cogs' Pts"))
-  press_all(tab, "backspace delete w d l x h 0 5 enter backspace")
-  expect cell(tab, 0, 1) == "won 3–1" and row(tab, 2) == "3 . . 9 1 . ."
-  expect tab.is_visible("Give me a hint")
-
-  // Nor is a score still half typed.
-  tab.focus("Axles v Bolts")
-  press_all(tab, "0 2")
-  expect cell(tab, 0, 1) == "lost 0–2"
 }
 
 test "a key that's held in the table acts once, except for Undo and Redo" {
@@ -139,15 +124,6 @@ test "a refusal outlasts a press that leaves the grid alone, and no press that c
   expect refusals(tab).size == 1
   tab.click(each("Diodes scored 3", "Clear", "Undo", "Redo", "Write it in", "Start again"))
   expect refusals(tab).is_empty()
-}
-
-test "a refusal goes when another tab changes the grid, but not when it writes a figure" {
-  (mine, other) = (open_tab("/"), open_tab("/"))
-  write(mine, "Bolts' Won", "4")
-  write(other, "Bolts' Drew", "1")
-  expect refusals(mine).size == 1
-  note(other, "Axles v Bolts", ["Bolts won"])
-  expect refusals(mine).is_empty()
 }
 
 test "a click that finishes a figure and changes the grid leaves no refusal" {

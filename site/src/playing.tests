@@ -1,6 +1,9 @@
 // Steps and readings that the page tests share.
 import test_tabs { BrowserTab, css, open_blank_tab }
 
+// Where County League 1 is saved.
+pub const county_key = "robot-league.county.1"
+
 // Opens County League 1 in Chromium, which is where a test goes once it has measured something. In
 // the simulated browser nothing ever moves, so no press could miss.
 pub fn open_window(
@@ -70,6 +73,8 @@ pub fn row(tab: BrowserTab, team: Int) -> Text {
   figures.map(it => if it.is_empty() { "." } else { it }).join(" ")
 }
 
+pub fn refusals(tab: BrowserTab) -> List<Text> { tab.texts(css(".refusal")) }
+
 pub fn is_grid_empty(tab: BrowserTab) -> Bool { tab.texts(css(".cell")).all(it => it == "?–?") }
 
 pub fn standings(tab: BrowserTab) -> List<Text> {
@@ -98,4 +103,10 @@ pub fn take_back(tab: BrowserTab) { click_all(tab, ["Give me a hint", "Take it b
 // Takes this many steps from the referee, each through all three of its stages.
 pub fn follow_hints(tab: BrowserTab, count: Int) {
   for _ in 0..count { click_all(tab, ["Give me a hint", "Explain", "Write it in"]) }
+}
+
+pub fn expect_mistake_in(tab: BrowserTab, match_name: Str) {
+  expect tab.texts(css(".advice p"))
+    == ["Peep! Something that you've noted for {match_name} isn't right."]
+  expect tab.texts(css(".referee .primary")) == ["Take it back"]
 }

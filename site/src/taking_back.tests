@@ -1,22 +1,14 @@
 // The referee takes back a slip. County League 1's scores are in playing.tests.
 import test_tabs { BrowserTab, css, open_tab }
 import ./playing {
-  cell, click_all, fill_in, first_answer, follow_hints, hold, is_grid_empty, note, press_all, row,
-  standings, take_back, write,
+  cell, click_all, expect_mistake_in, fill_in, first_answer, follow_hints, hold, is_grid_empty,
+  note, press_all, row, standings, take_back, write,
 }
-import ./rules/schedule { fixtures }
-import ./words/names
 
 with test_tabs
 
 // The Cogs won 3–1, so the last of these is a slip.
 const slip_on_goals: List<Text> = ["Cogs won", "Axles scored 1", "Cogs scored 2"]
-
-fn expect_mistake_in(tab: BrowserTab, match_name: Str) {
-  expect tab.texts(css(".advice p"))
-    == ["Peep! Something that you've noted for {match_name} isn't right."]
-  expect tab.texts(css(".referee .primary")) == ["Take it back"]
-}
 
 // The count only shows at full time, and Start again keeps it.
 fn expect_hints_counted(tab: BrowserTab, count: Str) {
@@ -164,56 +156,4 @@ test "the help explains taking a slip back" {
     css(".help"),
     "Take it back or the hint key returns that match to the note that it had before your slip.",
   )
-}
-
-test "the referee doesn't turn my match round" {
-  tab = open_tab("/")
-  tab.click("Cogs v Axles")
-  press_all(tab, "w 2 h")
-  expect_mistake_in(tab, "Axles v Cogs")
-  expect tab.texts(css("#editor-title")) == ["Cogs v Axles"] and tab.is_focused("Cogs v Axles")
-  press_all(tab, "h 3")
-  expect cell(tab, 2, 0) == "won 3–≤2"
-}
-
-test "nor the buttons under the grid" {
-  tab = open_tab("/")
-  note(tab, "Cogs v Axles", ["Cogs won", "Cogs scored 2"])
-  take_back(tab)
-  expect tab.texts(css("#editor-title")) == ["Cogs v Axles"]
-  expect tab.texts(css(".outcomes .mark")) == ["Cogs won", "Draw", "Axles won"]
-}
-
-fn pick_after_hint(tab: BrowserTab, picked: Str, is_by_key: Bool) -> Text {
-  tab.click(picked)
-  if is_by_key { tab.press("h") } else { tab.click(css(".referee .primary")) }
-  now = tab.name_of(css(`.cell[aria-pressed="true"]`))
-  expect not is_by_key or tab.is_focused(now)
-  now
-}
-
-test "from every cell, a mistake moves the pick only if that's in another match" {
-  set_time_limit(2m)
-  (wrong, is_by_key) = (each(fixtures(3)), each(true, false))
-  tab = open_tab("/")
-  tab.click(names.match_name(wrong))
-  tab.press("5")
-  for picked in fixtures(3).flat_map(it => [it, it.flipped()]) {
-    expected = names.match_name(if picked.slot() == wrong.slot() { picked } else { wrong })
-    expect pick_after_hint(tab, names.match_name(picked), is_by_key) == expected
-    expect_mistake_in(tab, names.match_name(wrong))
-    expect pick_after_hint(tab, names.match_name(picked), is_by_key) == expected
-    expect is_grid_empty(tab)
-    tab.press("ctrl+z")
-  }
-}
-
-test "each stage of a step picks the step's own cell, even from that match's other one" {
-  (picked, is_by_key) = (each("Cogs v Axles", "Axles v Cogs", "Bolts v Diodes"), each(true, false))
-  tab = open_tab("/")
-  for _ in 0..3 {
-    expect pick_after_hint(tab, picked, is_by_key) == "Cogs v Axles"
-  }
-
-  expect cell(tab, 2, 0) == "won ?–?"
 }

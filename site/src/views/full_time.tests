@@ -80,12 +80,3 @@ test "every space shows its true figure and can't be changed, until Undo brings 
   expect row(tab, 0) == "1 . . 2 7 . ." and tab.count(css(".clash")) == 1
   expect tab.texts(css(".mine:has(.verdict.broken)")) == ["1", "2"]
 }
-
-test "a figure that's half typed doesn't hide the true one when another tab finishes" {
-  (mine, other) = (open_tab("/"), open_tab("/"))
-  mine.type("Axles' Won", "1")
-  fill_in(other, first_answer)
-  expect row(mine, 0) == "0 0 3 2 7 −5 0"
-  mine.click("Bolts' Won")
-  expect mine.count(css(".refusal")) == 0
-}

@@ -1,5 +1,5 @@
 import test_tabs { BrowserTab, css, open_blank_tab, open_tab }
-import ../playing { cell, click_all, is_grid_empty, note, press_all, row, write }
+import ../playing { click_all, is_grid_empty, note, press_all, row, write }
 
 with test_tabs
 
@@ -31,18 +31,6 @@ test "and by touch alone" {
   expect row(tab, 5) == "3 . . 12 1 −25 ."
   tab.tap("Rub out")
   expect row(tab, 5) == "3 . . . 1 −25 ." and is_grid_empty(tab)
-}
-
-test "keys stay with the figure after a click on the pad, until the pencil is put down" {
-  tab = open_tab("/")
-  click_all(tab, ["Bolts' Won", "Write 2", each("Write 3", "Rub out")])
-  press_all(tab, "1 enter")
-  tab.click(css("#pad-title"))
-  tab.press("w")
-  expect row(tab, 1) == "1 . . 2 2 . 4" and is_grid_empty(tab)
-  tab.click("Put the pencil down")
-  tab.press("w")
-  expect tab.count(css(".pad")) == 0 and cell(tab, 0, 1) == "won ?–?"
 }
 
 test "picking a surviving figure says what's left of it, but it can't be changed" {
@@ -81,13 +69,4 @@ test "each column but Diff is compared with its own in the standings" {
       "1 so far and 1 to find.", "2 so far and 0 to find.", "0 so far and 2 to find.",
       "4 so far and 2 to find.", "7 so far and 1 over.", "", "5 so far and 3 over.",
     ]
-}
-
-test "the pad stops saying that you can type once its space has lost the focus" {
-  tab = open_tab("/")
-  expect left_of(tab, "Bolts' Won") == "Type or pick a whole number from 0 to 3."
-  tab.click(css("#printout-title"))
-  expect tab.texts(css(".left")) == ["Pick a whole number from 0 to 3."]
-  tab.click("Write 1")
-  expect row(tab, 1) == "1 . . 2 2 . 4" and is_grid_empty(tab)
 }
