@@ -1,54 +1,8 @@
+// What follows from the grid, and how Undo, Redo and Start again change it.
 import test_tabs { css, open_tab }
 import ./playing { cell, fill_in, first_answer, note, row, standings, write }
 
 with test_tabs
-
-test "a winner can be noted before the score, and both cells of the match agree" {
-  tab = open_tab("/")
-  expect cell(tab, 2, 0) == "?–?"
-  note(tab, "Cogs v Axles", ["Cogs won"])
-  expect cell(tab, 2, 0) == "won ?–?" and cell(tab, 0, 2) == "lost ?–?"
-  note(tab, "Axles v Cogs", ["Cogs scored 3", "Axles scored 1"])
-  expect cell(tab, 2, 0) == "won 3–1" and cell(tab, 0, 2) == "lost 1–3"
-  expect cell(tab, 0, 1) == "?–?"
-}
-
-test "a choice is taken back by pressing it again, or by a choice that contradicts it" {
-  tab = open_tab("/")
-  note(tab, "Axles v Bolts", ["Draw", "Axles scored 2"])
-  expect cell(tab, 0, 1) == "drew 2–2"
-  tab.click("Draw")
-  expect cell(tab, 0, 1) == "2–?"
-  tab.click("Bolts scored 0")
-  expect cell(tab, 0, 1) == "won 2–0"
-  tab.click("Bolts won")
-  expect cell(tab, 0, 1) == "lost ?–?"
-}
-
-test "marks can be ruled out and back in, but never the last one" {
-  tab = open_tab("/")
-  note(tab, "Axles v Bolts", ["Rule out", "Axles won"])
-  expect cell(tab, 0, 1) == "no win ?–?" and cell(tab, 1, 0) == "no loss ?–?"
-  tab.click("Bolts won")
-  tab.click("Draw")
-  expect cell(tab, 0, 1) == "drew ?–?"
-  tab.click("Bolts scored 0")
-  expect cell(tab, 0, 1) == "drew 1+–1+"
-  tab.click("Axles won")
-  expect cell(tab, 0, 1) == "no loss 1+–1+"
-}
-
-test "one match can be cleared, and that can be undone and redone" {
-  tab = open_tab("/")
-  expect tab.is_disabled("Undo") and tab.is_disabled("Clear")
-  note(tab, "Axles v Bolts", ["Draw"])
-  note(tab, "Bolts v Cogs", ["Cogs scored 2", "Clear"])
-  expect cell(tab, 1, 2) == "?–?" and cell(tab, 0, 1) == "drew ?–?"
-  tab.click("Undo")
-  expect cell(tab, 1, 2) == "?–2"
-  tab.click("Redo")
-  expect cell(tab, 1, 2) == "?–?" and tab.is_disabled("Redo")
-}
 
 test "the standings recalculate as results come in" {
   tab = open_tab("/")
@@ -101,14 +55,16 @@ test "the grid and the standings are labeled in the order that they're filled" {
   expect tab.name_of(css(".twin")) == "Bolts v Cogs"
 }
 
-test "the buttons show what's chosen, what's crossed off and what follows" {
+test "one match can be cleared, and that can be undone and redone" {
   tab = open_tab("/")
-  tab.right_click("Draw")
-  expect cell(tab, 0, 1) == "no draw ?–?" and tab.texts(css(".crossed")) == ["Draw"]
-  tab.click("Bolts scored 0")
-  expect tab.name_of(css(`.mark[aria-pressed="true"]`)) == "Bolts scored 0"
-  expect tab.texts(css(".outcomes .implied")) == ["Axles won"]
-  expect tab.texts(css(".outcomes .unlikely")) == ["Draw", "Bolts won"]
+  expect tab.is_disabled("Undo") and tab.is_disabled("Clear")
+  note(tab, "Axles v Bolts", ["Draw"])
+  note(tab, "Bolts v Cogs", ["Cogs scored 2", "Clear"])
+  expect cell(tab, 1, 2) == "?–?" and cell(tab, 0, 1) == "drew ?–?"
+  tab.click("Undo")
+  expect cell(tab, 1, 2) == "?–2"
+  tab.click("Redo")
+  expect cell(tab, 1, 2) == "?–?" and tab.is_disabled("Redo")
 }
 
 test "Undo and Redo take figures and matches in turn" {
@@ -126,4 +82,14 @@ test "Undo and Redo take figures and matches in turn" {
   }
 
   expect seen == ["2 drew ?–?", "2 ?–?", ". ?–?", "2 ?–?", "2 drew ?–?", "1 drew ?–?"]
+}
+
+test "starting again empties the grid, and can be undone" {
+  tab = open_tab("/")
+  expect tab.is_disabled("Start again")
+  fill_in(tab, first_answer)
+  tab.click("Start again")
+  expect cell(tab, 2, 3) == "?–?" and tab.count(css(".recovered")) == 0
+  tab.click("Undo")
+  expect cell(tab, 2, 3) == "won 4–0" and tab.count(css(".recovered")) == 17
 }

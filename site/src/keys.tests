@@ -1,3 +1,4 @@
+// What each key does in the grid, when it's pressed and when it's held.
 import test_tabs { css, open_tab }
 import ./playing { Gesture, cell, fill_in, first_answer, hold, press_all }
 

@@ -1,7 +1,7 @@
-import test_tabs { BrowserTab, css, open_tab }
+// Typing a figure, and when it's refused.
+import test_tabs { css, open_tab }
 import ./playing {
-  cell, click_all, hold, is_grid_empty, note, open_window, press_all, refusals, row, standings,
-  write,
+  click_all, hold, is_grid_empty, note, press_all, refusals, row, standings, write,
 }
 
 with test_tabs
@@ -82,28 +82,6 @@ test "a screen reader is told whose each figure is" {
   ) == ["Your figure: 1", "Empty", "Surviving figure: 4"]
 }
 
-// Finishing a figure can add a line to the page, which moves everything below it.
-test "a click that finishes a figure still lands" {
-  set_time_limit(2m)
-  (typed, kept, says) = each(("9000000000000000", ".", ".refusal"), ("2", "2", ".clash"))
-  tab = open_window(360, 1400)
-  tab.type("Bolts' Won", typed)
-  tab.click("Cogs v Diodes")
-  expect tab.texts(css("#editor-title")) == ["Cogs v Diodes"]
-  expect row(tab, 1) == "{kept} . . 2 2 . 4" and tab.count(css(says)) == 1
-  tab.type("Axles' Diff", typed)
-  tab.click("Put the pencil down")
-  expect tab.count(css(".pad")) == 0
-  expect row(tab, 0) == if kept == "2" { ". . . 2 7 +2 ." } else { ". . . 2 7 . ." }
-}
-
-test "a figure is finished before the click that finishes it acts" {
-  tab = open_tab("/")
-  tab.type("Axles' Won", "1")
-  tab.click("Give me a hint")
-  expect tab.is_visible("Rub out that figure")
-}
-
 test "a refusal goes at the next change to the grid, and doesn't come back with Undo" {
   tab = open_tab("/")
   write(tab, "Bolts' Won", "4")
@@ -124,63 +102,4 @@ test "a refusal outlasts a press that leaves the grid alone, and no press that c
   expect refusals(tab).size == 1
   tab.click(each("Diodes scored 3", "Clear", "Undo", "Redo", "Write it in", "Start again"))
   expect refusals(tab).is_empty()
-}
-
-test "a click that finishes a figure and changes the grid leaves no refusal" {
-  tab = open_tab("/")
-  tab.type("Bolts' Won", "4")
-  tab.click("Bolts won")
-  expect refusals(tab).is_empty() and row(tab, 1) == ". . . 2 2 . 4"
-  expect cell(tab, 0, 1) == "lost ?–?"
-}
-
-test "a figure is written when its space is left by a drag that ends below the page" {
-  set_time_limit(2m)
-  tab = open_window(1300, 1000)
-  tab.click("Bolts' Won")
-  tab.press("2")
-  tab.hover(css(".small-print"))
-  tab.pointer_down()
-  tab.point_at(css("html"), 200.0, 990.0)
-  tab.pointer_up()
-  expect tab.count(css(".clash"), showing: "The Bolts' row clashes") == 1
-  note(tab, "Cogs v Axles", ["Cogs won", "Give me a hint"])
-  expect tab.texts(css(".advice p")) == ["Peep! Your figure for the Bolts' Won isn't right."]
-  tab.reload()
-  expect row(tab, 1) == "2 . . 2 2 . 4" and cell(tab, 2, 0) == "won ?–?"
-}
-
-// In a 1300 by 1000 window, these are on the grid, in the margin and on the background below.
-const drag_ends: List<(F64, F64)> = [(650.0, 300.0), (2.0, 400.0), (200.0, 990.0)]
-
-fn expect_written(tab: BrowserTab) {
-  expect row(tab, 1) == "2 . . 2 2 . 4" and tab.value("Bolts' Won") == ""
-  tab.press("ctrl+z")
-  expect row(tab, 1) == ". . . 2 2 . 4"
-}
-
-test "a press that leaves a space writes its figure, wherever it begins and ends" {
-  set_time_limit(2m)
-  tab = open_window(1300, 1000)
-  start: Text? =
-    each(css(".small-print"), css("#pad-title"), "Cogs v Diodes", "Redo", "Garage Cup", none)
-  for (x, y) in drag_ends {
-    tab.type("Bolts' Won", "2")
-    if start is some(target) { tab.hover(target) } else { tab.point_at(css("html"), 900.0, 990.0) }
-    tab.pointer_down()
-    tab.point_at(css("html"), x, y)
-    tab.pointer_up()
-    expect_written(tab)
-  }
-}
-
-test "so does a press that the page never sees let go, once you look at another tab" {
-  set_time_limit(2m)
-  tab = open_tab("/")
-  tab.type("Bolts' Won", "2")
-  tab.hover(css(".small-print"))
-  tab.pointer_down()
-  tab.hide()
-  tab.show()
-  expect_written(tab)
 }

@@ -1,5 +1,5 @@
 import test_tabs { css, open_tab }
-import ../playing { cell, fill_in, first_answer, press_all, row, write }
+import ../playing { fill_in, first_answer, press_all, row, write }
 
 with test_tabs
 
@@ -41,16 +41,6 @@ test "the working explains every score" {
   ]
   tab.click("Close")
   expect tab.count(css(".working")) == 0
-}
-
-test "starting again empties the grid, and can be undone" {
-  tab = open_tab("/")
-  expect tab.is_disabled("Start again")
-  fill_in(tab, first_answer)
-  tab.click("Start again")
-  expect cell(tab, 2, 3) == "?–?" and tab.count(css(".recovered")) == 0
-  tab.click("Undo")
-  expect cell(tab, 2, 3) == "won 4–0" and tab.count(css(".recovered")) == 17
 }
 
 test "teams that can't be split share the cup" {
