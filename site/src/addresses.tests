@@ -122,7 +122,7 @@ test "a damaged link opens no puzzle, and doesn't change where I left off" {
   expect tab.title() == "World Series 7 · The Robot League Table"
 }
 
-test "any other unknown address has no puzzle" {
+test "a path other than / and /index.html has no puzzle" {
   tab = open_tab(each("/nonsense", "/other.html", "/index.html/more", "/more/index.html"))
   expect tab.is_visible("There's no such puzzle")
 }

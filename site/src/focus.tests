@@ -160,7 +160,7 @@ test "the pad is as tall whether or not it says that you can type" {
   }
 }
 
-test "the referee doesn't turn my match round" {
+test "a mistake that the hint key takes back leaves the pick and the focus in my cell" {
   tab = open_tab("/")
   tab.click("Cogs v Axles")
   press_all(tab, "w 2 h")
@@ -170,7 +170,7 @@ test "the referee doesn't turn my match round" {
   expect cell(tab, 2, 0) == "won 3–≤2"
 }
 
-test "nor the buttons under the grid" {
+test "a mistake that's taken back leaves the buttons under the grid on my side of the match" {
   tab = open_tab("/")
   note(tab, "Cogs v Axles", ["Cogs won", "Cogs scored 2"])
   take_back(tab)

@@ -29,7 +29,7 @@ test "two digits type a score, over whatever was there" with test_tabs {
   expect cell(tab, 0, 1) == "drew 2–2"
 }
 
-test "a score that's half typed doesn't spill into the next thing" with test_tabs {
+test "a score that's half typed ends at an arrow or a click" with test_tabs {
   tab = open_tab("/")
   press_all(tab, "3 right 1")
   expect cell(tab, 0, 1) == "3–?" and cell(tab, 0, 2) == "1–?"
@@ -87,7 +87,7 @@ const interruptions: List<(Gesture, Text)> = [
   (:key, "w"), (:key, "x"), (:key, "left"), (:key, "backspace"), (:key, "ctrl+z"),
 ]
 
-test "after anything else that's done to a match, two digits are a whole score" with test_tabs {
+test "after any click or key that interrupts a score, two digits are a whole score" with test_tabs {
   tab = open_tab("/")
   tab.press("3")
   (gesture, target) = each(interruptions)

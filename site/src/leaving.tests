@@ -84,7 +84,7 @@ test "any press that finishes a figure does what it would after Enter, in each l
   }
 }
 
-test "the figure comes before the note, so Undo takes back the note first" {
+test "Undo takes back a press's note before the figure that the press finished" {
   set_time_limit(2m)
   press = each(presses)
   tab = open_window(480, 1400, has_touch: press == :tap)
@@ -150,7 +150,7 @@ test "a press that leaves a space writes its figure, wherever it begins and ends
   }
 }
 
-test "so does a press that the page never sees let go, once you look at another tab" {
+test "a press that the page never sees let go writes its figure once you look at another tab" {
   set_time_limit(2m)
   tab = open_tab("/")
   tab.type("Bolts' Won", "2")

@@ -2,7 +2,7 @@ import ./samples { entry, space }
 import ./schedule { matches_of }
 import ./sheet { Sheet }
 
-test "the columns' ranges in a league of four and a league of six" {
+test "the columns have the ranges that were worked out by hand for four teams and for six" {
   expect Column.all.map(it => (it.range(4).low, it.range(4).high))
     == [(0, 3), (0, 3), (0, 3), (0, 15), (0, 15), (-15, 15), (0, 9)]
   expect Column.all.map(it => (it.range(6).low, it.range(6).high))

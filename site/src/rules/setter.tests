@@ -98,7 +98,7 @@ test "a league and a number keep their puzzle" {
 }
 
 // A change to the deductions may only show in one puzzle out of several.
-test "so do later numbers, up to the last" {
+test "later numbers keep their puzzles, up to the last number" {
   set_time_limit(2m)
   numbers = [2, 3, 4, 5, 6, 7, 8, 9, 10, 11, 12, 13, 14, 15, 60, 77, 1000, 65_536, 999_999]
   fingerprints = League.all.map(league => {

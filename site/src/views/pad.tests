@@ -18,7 +18,7 @@ test "a figure is written, changed and rubbed out by mouse alone" {
   expect row(tab, 1) == "1 . . 2 2 . 4" and is_grid_empty(tab)
 }
 
-test "and by touch alone" {
+test "a figure is written, changed and rubbed out by touch alone" {
   set_time_limit(2m)
   tab = open_blank_tab()
   tab.add_touch_screen()

@@ -69,7 +69,7 @@ test "a mistake is pointed out, even one that breaks no clue yet" {
   expect cell(tab, 0, 3) == "?–?" and cell(tab, 2, 0) == "won ?–?"
 }
 
-test "a full grid that's wrong is told so" {
+test "the referee says so when a full grid is wrong" {
   tab = open_tab("/")
   fill_in(tab, first_answer[..5] + [("Cogs", 5, 0, "Diodes")])
   expect advice(tab) == ["Every score is in, but they don't fit. Look for the red crosses."]

@@ -25,19 +25,19 @@ fn about_first_match(entries: List<Fact>, second: [Score], third: [Score]) -> Li
     .map(step => in_full(explain(evidence, sheet, step)))
 }
 
-test "the goals that are left over" {
+test "an explanation gives the goals that the other matches leave" {
   expect about_first_match([entry(0, :scored, 5)], [score(1, 0)], [score(2, 2)]) == [
     "The table says that the Axles scored five goals. The other matches account for 3 (1 against the Cogs and 2 against the Diodes), which leaves 2 for Axles v Bolts. So the Axles scored 2.",
   ]
 }
 
-test "a limit from each side" {
+test "an explanation gives both the most and the least that are left" {
   expect about_first_match([entry(0, :conceded, 4)], [score(0, 1), score(0, 3)], [score(1, 0)]) == [
     "The table says that the Axles let in four goals. The other matches account for at least 1 (against the Cogs), which leaves at most 3 for Axles v Bolts. The other matches account for at most 3 (against the Cogs), which leaves at least 1 for Axles v Bolts. So the Bolts scored from 1 to 3.",
   ]
 }
 
-test "a count that's used up, and one that needs this match" {
+test "an explanation says when a count is used up, and when it needs this match" {
   expect about_first_match([entry(0, :drawn, 1)], [score(1, 0)], [score(2, 2)]) == [
     "The table says that the Axles drew one match. That's used up by Axles v Diodes, so Axles v Bolts can't count too. So it wasn't a draw.",
   ]
@@ -46,12 +46,12 @@ test "a count that's used up, and one that needs this match" {
   ]
 }
 
-test "a record that's worked out from points" {
+test "an explanation works out a team's record from its points" {
   expect about_first_match([entry(0, :points, 7)], [score(1, 0)], [score(2, 0)]).last()
     == "The table gives the Axles seven points from three matches. That only adds up if the Axles lost no matches. That holds in Axles v Bolts too. So the Bolts didn't win."
 }
 
-test "goals that are used up, and goals that no other match has taken" {
+test "an explanation says when goals are used up, and when no other match has taken any" {
   expect about_first_match([entry(0, :scored, 1)], [score(1, 0)], [score(0, 2), score(1, 2)]) == [
     "The table says that the Axles scored one goal. The other matches account for at least 1 (against the Cogs), which leaves none for Axles v Bolts. So the Axles scored 0.",
   ]
@@ -60,13 +60,13 @@ test "goals that are used up, and goals that no other match has taken" {
   ]
 }
 
-test "a goal difference" {
+test "an explanation works out a goal difference, and gives it with signs" {
   entries: List<Fact> = [entry(0, :scored, 4), entry(0, :conceded, 8)]
   expect about_first_match(entries, [score(1, 0)], [score(2, 4)]).last()
     == "Goals for, less goals against, shows that the Axles had a goal difference of −4. The other matches account for −1 (+1 against the Cogs and −2 against the Diodes), which leaves −3 for Axles v Bolts. So the Bolts won, the Axles scored at most 2 and the Bolts scored at least 3."
 }
 
-test "the balance of goals" {
+test "an explanation works out a team's goals from the balance of the two columns" {
   entries: List<Fact> = [
     entry(1, :scored, 2), entry(2, :scored, 3), entry(3, :scored, 4),
     entry(0, :conceded, 2), entry(1, :conceded, 5), entry(2, :conceded, 4), entry(3, :conceded, 3),
@@ -111,7 +111,7 @@ test "every sentence of a walkthrough is true, and each conclusion follows and g
 }
 
 // This takes every deduction that's open, since the one that a hint picks is seldom a rare kind.
-test "so is every sentence that a player's own grid could be given" {
+test "every sentence that a player's own grid could be given is true, and each conclusion follows" {
   set_time_limit(2m)
   var said = ""
   for league in League.all {
