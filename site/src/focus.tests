@@ -3,7 +3,7 @@
 import test_tabs { BrowserTab, css, open_tab }
 import ./playing {
   Gesture, cell, click_all, expect_mistake_in, fill_in, first_answer, is_grid_empty, note,
-  open_window, press_all, row, take_back,
+  open_window, press_all, row, take_back, write,
 }
 import ./rules/schedule { fixtures }
 import ./words/names { match_name }
@@ -210,4 +210,18 @@ test "each stage of a step picks the step's own cell, even from that match's oth
   }
 
   expect cell(tab, 2, 0) == "won ?–?"
+}
+
+test "a wrong figure that the hint key rubs out leaves the pick and the focus in the grid" {
+  tab = open_tab("/")
+  write(tab, "Axles' Won", "1")
+  tab.click("Diodes v Bolts")
+  tab.press("h")
+  expect tab.texts(css(".advice p")) == ["Peep! Your figure for the Axles' Won isn't right."]
+  tab.press("h")
+  expect row(tab, 0) == ". . . 2 7 . ."
+  expect tab.attribute("Diodes v Bolts", "aria-pressed") == "true"
+    and tab.is_focused("Diodes v Bolts")
+  tab.press("d")
+  expect cell(tab, 3, 1) == "drew ?–?"
 }

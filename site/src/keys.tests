@@ -1,6 +1,6 @@
 // What each key does in the grid, when it's pressed and when it's held.
 import test_tabs { css, open_tab }
-import ./playing { Gesture, cell, fill_in, first_answer, hold, press_all }
+import ./playing { Gesture, cell, fill_in, first_answer, hold, is_grid_empty, press_all }
 
 test "the arrows skip the diagonal and stop at the edge" with test_tabs {
   tab = open_tab("/")
@@ -125,6 +125,19 @@ test "a digit that rules out doesn't end a score that was half typed" with test_
   tab = open_tab("/")
   press_all(tab, "3 x 1")
   expect cell(tab, 0, 1) == "1/3–?"
+}
+
+test "Rule out stays on through a hint, and doesn't change what the hint or Delete does"
+    with test_tabs {
+  tab = open_tab("/")
+  tab.click("Axles v Bolts")
+  press_all(tab, "x h h h")
+  expect tab.attribute("Cogs v Axles", "aria-pressed") == "true" and cell(tab, 2, 0) == "won ?–?"
+  expect tab.attribute("Rule out", "aria-pressed") == "true"
+  tab.press("5")
+  expect cell(tab, 2, 0) == "won 1..4–≤3"
+  tab.press("delete")
+  expect is_grid_empty(tab)
 }
 
 test "the help says what a digit does under Rule out" with test_tabs {

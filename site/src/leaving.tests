@@ -1,7 +1,9 @@
 // A press that leaves a space finishes its figure. That can add a line to the page or take one
 // away, which moves everything below it, but the press still has to land.
 import test_tabs { BrowserTab, css, open_tab }
-import ./playing { Gesture, cell, note, open_window, press_all, refusals, row }
+import ./playing {
+  Gesture, cell, fill_in, first_answer, note, open_window, press_all, refusals, row,
+}
 
 with test_tabs
 
@@ -100,6 +102,33 @@ test "a figure is finished before the click that finishes it acts" {
   tab.type("Axles' Won", "1")
   tab.click("Give me a hint")
   expect tab.is_visible("Rub out that figure")
+}
+
+test "a click on the referee's button that finishes a figure and ends a step counts a new hint" {
+  tab = open_tab("/")
+  tab.click("Give me a hint")
+  first_stage = tab.texts(css(".advice p"))
+  tab.click("Bolts' Won")
+  tab.press("1")
+  tab.click(css(".referee .primary"))
+  expect row(tab, 1) == "1 . . 2 2 . 4" and tab.texts(css(".advice p")) == first_stage
+  expect tab.texts(css(".referee .primary")) == ["Explain"]
+  fill_in(tab, first_answer)
+  expect tab.has_text(css(".full-time"), "You recovered every score with two hints,")
+}
+
+test "a click on a link finishes a figure in its own puzzle, and a reload loses one" {
+  tab = open_tab("/")
+  tab.click("Bolts' Won")
+  tab.press("1")
+  tab.click("Next puzzle")
+  expect tab.address() == "/?league=county&number=2" and tab.count(css(".mine b")) == 0
+  tab.click("Previous puzzle")
+  expect row(tab, 1) == "1 . . 2 2 . 4"
+  tab.click("Bolts' Drew")
+  tab.press("1")
+  tab.reload()
+  expect row(tab, 1) == "1 . . 2 2 . 4" and tab.value("Bolts' Drew") == ""
 }
 
 test "a click that finishes a figure and changes the grid leaves no refusal" {

@@ -25,6 +25,17 @@ test "a figure is written by keyboard alone, and anything out of range is refuse
   expect row(tab, 1) == ". . . 2 2 . 4"
 }
 
+test "a typed figure may have a leading zero or a plus sign, but no exponent" {
+  tab = open_tab("/")
+  write(tab, "Bolts' Won", "01")
+  write(tab, "Cogs' Diff", "+8")
+  expect row(tab, 1) == "1 . . 2 2 . 4" and row(tab, 2) == "3 . . 9 1 +8 ."
+  write(tab, "Cogs' Diff", "1e1")
+  expect refusals(tab)
+    == ["That won't go in. The Cogs' Diff has to be a whole number from −15 to 15."]
+  expect row(tab, 2) == "3 . . 9 1 +8 ."
+}
+
 test "a figure gets a tick or a cross from the grid" {
   tab = open_tab("/")
   write(tab, "Bolts' Won", "1")

@@ -116,3 +116,16 @@ test "a slip that was saved keeps its match, side and goals" {
   take_back(tab)
   expect cell(tab, 2, 0) == "won 2+–1"
 }
+
+test "bookmarks that an earlier release saved keep their leagues and their order" {
+  tab = open_blank_tab()
+  tab.store(
+    :local,
+    "robot-league.bookmarks",
+    `{"puzzles":[{"league":"garage","number":7},{"league":"county","number":3}]}`,
+  )
+  tab.visit("/")
+  expect tab.address() == "/?league=garage&number=7"
+  tab.click("County League")
+  expect tab.address() == "/?league=county&number=3"
+}

@@ -1,5 +1,5 @@
 import test_tabs { css, open_tab }
-import ../playing { cell, note }
+import ../playing { cell, click_all, note }
 
 with test_tabs
 
@@ -23,6 +23,19 @@ test "a choice is taken back by pressing it again, or by a choice that contradic
   expect cell(tab, 0, 1) == "won 2–0"
   tab.click("Bolts won")
   expect cell(tab, 0, 1) == "lost ?–?"
+}
+
+test "taking a choice back forgets what was crossed off in its row, until Undo" {
+  tab = open_tab("/")
+  for goals in 3..=5 { tab.right_click("Axles scored {goals}") }
+
+  expect cell(tab, 0, 1) == "≤2–?"
+  tab.click("Axles scored 1")
+  expect cell(tab, 0, 1) == "1–?"
+  tab.click("Axles scored 1")
+  expect cell(tab, 0, 1) == "?–?"
+  click_all(tab, ["Undo", "Undo"])
+  expect cell(tab, 0, 1) == "≤2–?"
 }
 
 test "marks can be ruled out and back in, but never the last one" {

@@ -50,6 +50,14 @@ test "teams that can't be split share the cup" {
   expect tab.count(css(".trophy")) == 2
 }
 
+test "the last puzzle of a league offers no next one" {
+  tab = open_tab("/?league=garage&number=999999")
+  expect tab.is_visible("Previous puzzle") and not tab.is_visible("Next puzzle")
+  fill_in(tab, [("Axles", 0, 0, "Bolts"), ("Axles", 2, 2, "Cogs"), ("Bolts", 0, 1, "Cogs")])
+  expect tab.texts(css(".winner")) == ["The Cogs lift the cup."]
+  expect tab.texts(css(".full-time :is(a, button)")) == ["See the referee's working", "Undo"]
+}
+
 test "every space shows its true figure and can't be changed, until Undo brings mine back" {
   tab = open_tab("/")
   write(tab, "Axles' Won", "1")

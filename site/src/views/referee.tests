@@ -230,6 +230,16 @@ test "a step goes when a figure is written, right or wrong, but not when one is 
   expect tab.is_visible("Give me a hint")
 }
 
+test "a step stays when a figure that was rubbed out is written again, but not when it's changed" {
+  tab = open_tab("/")
+  write(tab, "Cogs' Pts", "9")
+  click_all(tab, ["Give me a hint", "Cogs' Pts", "Rub out"])
+  write(tab, "Cogs' Pts", "9")
+  expect tab.texts(css(".referee .primary")) == ["Explain"]
+  write(tab, "Cogs' Pts", "8")
+  expect tab.texts(css(".referee .primary")) == ["Give me a hint"]
+}
+
 test "a step never marks a figure of mine as a clue" {
   tab = open_tab("/")
   write(tab, "Diodes' For", "2")
