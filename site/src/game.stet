@@ -12,7 +12,9 @@ import ./rules/schedule { Pairing, Team }
 import ./rules/setter { set_puzzle }
 import ./rules/sheet { Sheet }
 import ./rules/slips { Slips }
-import ./rules/standings { Verdict }
+import ./rules/solved
+import ./rules/standings
+import ./rules/ticks { Verdict }
 import ./rules/work { Work }
 import ./shelf { PuzzleId }
 
@@ -48,7 +50,7 @@ pub helper game(id: PuzzleId) {
   pub live evidence = @puzzle.evidence
   pub live team_count = id.league.team_count
   pub live note = @sheet.at(@selected)
-  pub live is_solved = standings.is_solved(@puzzle, @sheet)
+  pub live is_solved = solved.is_solved(@puzzle, @sheet)
 
   pub live champions: List<Team> = if @is_solved {
     standings.leaders(standings.standings(@sheet, @team_count))
@@ -64,7 +66,7 @@ pub helper game(id: PuzzleId) {
   pub live can_undo = @history.can_undo()
   pub live can_redo = @history.can_redo()
 
-  pub fn verdict(fact: Fact) -> Verdict { standings.verdict(@sheet, @team_count, fact) }
+  pub fn verdict(fact: Fact) -> Verdict { ticks.verdict(@sheet, @team_count, fact) }
 
   // What the table shows. At full time that's the true figure, whatever the player wrote.
   pub fn figure(space: Space) -> Int? {

@@ -9,7 +9,7 @@ import ./puzzle { Puzzle }
 import ./results { Results }
 import ./schedule { Pairing, fixtures, max_teams }
 import ./sheet { Sheet, narrower_has_less_doubt }
-import ./standings { is_solved }
+import ./solved { is_solved }
 import ./work { Work }
 
 pub type Hint = mistake(Pairing) | wrong_figure(Space) | step(Deduction)

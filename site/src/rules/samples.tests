@@ -6,7 +6,7 @@ import ./note { Note }
 import ./pencil { Row, choose, toggle }
 import ./puzzle { Puzzle }
 import ./results { Results }
-import ./schedule { Pairing, Team, fixtures }
+import ./schedule { Pairing, Team, TeamCount, fixtures }
 import ./score { Goals, Score }
 import ./sheet { Sheet }
 import ./stat { Stat }
@@ -35,6 +35,13 @@ pub fn sample_results() -> Results {
   results.set(pair(1, 3), score(0, 1))
   results.set(pair(2, 3), score(2, 1))
   results
+}
+
+pub fn filled(results: Results, count: TeamCount) -> Sheet {
+  var sheet = Sheet.blank()
+  for pairing in fixtures(count) { sheet.set(pairing, Note.around([results.at(pairing)])) }
+
+  sheet
 }
 
 // All that a player can write about a match, which is any set of crossings-out that leaves a score.

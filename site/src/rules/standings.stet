@@ -1,13 +1,14 @@
-// The table that the player's own sheet adds up to, and how it compares with the evidence.
+// The table that the player's own sheet adds up to.
 import fields
-import ./fact { Fact, goals_balance, three_for_a_win_and_one_for_a_draw, total_of }
+import ./fact { goals_balance, three_for_a_win_and_one_for_a_draw, total_of }
 import ./figures { Space }
 import ./note { Note }
-import ./puzzle { Puzzle, has_one_answer }
+import ./puzzle { Puzzle }
 import ./results { Results }
 import ./schedule { Pairing, Team, TeamCount, each_cell_has_a_fixture, fixtures, matches_of, teams }
 import ./score { Goals, Outcome, Score }
-import ./sheet { Sheet, both_views_agree, can_be_finished }
+import ./sheet { Sheet, both_views_agree }
+import ./solved { is_solved }
 import ./stat { Stat }
 
 part proofs/standings
@@ -177,80 +178,6 @@ pub fn so_far(sheet: Sheet, count: TeamCount, space: Space) -> Int? {
     :conceded => row.conceded
     :difference => none
     :points => row.points
-  }
-}
-
-pub type Verdict = open | met | broken
-
-// This never looks at the answer, so it gives nothing away.
-pub fn verdict(sheet: Sheet, count: TeamCount, fact: Fact) -> Verdict {
-  // However the sheet is finished, a met fact stays true and a broken one stays false.
-  claim every results: Results {
-    if sheet.allows(results) and result != :open { fact.holds(results, count) == (result == :met) }
-  }
-
-  // Neither is held back: a fact is only open while the sheet can still be finished either way.
-  claim (result == :broken) == not sheet.can_meet(fact, count)
-  claim if result == :open {
-    any results: Results { sheet.allows(results) and not fact.holds(results, count) }
-  }
-
-  totals = sheet.totals(fact.scope.matches(count), fact.stat)
-  if not totals.has(fact.total) { return :broken }
-  if totals.all(total => total == fact.total) { :met } else { :open }
-}
-
-pub fn is_solved(puzzle: Puzzle, sheet: Sheet) -> Bool {
-  // Every cell of the grid shows the answer's score, and allows no other.
-  claim result == every pairing: Pairing {
-    if pairing.is_in(puzzle.evidence.team_count) {
-      sheet.at(pairing).is_only(puzzle.answer.at(pairing))
-    }
-  }
-
-  proof each_cell_has_a_fixture(puzzle.evidence.team_count)
-  prove every pairing: Pairing {
-    if sheet.at(pairing).is_only(puzzle.answer.at(pairing)) {
-      sheet.at(pairing.flipped()).is_only(puzzle.answer.at(pairing.flipped()))
-    }
-  } by {
-    both_views_agree(sheet, pairing)
-  }
-
-  fixtures(puzzle.evidence.team_count)
-    .all(pairing => sheet.at(pairing).score() == puzzle.answer.at(pairing))
-}
-
-// The referee tells a player whose full grid isn't the answer to look for the red crosses.
-pub proof fn a_full_grid_is_solved_or_crossed(puzzle: Puzzle, sheet: Sheet) {
-  spec count = puzzle.evidence.team_count
-  spec clues = puzzle.evidence.entries + puzzle.evidence.commentary
-
-  require sheet.is_complete(count)
-
-  claim is_solved(puzzle, sheet) or any clue in clues { not sheet.can_meet(clue, count) }
-
-  can_be_finished(sheet)
-  prove every results: Results {
-    if sheet.allows(results) and puzzle.evidence.fits(results) { is_solved(puzzle, sheet) }
-  } by {
-    prove every pairing in fixtures(count) { results.at(pairing) == puzzle.answer.at(pairing) } by {
-      has_one_answer(puzzle, results, pairing)
-    }
-
-    prove every pairing in fixtures(count) {
-      sheet.at(pairing).score() == puzzle.answer.at(pairing)
-    }
-  }
-
-  prove every results: Results {
-    if sheet.allows(results) and (every clue in clues { sheet.can_meet(clue, count) }) {
-      puzzle.evidence.fits(results)
-    }
-  } by {
-    prove every clue in clues { clue.holds(results, count) } by {
-      is_settled(sheet, count, clue, results)
-    }
   }
 }
 

@@ -1,13 +1,5 @@
 import ./pencil { choose }
-import ./samples { entry, pair, sample_results, score }
-import ./setter { set_puzzle }
-
-fn filled(results: Results, count: TeamCount) -> Sheet {
-  var sheet = Sheet.blank()
-  for pairing in fixtures(count) { sheet.set(pairing, Note.around([results.at(pairing)])) }
-
-  sheet
-}
+import ./samples { filled, pair, sample_results, score }
 
 fn lines(sheet: Sheet, count: TeamCount) -> List<Text> {
   standings(sheet, count)
@@ -37,31 +29,4 @@ test "teams that are level on points are split by goal difference, and then by g
   results.set(pair(2, 0), score(2, 1))
   expect standings(filled(results, 3), 3).map(it => it.team) == [2, 1, 0]
   expect leaders(standings(filled(Results(), 3), 3)) == [0, 1, 2]
-}
-
-test "an entry is open until it's certain to be met, or can't be" {
-  var sheet = Sheet.blank()
-  sheet.set(pair(0, 1), choose(Note.blank(), :outcome(:win)))
-  expect verdict(sheet, 3, entry(0, :won, 1)) == :open
-  expect verdict(sheet, 3, entry(0, :scored, 0)) == :broken
-  expect verdict(sheet, 3, entry(1, :points, 4)) == :broken
-  sheet.set(pair(0, 2), choose(Note.blank(), :outcome(:draw)))
-  expect verdict(sheet, 3, entry(0, :won, 1)) == :met
-}
-
-test "a total that falls between those that are left is broken" {
-  expect verdict(Sheet.blank(), 3, entry(0, :points, 5)) == :broken
-  var sheet = Sheet.blank()
-  sheet.set(pair(0, 1), Note.around([score(1, 0), score(3, 0)]))
-  sheet.set(pair(0, 2), Note.around([score(0, 0), score(4, 0)]))
-  possible = [1, 2, 3, 4, 5, 6, 7].filter(it => verdict(sheet, 3, entry(0, :scored, it)) == :open)
-  expect possible == [1, 3, 5, 7]
-}
-
-test "only the answer solves a puzzle" {
-  puzzle = set_puzzle(:garage, 1)
-  var sheet = filled(puzzle.answer, 3)
-  expect is_solved(puzzle, sheet) and not is_solved(puzzle, Sheet.blank())
-  sheet.set(pair(1, 2), Note.around([score(5, 5)]))
-  expect not is_solved(puzzle, sheet)
 }

@@ -7,7 +7,7 @@ import ../rules/evidence { columns }
 import ../rules/figures { Column, Space }
 import ../rules/schedule { Team, teams }
 import ../rules/score { Outcome, max_goals }
-import ../rules/standings { Verdict }
+import ../rules/ticks { Verdict }
 import ../words/figures as words { clash_text, figure_text, refusal, space_name }
 import ../words/names
 import ./crest { TeamLabel }

@@ -1,6 +1,6 @@
 // The tick or the cross beside a clue.
 import icons { Icon }
-import ../rules/standings { Verdict }
+import ../rules/ticks { Verdict }
 
 pub view VerdictMark(verdict: Verdict) {
   match verdict {

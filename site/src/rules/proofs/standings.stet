@@ -31,21 +31,6 @@ proof fn scored_is_conceded(ours: Note, theirs: Note) {
   prove scored.low == conceded.low and scored.high == conceded.high
 }
 
-// A full sheet can only be finished in one way.
-proof fn is_settled(sheet: Sheet, count: TeamCount, clue: Fact, results: Results) {
-  require sheet.is_complete(count) and sheet.allows(results) and clue.scope.is_in(count)
-  claim every other: Results {
-    if sheet.allows(other) { clue.holds(other, count) == clue.holds(results, count) }
-  } by {
-    each_cell_has_a_fixture(count)
-    prove every it in fixtures(count) {
-      results.at(it) == other.at(it) and results.at(it.flipped()) == other.at(it.flipped())
-    }
-
-    prove every it in clue.scope.matches(count) { results.at(it) == other.at(it) }
-  }
-}
-
 proof fn true_figures(sheet: Sheet, answer: Results, matches: [Pairing]) {
   require every it in matches { sheet.at(it).is_only(answer.at(it)) }
   claim matches.count(it => is_sure_of(sheet.at(it), :win))
