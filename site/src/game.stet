@@ -5,7 +5,8 @@ import extra/undo
 import ./rules/clash { Clash }
 import ./rules/fact { Fact }
 import ./rules/figures { Figures, Space }
-import ./rules/hint { Hint, hint_for, written_in }
+import ./rules/hint { Hint }
+import ./rules/next_hint { hint_for }
 import ./rules/note { Mark, Note }
 import ./rules/pencil
 import ./rules/schedule { Pairing, Team }
@@ -16,6 +17,7 @@ import ./rules/solved
 import ./rules/standings
 import ./rules/ticks { Verdict }
 import ./rules/work { Work }
+import ./rules/writing_in { written_in }
 import ./shelf { PuzzleId }
 
 data Progress {

@@ -55,6 +55,26 @@ pub spec fn Deduction.narrows(self, sheet: Sheet) -> Bool {
   @note.is_within(sheet.at(@pairing)) and not sheet.at(@pairing).is_within(@note)
 }
 
+// The player could have made this step from what's on the page, and it gets them somewhere.
+pub spec fn is_fair(step: Deduction, evidence: Evidence, sheet: Sheet) -> Bool {
+  step.premise.is_backed_by(evidence, sheet)
+    and step.follows_from(sheet, evidence.team_count)
+    and step.narrows(sheet)
+}
+
+// The sheet once the step has been made.
+pub fn after(sheet: Sheet, step: Deduction) -> Sheet {
+  claim if step.narrows(sheet) { result.doubt() < sheet.doubt() }
+
+  var next = copy sheet
+  next.set(step.pairing, step.note)
+  prove if step.narrows(sheet) { next.doubt() < sheet.doubt() } by {
+    narrower_has_less_doubt(next, sheet)
+  }
+
+  next
+}
+
 // The fact has nothing more to say about any of its matches.
 pub spec fn is_spent(fact: Fact, sheet: Sheet, count: TeamCount) -> Bool {
   matches = fact.scope.matches(count)

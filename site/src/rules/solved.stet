@@ -1,7 +1,10 @@
 // When a puzzle is solved.
+import ./deduction { deduce_all, is_dead_end }
 import ./puzzle { Puzzle }
 import ./schedule { Pairing, each_cell_has_a_fixture, fixtures }
 import ./sheet { Sheet, both_views_agree }
+
+part proofs/solved
 
 pub fn is_solved(puzzle: Puzzle, sheet: Sheet) -> Bool {
   // Every cell of the grid shows the answer's score, and allows no other.

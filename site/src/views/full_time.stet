@@ -2,8 +2,8 @@
 import icons { Icon }
 import widgets/dialog
 import ../game { game }
-import ../rules/hint { walkthrough }
 import ../rules/puzzle { Puzzle }
+import ../rules/walkthrough { walkthrough }
 import ../shelf { PuzzleId }
 import ../words/explanation { explain }
 import ../words/names { counted, listed, match_name, sentence, the }

@@ -5,8 +5,8 @@ import ../playing {
 import ../rules/evidence { Evidence }
 import ../rules/fact { Fact }
 import ../rules/figures { Column }
-import ../rules/hint { hint_for }
 import ../rules/league { League }
+import ../rules/next_hint { hint_for }
 import ../rules/pencil { loosened }
 import ../rules/setter { set_puzzle }
 import ../rules/work { Work }

@@ -1,11 +1,11 @@
 import ../rules/deduction { deductions }
-import ../rules/hint { walkthrough }
 import ../rules/league { League }
 import ../rules/note { Note }
 import ../rules/premise { premises }
 import ../rules/samples { entry, half_done, pair, score }
 import ../rules/score as scores { Score }
 import ../rules/setter { set_puzzle }
+import ../rules/walkthrough { walkthrough }
 import ./auditor { audited, audited_nudge, named_clues }
 
 fn in_full(explanation: Explanation) -> Text {

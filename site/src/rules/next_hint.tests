@@ -1,22 +1,13 @@
 import random
-import ./figures { Figures }
+import ./deduction { after }
+import ./figures { Column, Figures, spaces }
 import ./league { League }
+import ./note { Note }
 import ./pencil { loosened }
 import ./samples { half_done, pair }
-import ./schedule { teams }
+import ./schedule { fixtures, teams }
 import ./setter { set_puzzle }
-
-test "the walkthrough reaches every score" {
-  set_time_limit(2m)
-  puzzle = set_puzzle(each(League.all), each(1..=3))
-  (sheet, step) = walkthrough(puzzle).last() else panic("no steps")
-  done = after(sheet, step)
-  for pairing in fixtures(puzzle.evidence.team_count) {
-    expect done.at(pairing).score() == puzzle.answer.at(pairing)
-  }
-
-  expect hint_for(puzzle, Work { sheet: done }) is none
-}
+import ./sheet { Sheet }
 
 test "hints finish the job from wherever a player has got to" (number: u8, known: [Bool; 6]) {
   set_time_limit(2m)
@@ -92,32 +83,4 @@ test "hints rub out just the wrong figures, in order, and then go on as if there
   }
 
   expect is_solved(puzzle, work.sheet)
-}
-
-test "writing hints in pencils each total that's worked out, and nothing else" {
-  set_time_limit(2m)
-  var filled = Set<Column>()
-  for league in [League.garage, :county, :national] {
-    for number in 1..=20 {
-      puzzle = set_puzzle(league, number)
-      var work = Work {}
-      while hint_for(puzzle, work) is some(:step(step)) {
-        next = written_in(work, puzzle.evidence, step)
-        for space in spaces(league.team_count) {
-          truth = space.true_figure(puzzle.answer, league.team_count)
-          is_worked_out = space.fact(truth) == step.premise.fact
-            and step.premise.source is :record | :difference | :balance(_)
-          expect next.figures.at(space)
-            == if is_worked_out { some(truth) } else { work.figures.at(space) }
-          if is_worked_out { filled.add(space.column) }
-        }
-
-        work = next
-      }
-
-      expect is_solved(puzzle, work.sheet)
-    }
-  }
-
-  expect Column.all.filter(it => not filled.has(it)) == [:points]
 }
