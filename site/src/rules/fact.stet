@@ -4,6 +4,8 @@ import ./results { Results }
 import ./schedule { Pairing, Team, TeamCount, are_distinct, fixtures, matches_of, meeting, teams }
 import ./stat { Stat }
 
+part proofs/fact
+
 pub type Scope = team(Team) | meeting(Pairing) | league
 
 pub data Fact { scope: Scope, stat: Stat, total: Int }
@@ -90,16 +92,4 @@ pub proof fn goals_balance(results: Results, count: TeamCount) {
     team => total_of(results, count, :team(team), :scored),
     team => total_of(results, count, :team(team), :conceded),
   )
-}
-
-spec fn goals_past(results: Results, team: Team, rival: Team) -> Int {
-  if meeting(team, rival) is some(pairing) { results.at(pairing).scored } else { 0 }
-}
-
-proof fn row_and_column(results: Results, team: Team, rivals: [Team]) {
-  spec matches = rivals.filter_map(rival => meeting(team, rival))
-  claim matches.sum(it => Stat.scored.of(results.at(it)))
-    == rivals.sum(rival => goals_past(results, team, rival))
-  claim matches.sum(it => Stat.conceded.of(results.at(it)))
-    == rivals.sum(rival => goals_past(results, rival, team))
 }

@@ -2,6 +2,8 @@
 import ./note { Mark, Note }
 import ./score { Outcome, Score, all_goals }
 
+part proofs/pencil
+
 pub type Row = outcome | scored | conceded
 
 pub fn Row.marks(self) -> List<Mark> {
@@ -105,24 +107,4 @@ fn with_row(note: Note, row: Row, only: Mark?) -> Note {
   for mark in row.marks() { changed.set(mark, only is none or only == mark) }
 
   changed
-}
-
-// Any outcome has a score, and so do any goals for one side once the outcome is open again.
-proof fn stays_possible(note: Note, mark: Mark) {
-  claim if mark is :outcome(_) { with_row(Note.blank(), :outcome, mark).is_possible() }
-  claim if note.is_possible() and mark is not :outcome(_) {
-    reopen(with_row(note, row_of(mark), mark), :outcome).is_possible()
-  }
-
-  spec result_note = reopen(with_row(note, row_of(mark), mark), :outcome)
-  spec kept = note.scores().first() else Score { scored: 0, conceded: 0 }
-  match mark {
-    :outcome(outcome) => prove with_row(Note.blank(), :outcome, mark).allows(Score { scored: if outcome == :win { 1 } else { 0 }, conceded: if outcome == :loss { 1 } else { 0 } })
-    :scored(goals) => prove if note.is_possible() {
-      result_note.allows(Score { ..kept, scored: goals })
-    }
-    :conceded(goals) => prove if note.is_possible() {
-      result_note.allows(Score { ..kept, conceded: goals })
-    }
-  }
 }

@@ -1,5 +1,7 @@
 // Who plays whom.
 
+part proofs/schedule
+
 pub const max_teams = 6
 pub const max_matches = 15
 
@@ -75,12 +77,6 @@ pub fn fixtures(count: TeamCount) -> List<Pairing> {
   }
 
   pairings
-}
-
-pub proof fn each_cell_has_a_fixture(count: TeamCount) {
-  claim every pairing: Pairing {
-    pairing.is_in(count) == (fixtures(count).has(pairing) or fixtures(count).has(pairing.flipped()))
-  }
 }
 
 expect fixtures(3).map(it => (it.team, it.rival)) == [(0, 1), (0, 2), (1, 2)]

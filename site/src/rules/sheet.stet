@@ -118,7 +118,7 @@ pub fn Sheet.first_conflict(self, results: Results) -> Pairing? {
   }
 
   matches = fixtures(max_teams)
-  prove every pairing: Pairing { matches.has(pairing) or matches.has(pairing.flipped()) }
+  proof each_cell_has_a_fixture(max_teams)
   prove every pairing: Pairing {
     @at(pairing).allows(results.at(pairing))
       == @at(pairing.flipped()).allows(results.at(pairing.flipped()))

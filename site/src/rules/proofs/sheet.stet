@@ -45,9 +45,8 @@ proof fn with_last_score(sheet: Sheet, matches: [Pairing], at: Int, stat: Stat, 
 pub proof fn can_be_finished(sheet: Sheet) {
   claim any results: Results { sheet.allows(results) }
 
-  spec matches = fixtures(max_teams)
-  prove every pairing: Pairing { matches.has(pairing) or matches.has(pairing.flipped()) }
-  prove sheet.allows(first_scores(sheet, matches))
+  each_cell_has_a_fixture(max_teams)
+  prove sheet.allows(first_scores(sheet, fixtures(max_teams)))
 }
 
 spec fn first_scores(sheet: Sheet, matches: [Pairing]) -> Results {
