@@ -1,7 +1,8 @@
 // Which space of the damaged table is picked, and what's being typed in it.
 import browser
 import ./game { game }
-import ./rules/figures { Column, Space }
+import ./rules/columns { Column }
+import ./rules/figures { Space }
 import ./rules/schedule { Team }
 
 const right_button = 2

@@ -1,6 +1,7 @@
 // Finds figures in the damaged table that can't all be true. It never sees the answer or the grid.
+import ./columns { Column }
 import ./evidence { Evidence }
-import ./figures { Column, Figures, Space, true_figures_are_in_range }
+import ./figures { Figures, Space, true_figures_are_in_range }
 import ./fact {
   each_match_has_one_outcome, goals_balance, three_for_a_win_and_one_for_a_draw, total_of,
 }

@@ -1,11 +1,9 @@
 // All that the player is told about a tournament.
+import ./columns { printed_stats }
 import ./fact { Fact, total_of }
 import ./results { Results }
 import ./schedule { Team, TeamCount }
 import ./stat { Stat }
-
-// The columns of the scorekeeper's table, in order.
-pub const columns: List<Stat> = [:won, :drawn, :scored, :conceded, :points]
 
 pub data Evidence {
   team_count: TeamCount,
@@ -21,12 +19,12 @@ pub fn Evidence.fits(self, results: Results) -> Bool {
 // Each entry has a cell in the table, and each line of commentary has a meaning in this league.
 pub spec fn Evidence.is_printable(self) -> Bool {
   (every fact in @entries {
-    fact.scope is :team(team) and team < @team_count and columns.has(fact.stat)
+    fact.scope is :team(team) and team < @team_count and printed_stats.has(fact.stat)
   }) and every fact in @commentary { fact.can_be_said(@team_count) }
 }
 
 pub spec fn Evidence.has_every_column(self) -> Bool {
-  every stat in columns {
+  every stat in printed_stats {
     any fact in @entries { fact.stat == stat }
   }
 }

@@ -1,36 +1,12 @@
 // The figures that a player pencils into the damaged table. They're kept apart from the evidence
 // and the grid, so nothing that's worked out from those can depend on them.
 import json { Json }
+import ./columns { Column }
 import ./evidence { Evidence }
 import ./fact { Fact, total_of }
 import ./puzzle { Puzzle }
 import ./results { Results }
 import ./schedule { Team, TeamCount, max_teams, teams }
-import ./score { Outcome, max_goals }
-import ./sheet { Bounds }
-import ./stat { Stat }
-
-// The scorekeeper's five columns and two more for the player, in order, each with the least and the
-// most that one match can add to it.
-pub table Column | stat: Stat       | least: Int | most: Int {
-  won            | :won             | 0          | 1
-  drawn          | :drawn           | 0          | 1
-  lost           | :lost            | 0          | 1
-  scored         | :scored          | 0          | max_goals
-  conceded       | :conceded        | 0          | max_goals
-  difference     | :goal_difference | -max_goals | max_goals
-  points         | :points          | 0          | Outcome.win.points
-}
-
-const column_count = 7
-
-pub fn Column.range(self, count: TeamCount) -> Bounds {
-  Bounds { low: @least * (count - 1), high: @most * (count - 1) }
-}
-
-pub fn Column.allows(self, count: TeamCount, number: Int) -> Bool {
-  @range(count).low <= number <= @range(count).high
-}
 
 // A place for one figure in the table.
 pub data Space { team: Team, column: Column }
@@ -49,7 +25,7 @@ pub spec fn Space.is_before(self, other: Space) -> Bool {
   @team < other.team or (@team == other.team and Int(@column) < Int(other.column))
 }
 
-fn Space.position(self) -> Int { @team * column_count + Int(@column) }
+fn Space.position(self) -> Int { @team * Column.all.size + Int(@column) }
 
 // What this figure in the space says.
 pub fn Space.fact(self, total: Int) -> Fact {
@@ -66,14 +42,14 @@ pub fn Space.true_figure(self, results: Results, count: TeamCount) -> Int {
 type Figure = Int where -25 <= it <= 25
 
 // There's a place for each space, in reading order. A small league leaves some unused.
-pub type Figures { written: [Figure?; max_teams * column_count] }
+pub type Figures { written: [Figure?; max_teams * Column.all.size] }
 
 pub Figures is Json
 
 pub fn Figures.blank() -> Figures {
   claim every space: Space { result.at(space) is none }
 
-  Figures { written: [none; max_teams * column_count] }
+  Figures { written: [none; max_teams * Column.all.size] }
 }
 
 pub fn Figures.at(self, space: Space) -> Int? { Int(try @written[space.position()]) }

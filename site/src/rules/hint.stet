@@ -1,6 +1,7 @@
 // What a hint is about, and how long it lasts.
+import ./columns { column_of }
 import ./deduction { Deduction }
-import ./figures { Column, Space, spaces }
+import ./figures { Space, spaces }
 import ./premise { Premise }
 import ./schedule { Pairing, max_teams }
 import ./sheet { Sheet }
@@ -87,5 +88,5 @@ pub fn worked_out(premise: Premise) -> Space? {
 
   if premise.source is :entry | :commentary { return none }
   :team(team) = premise.fact.scope else return none
-  Space { team, column: try Column.all.first_where(it => it.stat == premise.fact.stat) }
+  Space { team, column: try column_of(premise.fact.stat) }
 }

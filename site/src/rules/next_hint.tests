@@ -1,6 +1,7 @@
 import random
+import ./columns { Column }
 import ./deduction { after }
-import ./figures { Column, Figures, spaces }
+import ./figures { Figures, spaces }
 import ./league { League }
 import ./note { Note }
 import ./pencil { loosened }

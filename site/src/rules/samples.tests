@@ -1,7 +1,8 @@
 // A small league that the tests share, and short ways to write its parts.
 import random
+import ./columns { Column }
 import ./fact { Fact }
-import ./figures { Column, Space }
+import ./figures { Space }
 import ./note { Note }
 import ./pencil { Row, choose, toggle }
 import ./puzzle { Puzzle }

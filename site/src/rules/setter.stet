@@ -1,7 +1,8 @@
 // Makes up a tournament, comments on it, and damages its table.
 import random { Rng }
+import ./columns { printed_stats }
 import ./deduction { deduce_all, deductions }
-import ./evidence { Evidence, columns }
+import ./evidence { Evidence }
 import ./fact { Fact, Scope, measure }
 import ./league { League }
 import ./premise { Premise }
@@ -100,7 +101,7 @@ fn whole_table(results: Results, count: TeamCount) -> Evidence {
 
   var entries = List<Fact>()
   for team in teams(count) {
-    for stat in columns { entries.push(measure(results, count, :team(team), stat)) }
+    for stat in printed_stats { entries.push(measure(results, count, :team(team), stat)) }
   }
 
   Evidence { team_count: count, entries, commentary: [] }

@@ -11,8 +11,8 @@ test "every puzzle has a damaged table and a few lines of commentary" {
   number = each(1..=6)
   evidence = set_puzzle(league, number).evidence
   expect evidence.team_count == league.team_count
-  expect evidence.entries.size < league.team_count * columns.size
-  expect columns.all(stat => evidence.entries.any(it => it.stat == stat))
+  expect evidence.entries.size < league.team_count * printed_stats.size
+  expect printed_stats.all(stat => evidence.entries.any(it => it.stat == stat))
   expect min_comments <= evidence.commentary.size <= league.max_comments
 }
 
@@ -56,7 +56,9 @@ fn written_out(puzzle: Puzzle) -> List<Text> {
   evidence = puzzle.evidence
   scores = fixtures(evidence.team_count).map(pairing => puzzle.answer.at(pairing).text())
   rows = teams(evidence.team_count).map(
-    team => columns.map(stat => evidence.entry(team, stat).map(it => "{it}") else ".").join(" ")
+    team => printed_stats
+      .map(stat => evidence.entry(team, stat).map(it => "{it}") else ".")
+      .join(" ")
   )
   ["{evidence.entries.size} entries: {scores.join(" ")}", rows.join(" | ")]
     + evidence.commentary.map(clause)

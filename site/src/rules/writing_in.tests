@@ -1,4 +1,5 @@
-import ./figures { Column, spaces }
+import ./columns { Column }
+import ./figures { spaces }
 import ./league { League }
 import ./setter { set_puzzle }
 import ./solved { is_solved }

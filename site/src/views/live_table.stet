@@ -1,18 +1,15 @@
 // The standings that the player's grid adds up to.
 import extra/data_table
 import ../game { game }
+import ../rules/columns { Column }
 import ../rules/standings { standings }
 import ./crest { TeamLabel }
 
-const table_columns = [
-  data_table.column("team", "Team", sortable: false),
-  data_table.column("won", "Won", sortable: false),
-  data_table.column("drawn", "Drew", sortable: false),
-  data_table.column("lost", "Lost", sortable: false),
-  data_table.column("scored", "For", sortable: false),
-  data_table.column("conceded", "Agst", sortable: false),
-  data_table.column("points", "Pts", sortable: false),
-]
+// A Standing has a field that's named after each column but Diff.
+const table_columns = [data_table.column("team", "Team", sortable: false)]
+  + Column.all
+    .filter(it => it != :difference)
+    .map(it => data_table.column(it.name, it.heading, sortable: false))
 
 pub view LiveTable(game: game) {
   live rows = standings(game.sheet, game.team_count)

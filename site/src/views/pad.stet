@@ -3,7 +3,8 @@ import icons { Icon }
 import ../game { game }
 import ../pen { pen }
 import ../rules/figures { Space }
-import ../words/figures as words { figure_text, range_text, space_name, whats_left }
+import ../words/figures as words { range_text, space_name, whats_left }
+import ../words/names { figure_text }
 
 pub view Pad(game: game, pen: pen, space: Space) {
   live figure = game.figure(space)
@@ -56,11 +57,11 @@ view Numbers(game: game, pen: pen, space: Space) {
     for number in @range.low..=@range.high {
       <button
         tabindex="-1"
-        aria-label="Write {figure_text(space.column, number)}"
+        aria-label="Write {figure_text(space.column.stat, number)}"
         aria-pressed={game.figure(space) == number}
         on.click={pen.write(number)}
       >
-        {figure_text(space.column, number)}
+        {figure_text(space.column.stat, number)}
       </button>
     }
   </div>

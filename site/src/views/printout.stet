@@ -3,13 +3,13 @@ import fields
 import extra/data_table
 import ../game { game }
 import ../pen { pen }
-import ../rules/evidence { columns }
-import ../rules/figures { Column, Space }
+import ../rules/columns { Column }
+import ../rules/figures { Space }
 import ../rules/schedule { Team, teams }
 import ../rules/score { Outcome, max_goals }
 import ../rules/ticks { Verdict }
-import ../words/figures as words { clash_text, figure_text, refusal, space_name }
-import ../words/names
+import ../words/figures as words { clash_text, refusal, space_name }
+import ../words/names { figure_text }
 import ./crest { TeamLabel }
 import ./pad { Pad }
 import ./verdict { VerdictMark }
@@ -18,7 +18,8 @@ data Line { team: Team }
 
 Line is fields.Fields
 
-const headings: List<Text> = Column.all.map(column => "{names.heading(column.stat)}")
+const table_columns = [data_table.column("team", "Team", sortable: false)]
+  + Column.all.map(it => data_table.column(it.name, it.heading, sortable: false, has_data: false))
 
 // Whose figure a space holds, and what a screen reader calls that.
 table Kind  | title: Str {
@@ -30,18 +31,14 @@ table Kind  | title: Str {
 // The rows are in alphabetical order, since an order by points would be one more clue.
 pub view Printout(game: game, pen: pen, ...section) {
   live lines = teams(game.team_count).map(team => Line { team })
-  live table = data_table.table(@lines, line => "{line.team}", table_columns())
+  live table = data_table.table(@lines, line => "{line.team}", table_columns)
 
   <section class="printout" aria-labelledby="printout-title" ...>
     <h2 id="printout-title">"Final table"</h2>
     <data_table.Table table={@table} label="The damaged table" cards={false}>
       view cell(line, field) {
-        if headings.find(field) is some(column) {
-          <Entry
-            game={game}
-            pen={pen}
-            space={Space { team: line.team, column: Column.all[column] }}
-          />
+        if Column.from_name(field) is some(column) {
+          <Entry game={game} pen={pen} space={Space { team: line.team, column }}/>
         } else {
           <TeamLabel team={line.team}/>
         }
@@ -63,12 +60,6 @@ pub view Printout(game: game, pen: pen, ...section) {
       "Win {Outcome.win.points}, draw {Outcome.draw.points}. Every pair met once. No team scored more than {max_goals} in a match."
     </p>
   </section>
-}
-
-fn table_columns() -> List<data_table.Column> {
-  figures =
-    headings.map(heading => data_table.column(heading, heading, sortable: false, has_data: false))
-  [data_table.column("team", "Team", sortable: false)] + figures
 }
 
 view Entry(game: game, pen: pen, space: Space) {
@@ -95,11 +86,9 @@ view Entry(game: game, pen: pen, space: Space) {
     class.faulted={game.is_called_wrong(space)}
     class.picked={pen.picked == space}
   >
-    if @kind == :mine and columns.find(space.column.stat) is some(column) {
-      <OilStain variety={space.team * 7 + column * 3}/>
-    }
+    if @kind == :mine and space.column.is_printed { <OilStain space={space}/> }
     if @figure is some(total) and not @is_typing {
-      <b>{figure_text(space.column, total)}</b><VerdictMark verdict={@verdict}/>
+      <b>{figure_text(space.column.stat, total)}</b><VerdictMark verdict={@verdict}/>
     }
     <Control
       game={game}
@@ -107,7 +96,7 @@ view Entry(game: game, pen: pen, space: Space) {
       space={space}
       description={
         if @figure is some(total) {
-          "{@kind.title}: {figure_text(space.column, total)}"
+          "{@kind.title}: {figure_text(space.column.stat, total)}"
         } else {
           "Empty"
         }
@@ -154,7 +143,11 @@ const stains: List<Text> = [
   "M-14-1c0-6 6-6 8-6 2-6 11-5 12 0 7-2 11 6 5 9 1 6-5 8-9 6-3 3-9 3-10-2-4 0-6-3-6-7z",
 ]
 
-view OilStain(variety: Int) {
+view OilStain(space: Space) {
+  // A stain's shape goes by its place in the scorekeeper's own table, so that neighbors differ.
+  place = Column.all[..Int(space.column)].count(it => it.is_printed)
+  variety = space.team * 7 + place * 3
+
   <svg class="stain" viewBox="-20 -16 40 32" role="img" aria-label="erased">
     <g transform="rotate({variety * 47 % 50 - 25}) scale({1 - variety % 2 * 2} 1)">
       <path d={stains[variety % stains.size]}/>

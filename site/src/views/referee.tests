@@ -2,9 +2,9 @@ import test_tabs { BrowserTab, css, open_tab }
 import ../playing {
   cell, click_all, fill_in, first_answer, follow_hints, note, row, standings, write,
 }
+import ../rules/columns { Column }
 import ../rules/evidence { Evidence }
 import ../rules/fact { Fact }
-import ../rules/figures { Column }
 import ../rules/league { League }
 import ../rules/next_hint { hint_for }
 import ../rules/pencil { loosened }

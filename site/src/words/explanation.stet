@@ -1,4 +1,5 @@
 // Explains a deduction: where its total comes from, what the other matches take, and what's left.
+import ../rules/columns { Column, column_of }
 import ../rules/deduction { Deduction }
 import ../rules/evidence { Evidence }
 import ../rules/fact { Fact }
@@ -7,9 +8,8 @@ import ../rules/premise { Premise }
 import ../rules/schedule { Pairing, Team }
 import ../rules/score { all_scores }
 import ../rules/sheet { Bounds, Sheet }
-import ../rules/stat { Stat }
 import ./facts { clause }
-import ./names { counted, heading, listed, match_name, signed, the }
+import ./names { counted, figure_text, listed, match_name, the }
 import ./notes { describe, describe_change, told_change }
 
 pub data Explanation { reasons: List<Text>, conclusion: Text }
@@ -19,11 +19,14 @@ pub data Explanation { reasons: List<Text>, conclusion: Text }
 pub fn nudge(step: Deduction) -> Text {
   fact = step.premise.fact
   clue = match step.premise.source {
-    :entry => "The table's “{heading(fact.stat)}” column says that {clause(fact)}"
+    :entry => {
+      column = column_of(fact.stat) else panic("the damaged table has no such column")
+      "The table's “{column.heading}” column says that {clause(fact)}"
+    }
     :commentary => "The commentary says that {clause(fact)}"
     :record | :difference => "Work out {unknown(fact)}, from their row of the table"
     :balance(_) => "Work out {unknown(fact)}, from the balance of the "
-      + "“{heading(:scored)}” and “{heading(:conceded)}” columns"
+      + "“{Column.scored.heading}” and “{Column.conceded.heading}” columns"
   }
 
   "{clue}. What does that tell you about {match_name(step.pairing)}?"
@@ -133,7 +136,11 @@ fn count_text(sheet: Sheet, step: Deduction) -> Text {
 fn amount_text(sheet: Sheet, step: Deduction) -> Text {
   stat = step.premise.fact.stat
   if step.share.low == step.share.high {
-    return leaving(others_text(sheet, step, "", it => it.low), figure(stat, step.share.low), step)
+    return leaving(
+      others_text(sheet, step, "", it => it.low),
+      figure_text(stat, step.share.low),
+      step,
+    )
   }
 
   span = sheet.at(step.pairing).span(stat)
@@ -146,7 +153,7 @@ fn amount_text(sheet: Sheet, step: Deduction) -> Text {
 fn ceiling_text(sheet: Sheet, step: Deduction) -> Text {
   stat = step.premise.fact.stat
   is_nothing = step.share.high == 0 and stat != :goal_difference
-  most = if is_nothing { "none" } else { "at most {figure(stat, step.share.high)}" }
+  most = if is_nothing { "none" } else { "at most {figure_text(stat, step.share.high)}" }
   if step.others.all(other => sheet.at(other).span(stat).low == 0) and stat != :goal_difference {
     return "That means {most} for {match_name(step.pairing)}."
   }
@@ -155,7 +162,7 @@ fn ceiling_text(sheet: Sheet, step: Deduction) -> Text {
 }
 
 fn floor_text(sheet: Sheet, step: Deduction) -> Text {
-  least = "at least {figure(step.premise.fact.stat, step.share.low)}"
+  least = "at least {figure_text(step.premise.fact.stat, step.share.low)}"
   leaving(others_text(sheet, step, "at most ", it => it.high), least, step)
 }
 
@@ -167,7 +174,7 @@ fn leaving(others: Str, share: Str, step: Deduction) -> Text {
 fn others_text(sheet: Sheet, step: Deduction, limit: Str, end: fn(Span) -> Int) -> Text {
   fact = step.premise.fact
   amounts = step.others.map(other => (other, end(sheet.at(other).span(fact.stat))))
-  total = "{limit}{figure(fact.stat, amounts.sum(it => it.1))}"
+  total = "{limit}{figure_text(fact.stat, amounts.sum(it => it.1))}"
   if step.others.size == 1 { return "{match_name(step.others[0])} accounts for {total}" }
   "The other matches account for {total}{breakdown(fact, amounts.filter(it => it.1 != 0))}"
 }
@@ -176,14 +183,10 @@ fn breakdown(fact: Fact, amounts: [(Pairing, Int)]) -> Text {
   // A whole league's matches are too many to list.
   if amounts.is_empty() or amounts.size > 5 { return "" }
   if amounts is [(only, _)] { return " ({place(fact, only)})" }
-  parts = amounts.map(((other, amount)) => "{figure(fact.stat, amount)} {place(fact, other)}")
+  parts = amounts.map(((other, amount)) => "{figure_text(fact.stat, amount)} {place(fact, other)}")
   " ({listed(parts)})"
 }
 
 fn place(fact: Fact, pairing: Pairing) -> Text {
   if fact.scope is :team(_) { "against {the(pairing.rival)}" } else { "in {match_name(pairing)}" }
-}
-
-fn figure(stat: Stat, amount: Int) -> Text {
-  if stat == :goal_difference { signed(amount) } else { "{amount}" }
 }

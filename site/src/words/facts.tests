@@ -1,4 +1,4 @@
-import ../rules/evidence { columns }
+import ../rules/columns { printed_stats }
 import ../rules/fact { Scope }
 import ../rules/samples { entry, pair, score }
 import ../rules/schedule { fixtures, teams }
@@ -36,7 +36,7 @@ test "the commentary says that each count is exact" {
 
 // Every kind of thing that a table, a commentator or an explanation adds up.
 fn all_topics() -> List<(Scope, Stat)> {
-  of_a_team = columns + [:lost, :goal_difference, :clean_sheets, :blanks]
+  of_a_team = printed_stats + [:lost, :goal_difference, :clean_sheets, :blanks]
   var of_the_league: List<Stat> = [
     :scoreless, :both_scored, :drawn, :goals, :won_by(1), :won_by(2), :won_by(3),
   ]

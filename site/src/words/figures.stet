@@ -1,19 +1,16 @@
 // What the page says about the figures in the damaged table.
 import ../rules/clash { Clash }
-import ../rules/figures { Column, Space }
+import ../rules/columns { Column }
+import ../rules/figures { Space }
 import ../rules/schedule { TeamCount }
-import ./names { counted, heading, signed, team_name }
+import ./names { counted, figure_text, team_name }
 
 // As in "Bolts' Won".
-pub fn space_name(space: Space) -> Text { "{team_name(space.team)}' {heading(space.column.stat)}" }
-
-pub fn figure_text(column: Column, figure: Int) -> Text {
-  if column == :difference { signed(figure) } else { "{figure}" }
-}
+pub fn space_name(space: Space) -> Text { "{team_name(space.team)}' {space.column.heading}" }
 
 pub fn range_text(column: Column, count: TeamCount) -> Text {
   range = column.range(count)
-  "a whole number from {figure_text(column, range.low)} to {range.high}"
+  "a whole number from {figure_text(column.stat, range.low)} to {range.high}"
 }
 
 pub fn refusal(space: Space, count: TeamCount) -> Text {

@@ -21,17 +21,6 @@ pub fn scoreline(pairing: Pairing, score: Score) -> Text {
   "{team_name(pairing.team)} {score.text()} {team_name(pairing.rival)}"
 }
 
-pub table heading(column: Stat) -> Str {
-  :won             => "Won"
-  :drawn           => "Drew"
-  :lost            => "Lost"
-  :scored          => "For"
-  :conceded        => "Agst"
-  :goal_difference => "Diff"
-  :points          => "Pts"
-  else             => panic("the damaged table has no such column")
-}
-
 // As in "no matches", "one match" and "12 matches".
 pub fn counted(count: Int, one: Str, many: Str) -> Text {
   "{number_words.get(count) else "{count}"} {if count == 1 { one } else { many }}"
@@ -39,6 +28,11 @@ pub fn counted(count: Int, one: Str, many: Str) -> Text {
 
 pub fn signed(number: Int) -> Text {
   if number > 0 { "+{number}" } else if number < 0 { "−{-number}" } else { "0" }
+}
+
+// A goal difference has its sign, and any other figure is plain.
+pub fn figure_text(stat: Stat, figure: Int) -> Text {
+  if stat == :goal_difference { signed(figure) } else { "{figure}" }
 }
 
 // As in "a, b and c".
