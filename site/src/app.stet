@@ -2,7 +2,7 @@ import calls { CallError }
 import router
 import ./game { game }
 import ./keys { keyboard }
-import ./pen { pen }
+import ./pencil { pencil }
 import ./shelf { PuzzleId, Request }
 import ./views/commentary { Commentary }
 import ./views/editor { Editor }
@@ -48,7 +48,7 @@ view IndexFile() at "/index.html" {
 
 view PuzzlePage(id: PuzzleId) {
   live current = game(id)
-  live writer = pen(@current)
+  live writer = pencil(@current)
   live keys = keyboard(@current, @writer)
 
   <div
@@ -61,15 +61,15 @@ view PuzzlePage(id: PuzzleId) {
     <Pitch game={@current}/>
     <main class="desk">
       <div class="evidence">
-        <Printout game={@current} pen={@writer} on.keydown={@keys.press_in_table(event)}/>
+        <Printout game={@current} pencil={@writer} on.keydown={@keys.press_in_table(event)}/>
         <Commentary game={@current}/>
       </div>
       <div class="play">
-        <Grid game={@current} pen={@writer}/>
+        <Grid game={@current} pencil={@writer}/>
         if @current.is_solved {
           <FullTime game={@current} id={id}/>
         } else {
-          <Editor game={@current} pen={@writer}/>
+          <Editor game={@current} pencil={@writer}/>
         }
       </div>
       <div class="progress">

@@ -6,9 +6,9 @@ import ./rules/clash { Clash }
 import ./rules/fact { Fact }
 import ./rules/figures { Figures, Space }
 import ./rules/hint { Hint }
+import ./rules/marking
 import ./rules/next_hint { hint_for }
 import ./rules/note { Mark, Note }
-import ./rules/pencil
 import ./rules/schedule { Pairing, Team }
 import ./rules/setter { set_puzzle }
 import ./rules/sheet { Sheet }
@@ -96,16 +96,16 @@ pub helper game(id: PuzzleId) {
   pub fn press(mark: Mark) {
     if @is_ruling_out {
       rule_out(mark)
-    } else if pencil.is_chosen(@note, mark) {
-      write(pencil.reopen(@note, pencil.row_of(mark)))
+    } else if marking.is_chosen(@note, mark) {
+      write(marking.reopen(@note, marking.row_of(mark)))
     } else {
       choose(mark)
     }
   }
 
-  pub fn choose(mark: Mark) { write(pencil.choose(@note, mark)) }
+  pub fn choose(mark: Mark) { write(marking.choose(@note, mark)) }
 
-  pub fn rule_out(mark: Mark) { write(pencil.toggle(@note, mark)) }
+  pub fn rule_out(mark: Mark) { write(marking.toggle(@note, mark)) }
 
   pub fn clear_match() { write(Note.blank()) }
 

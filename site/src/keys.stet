@@ -1,7 +1,7 @@
 // Playing from the keyboard.
 import widgets/shortcuts
 import ./game { game }
-import ./pen { pen }
+import ./pencil { pencil }
 import ./rules/schedule { Pairing, Team, TeamCount, meeting }
 import ./rules/score { Goals, Outcome, all_goals }
 
@@ -48,7 +48,7 @@ fn command(id: Move, label: Str, keys: shortcuts.Keys) -> shortcuts.Command<Move
   shortcuts.Command { id, label, keys }
 }
 
-pub helper keyboard(game: game, pen: pen) {
+pub helper keyboard(game: game, pencil: pencil) {
   var listener = shortcuts.Listener()
 
   // A score is typed as two digits. This is the match whose first digit has just been typed.
@@ -75,12 +75,12 @@ pub helper keyboard(game: game, pen: pen) {
 
   // A key that's pressed in the damaged table goes no further, so that it can't write in the grid.
   pub fn press_in_table(event: KeyEvent) {
-    if pen.picked is none { return }
+    if pencil.picked is none { return }
     event.stop_propagation()
     interrupt()
 
     // Backspace and Delete correct a figure that's being typed.
-    commands = table_commands.filter(it => not pen.is_typing or it.id != :clear)
+    commands = table_commands.filter(it => not pencil.is_typing or it.id != :clear)
     move = @listener.press(KeyEvent { ..event, in_text_field: false }, commands)
     if event.repeat and move?.repeats() != true {
       if event.in_text_field and event.key != "Tab" { event.prevent_default() }
@@ -88,12 +88,12 @@ pub helper keyboard(game: game, pen: pen) {
     }
 
     match move {
-      some(:step(down, across)) => pen.step(down, across)
-      some(:clear) => pen.rub_out()
-      some(:undo) => if pen.is_typing { pen.set_draft("") } else { game.undo() }
-      some(:redo) => if not pen.is_typing { game.redo() }
-      none if event.key == "Enter" => pen.finish()
-      none if event.key == "Escape" => pen.set_draft("")
+      some(:step(down, across)) => pencil.step(down, across)
+      some(:clear) => pencil.rub_out()
+      some(:undo) => if pencil.is_typing { pencil.set_draft("") } else { game.undo() }
+      some(:redo) => if not pencil.is_typing { game.redo() }
+      none if event.key == "Enter" => pencil.finish()
+      none if event.key == "Escape" => pencil.set_draft("")
       else => {}
     }
   }

@@ -3,8 +3,8 @@ import ./columns { Column }
 import ./deduction { after }
 import ./figures { Figures, spaces }
 import ./league { League }
+import ./marking { loosened }
 import ./note { Note }
-import ./pencil { loosened }
 import ./samples { half_done, pair }
 import ./schedule { fixtures, teams }
 import ./setter { set_puzzle }

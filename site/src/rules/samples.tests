@@ -3,8 +3,8 @@ import random
 import ./columns { Column }
 import ./fact { Fact }
 import ./figures { Space }
+import ./marking { Row, choose, toggle }
 import ./note { Note }
-import ./pencil { Row, choose, toggle }
 import ./puzzle { Puzzle }
 import ./results { Results }
 import ./schedule { Pairing, Team, TeamCount, fixtures }

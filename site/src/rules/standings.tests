@@ -1,4 +1,4 @@
-import ./pencil { choose }
+import ./marking { choose }
 import ./samples { filled, pair, sample_results, score }
 
 fn lines(sheet: Sheet, count: TeamCount) -> List<Text> {

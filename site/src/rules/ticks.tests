@@ -1,5 +1,5 @@
+import ./marking { choose }
 import ./note { Note }
-import ./pencil { choose }
 import ./samples { entry, pair, score }
 
 test "an entry is open until it's certain to be met, or can't be" {

@@ -1,5 +1,5 @@
+import ./marking { choose, toggle }
 import ./note { Mark }
-import ./pencil { choose, toggle }
 import ./samples { pair, sample_results, score }
 
 fn with_note(work: Work, pairing: Pairing, note: Note) -> Work {

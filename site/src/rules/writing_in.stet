@@ -3,8 +3,8 @@ import ./deduction { Deduction }
 import ./evidence { Evidence }
 import ./figures { Space, true_figures_are_in_range }
 import ./hint { worked_out }
+import ./marking
 import ./next_hint { hint_for }
-import ./pencil
 import ./puzzle { Puzzle }
 import ./work { Work }
 
@@ -20,7 +20,7 @@ pub fn written_in(work: Work, evidence: Evidence, step: Deduction) -> Work {
   }
 
   var next = copy work
-  next.sheet.set(step.pairing, pencil.write_in(work.sheet.at(step.pairing), step.note))
+  next.sheet.set(step.pairing, marking.write_in(work.sheet.at(step.pairing), step.note))
   if worked_out(step.premise) is some(space) {
     is_written = next.figures.write(evidence, space, step.premise.fact.total)
     if not is_written {

@@ -1,15 +1,15 @@
 // The buttons for noting what happened in the selected match.
 import icons { Icon }
 import ../game { game }
-import ../pen { pen }
+import ../pencil { pencil }
+import ../rules/marking { Row, is_chosen }
 import ../rules/note { Mark, Note }
-import ../rules/pencil { Row, is_chosen }
 import ../rules/schedule { Pairing, Team }
 import ../words/facts { table_row }
 import ../words/names { match_name, team_name }
 import ./crest { TeamLabel }
 
-pub view Editor(game: game, pen: pen) {
+pub view Editor(game: game, pencil: pencil) {
   <section class="editor" class.ruling-out={game.is_ruling_out} aria-labelledby="editor-title">
     <h2 id="editor-title">{match_name(game.selected)}</h2>
     <div class="outcomes" role="group" aria-label="Who won">
@@ -33,7 +33,7 @@ pub view Editor(game: game, pen: pen) {
       <button
         class="ghost small end"
         aria-label="Undo"
-        disabled={not game.can_undo and not pen.is_typing}
+        disabled={not game.can_undo and not pencil.is_typing}
         on.click={game.undo()}
       >
         <Icon name={icons.undo_2}/>

@@ -1,6 +1,6 @@
 // The grid of results. Each match has two cells, which draw the same note from opposite sides.
 import ../game { game }
-import ../pen { pen }
+import ../pencil { pencil }
 import ../rules/note { Note }
 import ../rules/schedule { Pairing, meeting, teams }
 import ../rules/score { Outcome }
@@ -9,7 +9,7 @@ import ../words/names { match_name, team_name }
 import ../words/notes { describe, goals_label }
 import ./crest { Crest, TeamLabel }
 
-pub view Grid(game: game, pen: pen) {
+pub view Grid(game: game, pencil: pencil) {
   live everyone = teams(game.team_count)
 
   <section aria-labelledby="grid-title">
@@ -17,7 +17,7 @@ pub view Grid(game: game, pen: pen) {
       <h2 id="grid-title">"Results " <small>"read along a team's row"</small></h2>
       <button
         class="link"
-        disabled={game.work == Work {} and not pen.is_typing}
+        disabled={game.work == Work {} and not pencil.is_typing}
         on.click={game.start_again()}
       >
         "Start again"

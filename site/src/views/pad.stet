@@ -1,12 +1,12 @@
 // What goes with the space that's picked in the damaged table.
 import icons { Icon }
 import ../game { game }
-import ../pen { pen }
+import ../pencil { pencil }
 import ../rules/figures { Space }
 import ../words/figures as words { range_text, space_name, whats_left }
 import ../words/names { figure_text }
 
-pub view Pad(game: game, pen: pen, space: Space) {
+pub view Pad(game: game, pencil: pencil, space: Space) {
   live figure = game.figure(space)
 
   <div class="pad light" role="group" aria-labelledby="pad-title" tabindex="-1">
@@ -15,22 +15,26 @@ pub view Pad(game: game, pen: pen, space: Space) {
       if game.can_write(space) {
         <button
           class="ghost small"
-          disabled={@figure is none and not pen.is_typing}
-          on.click={pen.rub_out()}
+          disabled={@figure is none and not pencil.is_typing}
+          on.click={pencil.rub_out()}
         >
           <Icon name={icons.eraser}/>"Rub out"
         </button>
       }
-      <button class="ghost small icon" aria-label="Put the pencil down" on.click={pen.put_down()}>
+      <button
+        class="ghost small icon"
+        aria-label="Put the pencil down"
+        on.click={pencil.put_down()}
+      >
         <Icon name={icons.x}/>
       </button>
     </header>
     if game.can_write(space) {
-      <Numbers game={game} pen={pen} space={space}/>
+      <Numbers game={game} pencil={pencil} space={space}/>
     }
     <p class="left" role="status">
       if @figure is none {
-        <Prompt range={range_text(space.column, game.team_count)} can_type={pen.has_focus}/>
+        <Prompt range={range_text(space.column, game.team_count)} can_type={pencil.has_focus}/>
       } else if @figure is some(total) and game.so_far(space) is some(found) {
         {whats_left(total, found)}
       }
@@ -50,7 +54,7 @@ view Prompt(range: Str, can_type: Bool) {
 }
 
 // These are for a mouse or a finger. Tab skips them, since a keyboard can type any of them.
-view Numbers(game: game, pen: pen, space: Space) {
+view Numbers(game: game, pencil: pencil, space: Space) {
   live range = space.column.range(game.team_count)
 
   <div class="numbers">
@@ -59,7 +63,7 @@ view Numbers(game: game, pen: pen, space: Space) {
         tabindex="-1"
         aria-label="Write {figure_text(space.column.stat, number)}"
         aria-pressed={game.figure(space) == number}
-        on.click={pen.write(number)}
+        on.click={pencil.write(number)}
       >
         {figure_text(space.column.stat, number)}
       </button>

@@ -2,7 +2,7 @@
 import fields
 import extra/data_table
 import ../game { game }
-import ../pen { pen }
+import ../pencil { pencil }
 import ../rules/columns { Column }
 import ../rules/figures { Space }
 import ../rules/schedule { Team, teams }
@@ -29,7 +29,7 @@ table Kind  | title: Str {
 }
 
 // The rows are in alphabetical order, since an order by points would be one more clue.
-pub view Printout(game: game, pen: pen, ...section) {
+pub view Printout(game: game, pencil: pencil, ...section) {
   live lines = teams(game.team_count).map(team => Line { team })
   live table = data_table.table(@lines, line => "{line.team}", table_columns)
 
@@ -38,18 +38,18 @@ pub view Printout(game: game, pen: pen, ...section) {
     <data_table.Table table={@table} label="The damaged table" cards={false}>
       view cell(line, field) {
         if Column.from_name(field) is some(column) {
-          <Entry game={game} pen={pen} space={Space { team: line.team, column }}/>
+          <Entry game={game} pencil={pencil} space={Space { team: line.team, column }}/>
         } else {
           <TeamLabel team={line.team}/>
         }
       }
     </data_table.Table>
     <div role="status">
-      if pen.refused is some(space) and game.can_write(space) {
+      if pencil.refused is some(space) and game.can_write(space) {
         <p class="refusal">{refusal(space, game.team_count)}</p>
       }
     </div>
-    if pen.picked is some(space) { <Pad game={game} pen={pen} space={space}/> }
+    if pencil.picked is some(space) { <Pad game={game} pencil={pencil} space={space}/> }
     // These come after the pad, so that one that appears doesn't move the buttons.
     <div role="status">
       for i, clash in game.clashes key i {
@@ -62,9 +62,9 @@ pub view Printout(game: game, pen: pen, ...section) {
   </section>
 }
 
-view Entry(game: game, pen: pen, space: Space) {
+view Entry(game: game, pencil: pencil, space: Space) {
   live is_surviving = space.surviving(game.evidence) is not none
-  live is_typing = game.can_write(space) and pen.picked == space and pen.is_typing
+  live is_typing = game.can_write(space) and pencil.picked == space and pencil.is_typing
   live figure = game.figure(space)
   live kind: Kind = if @is_surviving {
     :surviving
@@ -84,7 +84,7 @@ view Entry(game: game, pen: pen, space: Space) {
     class="entry {@kind.name} {@verdict.name}"
     class.cited={@is_surviving and @figure is some(total) and game.is_cited(space.fact(total))}
     class.faulted={game.is_called_wrong(space)}
-    class.picked={pen.picked == space}
+    class.picked={pencil.picked == space}
   >
     if @kind == :mine and space.column.is_printed { <OilStain space={space}/> }
     if @figure is some(total) and not @is_typing {
@@ -92,7 +92,7 @@ view Entry(game: game, pen: pen, space: Space) {
     }
     <Control
       game={game}
-      pen={pen}
+      pencil={pencil}
       space={space}
       description={
         if @figure is some(total) {
@@ -107,8 +107,8 @@ view Entry(game: game, pen: pen, space: Space) {
 
 // This lies over a space, to take its clicks and keys. Its field holds only what's being typed, so
 // that typing starts a figure afresh. Tab stops at one space, and the arrows reach the rest.
-view Control(game: game, pen: pen, space: Space, description: Str) {
-  live is_tab_stop = space == (pen.picked else Space { team: 0, column: :won })
+view Control(game: game, pencil: pencil, space: Space, description: Str) {
+  live is_tab_stop = space == (pencil.picked else Space { team: 0, column: :won })
 
   if game.can_write(space) {
     <input
@@ -119,10 +119,10 @@ view Control(game: game, pen: pen, space: Space, description: Str) {
       aria-label={space_name(space)}
       aria-description={description}
       tabindex={if @is_tab_stop { 0 } else { -1 }}
-      value={if pen.picked == space { pen.draft } else { "" }}
-      on.focus={pen.enter(space)}
-      on.input={pen.set_draft(value)}
-      on.blur={pen.leave()}
+      value={if pencil.picked == space { pencil.draft } else { "" }}
+      on.focus={pencil.enter(space)}
+      on.input={pencil.set_draft(value)}
+      on.blur={pencil.leave()}
     />
   } else {
     <button
@@ -131,8 +131,8 @@ view Control(game: game, pen: pen, space: Space, description: Str) {
       aria-label={space_name(space)}
       aria-description={description}
       tabindex={if @is_tab_stop { 0 } else { -1 }}
-      on.focus={pen.pick(space)}
-      on.click={pen.go_to(space)}
+      on.focus={pencil.pick(space)}
+      on.click={pencil.go_to(space)}
     ></button>
   }
 }

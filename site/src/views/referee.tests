@@ -6,8 +6,8 @@ import ../rules/columns { Column }
 import ../rules/evidence { Evidence }
 import ../rules/fact { Fact }
 import ../rules/league { League }
+import ../rules/marking { loosened }
 import ../rules/next_hint { hint_for }
-import ../rules/pencil { loosened }
 import ../rules/setter { set_puzzle }
 import ../rules/work { Work }
 import ../words/auditor { audited, audited_nudge, named_clues }

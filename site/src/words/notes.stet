@@ -1,6 +1,6 @@
 // Puts what a note says into words.
+import ../rules/marking { Row, loosened, open_marks, reopen }
 import ../rules/note { Note }
-import ../rules/pencil { Row, loosened, open_marks, reopen }
 import ../rules/schedule { Pairing, Team }
 import ../rules/score { Goals, all_goals, max_goals }
 import ./names { listed, scoreline, the }

@@ -1,4 +1,4 @@
-import ../rules/pencil { choose, toggle }
+import ../rules/marking { choose, toggle }
 import ../rules/samples { all_notes, pair, score }
 import ./reader { read_goals, read_note }
 

@@ -1,5 +1,5 @@
 // A lemma on the notes that a choice can leave.
-part of pencil
+part of marking
 
 // Any outcome has a score, and so do any goals for one side once the outcome is open again.
 proof fn stays_possible(note: Note, mark: Mark) {
@@ -11,7 +11,11 @@ proof fn stays_possible(note: Note, mark: Mark) {
   spec result_note = reopen(with_row(note, row_of(mark), mark), :outcome)
   spec kept = note.scores().first() else Score { scored: 0, conceded: 0 }
   match mark {
-    :outcome(outcome) => prove with_row(Note.blank(), :outcome, mark).allows(Score { scored: if outcome == :win { 1 } else { 0 }, conceded: if outcome == :loss { 1 } else { 0 } })
+    :outcome(outcome) => {
+      spec scored: Goals = if outcome == :win { 1 } else { 0 }
+      spec conceded: Goals = if outcome == :loss { 1 } else { 0 }
+      prove with_row(Note.blank(), :outcome, mark).allows(Score { scored, conceded })
+    }
     :scored(goals) => prove if note.is_possible() {
       result_note.allows(Score { ..kept, scored: goals })
     }

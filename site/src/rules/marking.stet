@@ -1,8 +1,8 @@
 // The ways in which a player changes a note.
 import ./note { Mark, Note }
-import ./score { Outcome, Score, all_goals }
+import ./score { Goals, Outcome, Score, all_goals }
 
-part proofs/pencil
+part proofs/marking
 
 pub type Row = outcome | scored | conceded
 

@@ -7,7 +7,7 @@ import ./rules/schedule { Team }
 
 const right_button = 2
 
-pub helper pen(game: game) {
+pub helper pencil(game: game) {
   pub var picked: Space? = none
 
   // It's only written once it's finished, so that a 10 that's refused doesn't leave a 1.
