@@ -1,11 +1,9 @@
 // Which space of the damaged table is picked, and what's being typed in it.
-import browser
 import ./game { game }
+import ./leaving { field_watcher }
 import ./rules/columns { Column }
 import ./rules/figures { Space }
 import ./rules/schedule { Team }
-
-const right_button = 2
 
 pub helper pencil(game: game) {
   pub var picked: Space? = none
@@ -17,11 +15,10 @@ pub helper pencil(game: game) {
   // Where the latest figure was refused.
   pub var refused: Space? = none
 
-  // Whether typing reaches the picked space.
-  pub var has_focus = false
+  live field = field_watcher(on.leave: finish())
 
-  // Whether a press has begun, and the browser has yet to settle what it lands on.
-  var is_pressing = false
+  // Whether typing reaches the picked space.
+  pub live has_focus = @field.has_focus
 
   // A player who has gone back to the grid is done with the refusal.
   task drop_refusal {
@@ -34,27 +31,11 @@ pub helper pencil(game: game) {
   task leave_at_full_time {
     run while game.is_solved
 
-    leave()
+    hear_blur()
   }
 
-  // These are on the window, since a press can begin or end outside the page's own elements, and
-  // they capture, so that the figure is finished before the press acts.
-  task follow_presses {
-    window.on_pointerdown(_ => begin_press(), capture: true)
-    window.on_pointerup(event => let_go(event.button), capture: true)
-    window.on_pointercancel(_ => end_press(), capture: true)
-    window.on_contextmenu(_ => end_press(), capture: true)
-
-    // A tap only moves the focus once the finger is up, when it's replayed as a mouse's press.
-    window.on_mousedown(_ => begin_press(), capture: true)
-    window.on_mouseup(event => let_go(event.button), capture: true)
-
-    // A release can go unheard, but the player has moved on by either of these.
-    window.on_blur(_ => end_press())
-    window.on_keydown(_ => if @has_focus { end_press() }, capture: true)
-  }
-
-  // Leaving a space finishes its figure, so a refusal has to outlast that one move.
+  // This shows the space's pad, and leaves the focus where it is. Leaving a space finishes its
+  // figure, so a refusal has to outlast that one move.
   pub fn pick(space: Space) {
     if space == @picked { return }
     finish()
@@ -62,10 +43,18 @@ pub helper pencil(game: game) {
     @picked = space
   }
 
-  pub fn go_to(space: Space) {
+  pub fn pick_and_focus(space: Space) {
     pick(space)
     Window.focus("space-{space.team}-{space.column.name}")
   }
+
+  // The browser has given the focus to a space's field, so typing now reaches it.
+  pub fn hear_focus(space: Space) {
+    pick(space)
+    @field.hear_focus()
+  }
+
+  pub fn hear_blur() { @field.hear_blur() }
 
   // It stops at the edge of the table.
   pub fn step(down: Int, across: Int) {
@@ -74,43 +63,13 @@ pub helper pencil(game: game) {
     column = Column.all.get(Int(from.column) + across)
     finish()
     if team is some(row) and row < game.team_count and column is some(next) {
-      go_to(Space { team: row, column: next })
+      pick_and_focus(Space { team: row, column: next })
     }
   }
 
   pub fn set_draft(text: Str) {
     @draft = text
     @refused = none
-  }
-
-  pub fn enter(space: Space) {
-    pick(space)
-    @has_focus = true
-  }
-
-  // A press elsewhere only finishes the figure once it has landed. Any sooner, and a refusal or a
-  // clash would move the page under the pointer, so that the press missed.
-  pub fn leave() {
-    @has_focus = false
-    if not @is_pressing { finish() }
-  }
-
-  fn begin_press() {
-    let_go.stop()
-    @is_pressing = true
-  }
-
-  // On Windows, a right click only lands just after its button is up.
-  action let_go(button: Int) {
-    restart if running
-
-    if button == right_button { await sleep(0ms) }
-    end_press()
-  }
-
-  fn end_press() {
-    @is_pressing = false
-    if not @has_focus { finish() }
   }
 
   pub fn finish() {
@@ -126,14 +85,14 @@ pub helper pencil(game: game) {
     space = @picked else return
     set_draft("{number}")
     finish()
-    go_to(space)
+    pick_and_focus(space)
   }
 
   pub fn rub_out() {
     space = @picked else return
     set_draft("")
     game.rub_out(space)
-    go_to(space)
+    pick_and_focus(space)
   }
 
   pub fn put_down() {

@@ -120,9 +120,9 @@ view Control(game: game, pencil: pencil, space: Space, description: Str) {
       aria-description={description}
       tabindex={if @is_tab_stop { 0 } else { -1 }}
       value={if pencil.picked == space { pencil.draft } else { "" }}
-      on.focus={pencil.enter(space)}
+      on.focus={pencil.hear_focus(space)}
       on.input={pencil.set_draft(value)}
-      on.blur={pencil.leave()}
+      on.blur={pencil.hear_blur()}
     />
   } else {
     <button
@@ -132,7 +132,7 @@ view Control(game: game, pencil: pencil, space: Space, description: Str) {
       aria-description={description}
       tabindex={if @is_tab_stop { 0 } else { -1 }}
       on.focus={pencil.pick(space)}
-      on.click={pencil.go_to(space)}
+      on.click={pencil.pick_and_focus(space)}
     ></button>
   }
 }
