@@ -65,11 +65,11 @@ view PuzzlePage(id: PuzzleId) {
         <Commentary game={@current}/>
       </div>
       <div class="play">
-        <Grid game={@current} pencil={@writer}/>
+        <Grid game={@current} can_start_again={@writer.can_start_again}/>
         if @current.is_solved {
           <FullTime game={@current} id={id}/>
         } else {
-          <Editor game={@current} pencil={@writer}/>
+          <Editor game={@current} can_undo={@writer.can_undo}/>
         }
       </div>
       <div class="progress">

@@ -1,6 +1,7 @@
 // Playing from the keyboard.
 import widgets/shortcuts
 import ./game { game }
+import ./ids { cell_id }
 import ./pencil { pencil }
 import ./rules/schedule { Pairing, Team, TeamCount, meeting }
 import ./rules/score { Goals, Outcome, all_goals }
@@ -103,7 +104,7 @@ pub helper keyboard(game: game, pencil: pencil) {
 
   fn go_to(pairing: Pairing) {
     game.select(pairing)
-    Window.focus("match-{pairing.team}-{pairing.rival}")
+    Window.focus(cell_id(pairing))
   }
 
   // A hint selects its match, so a focus that's in the grid has to follow.

@@ -1,9 +1,11 @@
 // Which space of the damaged table is picked, and what's being typed in it.
 import ./game { game }
+import ./ids { space_id }
 import ./leaving { field_watcher }
 import ./rules/columns { Column }
 import ./rules/figures { Space }
 import ./rules/schedule { Team }
+import ./rules/work { Work }
 
 pub helper pencil(game: game) {
   pub var picked: Space? = none
@@ -19,6 +21,12 @@ pub helper pencil(game: game) {
 
   // Whether typing reaches the picked space.
   pub live has_focus = @field.has_focus
+
+  // A press finishes the figure that's being typed before it acts. So these three buttons will have
+  // that figure to act on, and mustn't be greyed, which would lose the press.
+  pub live can_undo = @is_typing or game.can_undo
+  pub live can_start_again = @is_typing or game.work != Work {}
+  pub live can_rub_out = @is_typing or (@picked is some(space) and game.figure(space) is not none)
 
   // A player who has gone back to the grid is done with the refusal.
   task drop_refusal {
@@ -45,7 +53,7 @@ pub helper pencil(game: game) {
 
   pub fn pick_and_focus(space: Space) {
     pick(space)
-    Window.focus("space-{space.team}-{space.column.name}")
+    Window.focus(space_id(space))
   }
 
   // The browser has given the focus to a space's field, so typing now reaches it.

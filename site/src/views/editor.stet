@@ -1,7 +1,6 @@
 // The buttons for noting what happened in the selected match.
 import icons { Icon }
 import ../game { game }
-import ../pencil { pencil }
 import ../rules/marking { Row, is_chosen }
 import ../rules/note { Mark, Note }
 import ../rules/schedule { Pairing, Team }
@@ -9,7 +8,7 @@ import ../words/facts { table_row }
 import ../words/names { match_name, team_name }
 import ./crest { TeamLabel }
 
-pub view Editor(game: game, pencil: pencil) {
+pub view Editor(game: game, can_undo: Bool) {
   <section class="editor" class.ruling-out={game.is_ruling_out} aria-labelledby="editor-title">
     <h2 id="editor-title">{match_name(game.selected)}</h2>
     <div class="outcomes" role="group" aria-label="Who won">
@@ -33,7 +32,7 @@ pub view Editor(game: game, pencil: pencil) {
       <button
         class="ghost small end"
         aria-label="Undo"
-        disabled={not game.can_undo and not pencil.is_typing}
+        disabled={not can_undo}
         on.click={game.undo()}
       >
         <Icon name={icons.undo_2}/>

@@ -1,25 +1,20 @@
 // The grid of results. Each match has two cells, which draw the same note from opposite sides.
 import ../game { game }
-import ../pencil { pencil }
+import ../ids { cell_id }
 import ../rules/note { Note }
 import ../rules/schedule { Pairing, meeting, teams }
 import ../rules/score { Outcome }
-import ../rules/work { Work }
 import ../words/names { match_name, team_name }
 import ../words/notes { describe, goals_label }
 import ./crest { Crest, TeamLabel }
 
-pub view Grid(game: game, pencil: pencil) {
+pub view Grid(game: game, can_start_again: Bool) {
   live everyone = teams(game.team_count)
 
   <section aria-labelledby="grid-title">
     <header>
       <h2 id="grid-title">"Results " <small>"read along a team's row"</small></h2>
-      <button
-        class="link"
-        disabled={game.work == Work {} and not pencil.is_typing}
-        on.click={game.start_again()}
-      >
+      <button class="link" disabled={not can_start_again} on.click={game.start_again()}>
         "Start again"
       </button>
     </header>
@@ -56,7 +51,7 @@ view Cell(game: game, pairing: Pairing) {
   live note = game.sheet.at(pairing).tightened()
 
   <button
-    id="match-{pairing.team}-{pairing.rival}"
+    id={cell_id(pairing)}
     class="plain cell {@note.outcome()?.name else "undecided"}"
     class.twin={game.selected == pairing.flipped()}
     class.hinted={game.is_hinted(pairing)}

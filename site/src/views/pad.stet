@@ -13,11 +13,7 @@ pub view Pad(game: game, pencil: pencil, space: Space) {
     <header>
       <h3 id="pad-title">{space_name(space)}</h3>
       if game.can_write(space) {
-        <button
-          class="ghost small"
-          disabled={@figure is none and not pencil.is_typing}
-          on.click={pencil.rub_out()}
-        >
+        <button class="ghost small" disabled={not pencil.can_rub_out} on.click={pencil.rub_out()}>
           <Icon name={icons.eraser}/>"Rub out"
         </button>
       }

@@ -2,6 +2,7 @@
 import fields
 import extra/data_table
 import ../game { game }
+import ../ids { space_id }
 import ../pencil { pencil }
 import ../rules/columns { Column }
 import ../rules/figures { Space }
@@ -112,7 +113,7 @@ view Control(game: game, pencil: pencil, space: Space, description: Str) {
 
   if game.can_write(space) {
     <input
-      id="space-{space.team}-{space.column.name}"
+      id={space_id(space)}
       class="control"
       inputmode="none"
       autocomplete="off"
@@ -126,7 +127,7 @@ view Control(game: game, pencil: pencil, space: Space, description: Str) {
     />
   } else {
     <button
-      id="space-{space.team}-{space.column.name}"
+      id={space_id(space)}
       class="plain control"
       aria-label={space_name(space)}
       aria-description={description}
