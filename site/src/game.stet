@@ -1,6 +1,4 @@
 // The state of one puzzle while it's being played.
-import json { Json }
-import storage
 import extra/undo
 import ./rules/clash { Clash }
 import ./rules/fact { Fact }
@@ -18,16 +16,8 @@ import ./rules/standings
 import ./rules/ticks { Verdict }
 import ./rules/work { Work }
 import ./rules/writing_in { written_in }
+import ./saving { saved_work }
 import ./shelf { PuzzleId }
-
-data Progress {
-  sheet: Sheet = Sheet.blank(),
-  hints_taken: Size = 0,
-  figures: Figures = Figures.blank(),
-  slips: Slips = Slips.blank(),
-}
-
-Progress is Json
 
 // A hint, and the work that it was given for.
 pub data Advice { hint: Hint, work: Work, is_explained: Bool = false }
@@ -38,16 +28,13 @@ pub helper game(id: PuzzleId) {
   pub var is_ruling_out = false
   pub var advice: Advice? = none
 
-  live saved = storage.slot(
-    "robot-league.{id.league.name}.{id.number}",
-    Progress {},
-    on.outside_change: catch_up(),
-  )
+  // Undo is emptied when another tab writes anything, since it would wipe that out.
+  live saved = saved_work(id, on.outside_write: @history.clear(), on.change: drop_stale_hint())
 
-  pub live sheet = @saved.value.sheet
-  pub live figures = @saved.value.figures
-  pub live work = Work { sheet: @sheet, figures: @figures, slips: @saved.value.slips }
-  pub live hints_taken = @saved.value.hints_taken
+  pub live work = @saved.work
+  pub live sheet = @work.sheet
+  pub live figures = @work.figures
+  pub live hints_taken = @saved.hints_taken
   pub live puzzle = set_puzzle(id.league, id.number)
   pub live evidence = @puzzle.evidence
   pub live team_count = id.league.team_count
@@ -61,9 +48,6 @@ pub helper game(id: PuzzleId) {
   }
 
   pub live clashes: List<Clash> = if @is_solved { [] } else { clash.clashes(@evidence, @figures) }
-
-  // The work as of this tab's latest look, to tell whether a save from outside has changed it.
-  var last_seen = @work
 
   pub live can_undo = @history.can_undo()
   pub live can_redo = @history.can_redo()
@@ -128,12 +112,12 @@ pub helper game(id: PuzzleId) {
 
   pub fn undo() {
     var earlier = copy @work
-    if @history.undo(edit earlier) { show(earlier) }
+    if @history.undo(edit earlier) { @saved.merge_and_save(earlier) }
   }
 
   pub fn redo() {
     var later = copy @work
-    if @history.redo(edit later) { show(later) }
+    if @history.redo(edit later) { @saved.merge_and_save(later) }
   }
 
   // Moves on to the next stage of the hint, or asks for a new one.
@@ -152,7 +136,7 @@ pub helper game(id: PuzzleId) {
     hint = hint_for(@puzzle, @work) else return
     @advice = Advice { hint, work: @work }
     point_at(hint)
-    @saved.change(it => it.hints_taken += 1)
+    @saved.count_hint()
   }
 
   // A mistake is in both of its match's cells, so the player keeps the side they were writing from.
@@ -171,30 +155,10 @@ pub helper game(id: PuzzleId) {
   fn replace_work(next: Work) {
     if next == @work { return }
     @history.record(@work)
-    show(@work.changed_to(next, @puzzle.answer))
+    @saved.merge_and_save(@work.changed_to(next, @puzzle.answer))
   }
 
-  // A tab that was frozen hasn't heard what others saved meanwhile, so it can't just save `next`.
-  fn show(next: Work) {
-    seen = copy @work
-    @saved.change(it => {
-      newest = copy it.sheet
-      it.sheet.apply(seen.sheet, next.sheet)
-      it.slips.apply(newest, it.sheet, next.slips)
-      it.figures.apply(seen.figures, next.figures)
-    })
-
-    look_again()
-  }
-
-  // Another tab has saved this puzzle. If it wrote anything, Undo would wipe that out.
-  fn catch_up() {
-    if @sheet != @last_seen.sheet or @figures != @last_seen.figures { @history.clear() }
-    look_again()
-  }
-
-  fn look_again() {
-    @last_seen = @work
+  fn drop_stale_hint() {
     given = @advice else return
     if @is_solved or not given.hint.still_applies(given.work, @work) { @advice = none }
   }

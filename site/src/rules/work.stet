@@ -1,5 +1,6 @@
 // All that a player has written, which is what one Undo goes back to.
-import ./figures { Figures }
+import json { Json }
+import ./figures { Figures, Space }
 import ./note { Note }
 import ./results { Results }
 import ./schedule { Pairing }
@@ -10,6 +11,40 @@ pub data Work {
   sheet: Sheet = Sheet.blank(),
   figures: Figures = Figures.blank(),
   slips: Slips = Slips.blank(),
+}
+
+pub Work is Json
+
+// Makes a change that was meant for the work `seen`, which may be older than this. A match or a
+// figure that has been written since is left alone, and such a match keeps its slip.
+pub fn Work.apply(edit self, seen: Work, changed: Work) {
+  claim every pairing: Pairing {
+    if (old self).sheet.at(pairing) == seen.sheet.at(pairing) {
+      @sheet.at(pairing) == changed.sheet.at(pairing)
+    } else {
+      @sheet.at(pairing) == (old self).sheet.at(pairing)
+        and @slips.at(pairing) == (old self).slips.at(pairing)
+    }
+  }
+
+  claim every pairing: Pairing {
+    if @sheet.at(pairing) != (old self).sheet.at(pairing) {
+      @slips.at(pairing) == changed.slips.at(pairing)
+    }
+  }
+
+  claim every space: Space {
+    if (old self).figures.at(space) == seen.figures.at(space) {
+      @figures.at(space) == changed.figures.at(space)
+    } else {
+      @figures.at(space) == (old self).figures.at(space)
+    }
+  }
+
+  newest = copy @sheet
+  @sheet.apply(seen.sheet, changed.sheet)
+  @slips.apply(newest, @sheet, changed.slips)
+  @figures.apply(seen.figures, changed.figures)
 }
 
 // The work after a change to the grid and figures of `next`, with any slip in that remembered.
