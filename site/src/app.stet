@@ -3,6 +3,7 @@ import router
 import ./game { game }
 import ./keys { keyboard }
 import ./pencil { pencil }
+import ./referee { referee }
 import ./shelf { PuzzleId, Request }
 import ./views/commentary { Commentary }
 import ./views/editor { Editor }
@@ -12,7 +13,7 @@ import ./views/live_table { LiveTable }
 import ./views/masthead { Masthead }
 import ./views/pitch { Pitch }
 import ./views/printout { Printout }
-import ./views/referee { Referee }
+import ./views/referee as referee_view { Referee }
 
 // A puzzle is set from its league and number, so its address is all that a friend needs.
 // The query is read here, since a screen's parameter that's damaged would pass for one left out.
@@ -47,9 +48,10 @@ view IndexFile() at "/index.html" {
 }
 
 view PuzzlePage(id: PuzzleId) {
-  live current = game(id)
+  live current = game(id, on.change: @hints.drop_stale_hint())
+  live hints = referee(@current)
   live writer = pencil(@current)
-  live keys = keyboard(@current, @writer)
+  live keys = keyboard(@current, @writer, @hints)
 
   <div
     role="presentation"
@@ -61,11 +63,16 @@ view PuzzlePage(id: PuzzleId) {
     <Pitch game={@current}/>
     <main class="desk">
       <div class="evidence">
-        <Printout game={@current} pencil={@writer} on.keydown={@keys.press_in_table(event)}/>
-        <Commentary game={@current}/>
+        <Printout
+          game={@current}
+          pencil={@writer}
+          referee={@hints}
+          on.keydown={@keys.press_in_table(event)}
+        />
+        <Commentary game={@current} referee={@hints}/>
       </div>
       <div class="play">
-        <Grid game={@current} can_start_again={@writer.can_start_again}/>
+        <Grid game={@current} referee={@hints} can_start_again={@writer.can_start_again}/>
         if @current.is_solved {
           <FullTime game={@current} id={id}/>
         } else {
@@ -73,7 +80,7 @@ view PuzzlePage(id: PuzzleId) {
         }
       </div>
       <div class="progress">
-        if not @current.is_solved { <Referee game={@current}/> }
+        if not @current.is_solved { <Referee game={@current} referee={@hints}/> }
         <LiveTable game={@current}/>
       </div>
     </main>

@@ -19,17 +19,14 @@ import ./rules/writing_in { written_in }
 import ./saving { saved_work }
 import ./shelf { PuzzleId }
 
-// A hint, and the work that it was given for.
-pub data Advice { hint: Hint, work: Work, is_explained: Bool = false }
-
-pub helper game(id: PuzzleId) {
+// `on.change` runs whenever the work is saved, by this tab or another.
+pub helper game(id: PuzzleId, on.change) {
   var history = undo.History<Work>.new()
   pub var selected = Pairing { team: 0, rival: 1 }
   pub var is_ruling_out = false
-  pub var advice: Advice? = none
 
   // Undo is emptied when another tab writes anything, since it would wipe that out.
-  live saved = saved_work(id, on.outside_write: @history.clear(), on.change: drop_stale_hint())
+  live saved = saved_work(id, on.outside_write: @history.clear(), on.change: on.change())
 
   pub live work = @saved.work
   pub live sheet = @work.sheet
@@ -64,14 +61,6 @@ pub helper game(id: PuzzleId) {
 
   pub fn can_write(space: Space) -> Bool { not @is_solved and space.surviving(@evidence) is none }
 
-  pub fn is_cited(clue: Fact) -> Bool {
-    @advice?.hint is some(:step(step)) and step.premise.cites(clue)
-  }
-
-  pub fn is_hinted(pairing: Pairing) -> Bool { @advice?.hint.pairing() == pairing }
-
-  pub fn is_called_wrong(space: Space) -> Bool { @advice?.hint == :wrong_figure(space) }
-
   pub fn select(pairing: Pairing) { @selected = pairing }
 
   pub fn toggle_ruling_out() { @is_ruling_out = not @is_ruling_out }
@@ -97,18 +86,15 @@ pub helper game(id: PuzzleId) {
   pub fn write_figure(space: Space, number: Int) -> Bool {
     var next = copy @work
     if @is_solved or not next.figures.write(@evidence, space, number) { return false }
-    replace_work(next)
+    change_to(next)
     true
   }
 
   pub fn rub_out(space: Space) {
-    if not can_write(space) { return }
-    var next = copy @work
-    next.figures.rub_out(space)
-    replace_work(next)
+    if can_write(space) { change_to(@work.without_figure(space)) }
   }
 
-  pub fn start_again() { replace_work(Work {}) }
+  pub fn start_again() { change_to(Work {}) }
 
   pub fn undo() {
     var earlier = copy @work
@@ -120,46 +106,20 @@ pub helper game(id: PuzzleId) {
     if @history.redo(edit later) { @saved.merge_and_save(later) }
   }
 
-  // Moves on to the next stage of the hint, or asks for a new one.
-  pub fn take_hint() {
-    given = @advice else return ask_for_hint()
-    point_at(given.hint)
-    match given.hint {
-      :mistake(pairing) => replace_work(@work.taken_back(pairing, @puzzle.answer))
-      :wrong_figure(space) => rub_out(space)
-      :step(step) if given.is_explained => replace_work(written_in(@work, @evidence, step))
-      :step(_) => @advice = Advice { ..given, is_explained: true }
-    }
-  }
-
-  fn ask_for_hint() {
-    hint = hint_for(@puzzle, @work) else return
-    @advice = Advice { hint, work: @work }
-    point_at(hint)
-    @saved.count_hint()
-  }
-
-  // A mistake is in both of its match's cells, so the player keeps the side they were writing from.
-  fn point_at(hint: Hint) {
-    if hint != :mistake(@selected.flipped()) { @selected = hint.pairing() else @selected }
-  }
+  pub fn count_hint() { @saved.count_hint() }
 
   // A solved grid is left alone, and so is a match that would have no score left.
   fn write(changed: Note) {
     if @is_solved or not changed.is_possible() { return }
     var next = copy @work
     next.sheet.set(@selected, changed)
-    replace_work(next)
+    change_to(next)
   }
 
-  fn replace_work(next: Work) {
+  // Makes one step for Undo, and remembers any slip in it.
+  pub fn change_to(next: Work) {
     if next == @work { return }
     @history.record(@work)
     @saved.merge_and_save(@work.changed_to(next, @puzzle.answer))
-  }
-
-  fn drop_stale_hint() {
-    given = @advice else return
-    if @is_solved or not given.hint.still_applies(given.work, @work) { @advice = none }
   }
 }

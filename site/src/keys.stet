@@ -3,6 +3,7 @@ import widgets/shortcuts
 import ./game { game }
 import ./ids { cell_id }
 import ./pencil { pencil }
+import ./referee { referee }
 import ./rules/schedule { Pairing, Team, TeamCount, meeting }
 import ./rules/score { Goals, Outcome, all_goals }
 
@@ -49,7 +50,7 @@ fn command(id: Move, label: Str, keys: shortcuts.Keys) -> shortcuts.Command<Move
   shortcuts.Command { id, label, keys }
 }
 
-pub helper keyboard(game: game, pencil: pencil) {
+pub helper keyboard(game: game, pencil: pencil, referee: referee) {
   var listener = shortcuts.Listener()
 
   // A score is typed as two digits. This is the match whose first digit has just been typed.
@@ -109,7 +110,7 @@ pub helper keyboard(game: game, pencil: pencil) {
 
   // A hint selects its match, so a focus that's in the grid has to follow.
   fn take_hint() {
-    game.take_hint()
+    referee.take_hint()
     if Window.find(".cell", "id").any(((_, has_focus)) => has_focus) { go_to(game.selected) }
   }
 

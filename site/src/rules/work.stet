@@ -47,6 +47,12 @@ pub fn Work.apply(edit self, seen: Work, changed: Work) {
   @figures.apply(seen.figures, changed.figures)
 }
 
+pub fn Work.without_figure(self, space: Space) -> Work {
+  var next = copy self
+  next.figures.rub_out(space)
+  next
+}
+
 // The work after a change to the grid and figures of `next`, with any slip in that remembered.
 pub fn Work.changed_to(self, next: Work, answer: Results) -> Work {
   claim result.sheet == next.sheet and result.figures == next.figures

@@ -1,6 +1,7 @@
 // The grid of results. Each match has two cells, which draw the same note from opposite sides.
 import ../game { game }
 import ../ids { cell_id }
+import ../referee { referee }
 import ../rules/note { Note }
 import ../rules/schedule { Pairing, meeting, teams }
 import ../rules/score { Outcome }
@@ -8,7 +9,7 @@ import ../words/names { match_name, team_name }
 import ../words/notes { describe, goals_label }
 import ./crest { Crest, TeamLabel }
 
-pub view Grid(game: game, can_start_again: Bool) {
+pub view Grid(game: game, referee: referee, can_start_again: Bool) {
   live everyone = teams(game.team_count)
 
   <section aria-labelledby="grid-title">
@@ -33,7 +34,7 @@ pub view Grid(game: game, can_start_again: Bool) {
             <th scope="row"><TeamLabel team={team}/></th>
             for rival in @everyone {
               if meeting(team, rival) is some(pairing) {
-                <td><Cell game={game} pairing={pairing}/></td>
+                <td><Cell game={game} referee={referee} pairing={pairing}/></td>
               } else {
                 <td class="diagonal"></td>
               }
@@ -47,14 +48,14 @@ pub view Grid(game: game, can_start_again: Bool) {
 
 // The keys write in the selected match, so the focus selects one, and Tab stops at no other. The
 // arrows reach the rest. Safari gives a button no focus when it's clicked.
-view Cell(game: game, pairing: Pairing) {
+view Cell(game: game, referee: referee, pairing: Pairing) {
   live note = game.sheet.at(pairing).tightened()
 
   <button
     id={cell_id(pairing)}
     class="plain cell {@note.outcome()?.name else "undecided"}"
     class.twin={game.selected == pairing.flipped()}
-    class.hinted={game.is_hinted(pairing)}
+    class.hinted={referee.is_hinted(pairing)}
     aria-label={match_name(pairing)}
     aria-description={describe(pairing, @note)}
     aria-pressed={game.selected == pairing}

@@ -4,6 +4,7 @@ import extra/data_table
 import ../game { game }
 import ../ids { space_id }
 import ../pencil { pencil }
+import ../referee { referee }
 import ../rules/columns { Column }
 import ../rules/figures { Space }
 import ../rules/schedule { Team, teams }
@@ -30,7 +31,7 @@ table Kind  | title: Str {
 }
 
 // The rows are in alphabetical order, since an order by points would be one more clue.
-pub view Printout(game: game, pencil: pencil, ...section) {
+pub view Printout(game: game, pencil: pencil, referee: referee, ...section) {
   live lines = teams(game.team_count).map(team => Line { team })
   live table = data_table.table(@lines, line => "{line.team}", table_columns)
 
@@ -39,7 +40,12 @@ pub view Printout(game: game, pencil: pencil, ...section) {
     <data_table.Table table={@table} label="The damaged table" cards={false}>
       view cell(line, field) {
         if Column.from_name(field) is some(column) {
-          <Entry game={game} pencil={pencil} space={Space { team: line.team, column }}/>
+          <Entry
+            game={game}
+            pencil={pencil}
+            referee={referee}
+            space={Space { team: line.team, column }}
+          />
         } else {
           <TeamLabel team={line.team}/>
         }
@@ -63,7 +69,7 @@ pub view Printout(game: game, pencil: pencil, ...section) {
   </section>
 }
 
-view Entry(game: game, pencil: pencil, space: Space) {
+view Entry(game: game, pencil: pencil, referee: referee, space: Space) {
   live is_surviving = space.surviving(game.evidence) is not none
   live is_typing = game.can_write(space) and pencil.picked == space and pencil.is_typing
   live figure = game.figure(space)
@@ -83,8 +89,8 @@ view Entry(game: game, pencil: pencil, space: Space) {
 
   <span
     class="entry {@kind.name} {@verdict.name}"
-    class.cited={@is_surviving and @figure is some(total) and game.is_cited(space.fact(total))}
-    class.faulted={game.is_called_wrong(space)}
+    class.cited={@is_surviving and @figure is some(total) and referee.is_cited(space.fact(total))}
+    class.faulted={referee.is_called_wrong(space)}
     class.picked={pencil.picked == space}
   >
     if @kind == :mine and space.column.is_printed { <OilStain space={space}/> }

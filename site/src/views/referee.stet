@@ -1,6 +1,7 @@
 // The referee gives a hint in stages: where to look, then why, and then the note itself.
 import icons { Icon }
 import ../game { game }
+import ../referee { referee }
 import ../rules/deduction { Deduction }
 import ../rules/figures { Space }
 import ../rules/schedule { Pairing }
@@ -10,11 +11,15 @@ import ../words/figures as words { space_name }
 import ../words/names { match_name }
 import ./help { Help }
 
-pub view Referee(game: game) {
-  <section class="referee" class.speaking={game.advice is not none} aria-labelledby="referee-title">
+pub view Referee(game: game, referee: referee) {
+  <section
+    class="referee"
+    class.speaking={referee.advice is not none}
+    aria-labelledby="referee-title"
+  >
     <h2 id="referee-title">"The referee"</h2>
     <div class="advice" role="status">
-      if game.advice is some(advice) {
+      if referee.advice is some(advice) {
         match advice.hint {
           :mistake(pairing) => <Mistake pairing={pairing}/>
           :wrong_figure(space) => <WrongFigure space={space}/>
@@ -35,16 +40,16 @@ pub view Referee(game: game) {
     </div>
     // One button serves every stage, so that it keeps the focus.
     <div class="row">
-      <button class="primary" on.click={game.take_hint()}>
-        <Icon name={icons.lightbulb}/>{button_label(game)}
+      <button class="primary" on.click={referee.take_hint()}>
+        <Icon name={icons.lightbulb}/>{button_label(referee)}
       </button>
       <Help/>
     </div>
   </section>
 }
 
-fn button_label(game: game) -> Str {
-  advice = game.advice else return "Give me a hint"
+fn button_label(referee: referee) -> Str {
+  advice = referee.advice else return "Give me a hint"
   match advice.hint {
     :mistake(_) => "Take it back"
     :wrong_figure(_) => "Rub out that figure"
