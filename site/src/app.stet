@@ -1,12 +1,13 @@
 import calls { CallError }
 import router
+import ./editor { editor }
 import ./game { game }
 import ./keys { keyboard }
 import ./pencil { pencil }
 import ./referee { referee }
 import ./shelf { PuzzleId, Request }
 import ./views/commentary { Commentary }
-import ./views/editor { Editor }
+import ./views/editor as editor_view { Editor }
 import ./views/full_time { FullTime }
 import ./views/grid { Grid }
 import ./views/live_table { LiveTable }
@@ -47,11 +48,14 @@ view IndexFile() at "/index.html" {
   <title>"The Robot League Table"</title>
 }
 
+// The game has the player's work. The editor, the pencil and the referee each change it in their
+// own way.
 view PuzzlePage(id: PuzzleId) {
   live current = game(id, on.change: @hints.drop_stale_hint())
-  live hints = referee(@current)
+  live notes = editor(@current)
   live writer = pencil(@current)
-  live keys = keyboard(@current, @writer, @hints)
+  live hints = referee(@current, @notes)
+  live keys = keyboard(@current, @notes, @writer, @hints)
 
   <div
     role="presentation"
@@ -72,11 +76,16 @@ view PuzzlePage(id: PuzzleId) {
         <Commentary game={@current} referee={@hints}/>
       </div>
       <div class="play">
-        <Grid game={@current} referee={@hints} can_start_again={@writer.can_start_again}/>
+        <Grid
+          game={@current}
+          editor={@notes}
+          referee={@hints}
+          can_start_again={@writer.can_start_again}
+        />
         if @current.is_solved {
           <FullTime game={@current} id={id}/>
         } else {
-          <Editor game={@current} can_undo={@writer.can_undo}/>
+          <Editor game={@current} editor={@notes} can_undo={@writer.can_undo}/>
         }
       </div>
       <div class="progress">

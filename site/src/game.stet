@@ -1,29 +1,20 @@
-// The state of one puzzle while it's being played.
+// One puzzle while it's being played: the player's work, what follows from it, and Undo.
 import extra/undo
 import ./rules/clash { Clash }
 import ./rules/fact { Fact }
-import ./rules/figures { Figures, Space }
-import ./rules/hint { Hint }
-import ./rules/marking
-import ./rules/next_hint { hint_for }
-import ./rules/note { Mark, Note }
-import ./rules/schedule { Pairing, Team }
+import ./rules/figures { Space }
+import ./rules/schedule { Team }
 import ./rules/setter { set_puzzle }
-import ./rules/sheet { Sheet }
-import ./rules/slips { Slips }
 import ./rules/solved
 import ./rules/standings
 import ./rules/ticks { Verdict }
 import ./rules/work { Work }
-import ./rules/writing_in { written_in }
 import ./saving { saved_work }
 import ./shelf { PuzzleId }
 
 // `on.change` runs whenever the work is saved, by this tab or another.
 pub helper game(id: PuzzleId, on.change) {
   var history = undo.History<Work>.new()
-  pub var selected = Pairing { team: 0, rival: 1 }
-  pub var is_ruling_out = false
 
   // Undo is emptied when another tab writes anything, since it would wipe that out.
   live saved = saved_work(id, on.outside_write: @history.clear(), on.change: on.change())
@@ -35,7 +26,6 @@ pub helper game(id: PuzzleId, on.change) {
   pub live puzzle = set_puzzle(id.league, id.number)
   pub live evidence = @puzzle.evidence
   pub live team_count = id.league.team_count
-  pub live note = @sheet.at(@selected)
   pub live is_solved = solved.is_solved(@puzzle, @sheet)
 
   pub live champions: List<Team> = if @is_solved {
@@ -61,37 +51,11 @@ pub helper game(id: PuzzleId, on.change) {
 
   pub fn can_write(space: Space) -> Bool { not @is_solved and space.surviving(@evidence) is none }
 
-  pub fn select(pairing: Pairing) { @selected = pairing }
-
-  pub fn toggle_ruling_out() { @is_ruling_out = not @is_ruling_out }
-
-  // Pressing a mark that's already chosen takes the choice back.
-  pub fn press(mark: Mark) {
-    if @is_ruling_out {
-      rule_out(mark)
-    } else if marking.is_chosen(@note, mark) {
-      write(marking.reopen(@note, marking.row_of(mark)))
-    } else {
-      choose(mark)
-    }
-  }
-
-  pub fn choose(mark: Mark) { write(marking.choose(@note, mark)) }
-
-  pub fn rule_out(mark: Mark) { write(marking.toggle(@note, mark)) }
-
-  pub fn clear_match() { write(Note.blank()) }
-
-  // Returns false if the number is refused.
-  pub fn write_figure(space: Space, number: Int) -> Bool {
-    var next = copy @work
-    if @is_solved or not next.figures.write(@evidence, space, number) { return false }
-    change_to(next)
-    true
-  }
-
-  pub fn rub_out(space: Space) {
-    if can_write(space) { change_to(@work.without_figure(space)) }
+  // Makes one step for Undo, and remembers any slip in it.
+  pub fn change_to(next: Work) {
+    if next == @work { return }
+    @history.record(@work)
+    @saved.merge_and_save(@work.changed_to(next, @puzzle.answer))
   }
 
   pub fn start_again() { change_to(Work {}) }
@@ -107,19 +71,4 @@ pub helper game(id: PuzzleId, on.change) {
   }
 
   pub fn count_hint() { @saved.count_hint() }
-
-  // A solved grid is left alone, and so is a match that would have no score left.
-  fn write(changed: Note) {
-    if @is_solved or not changed.is_possible() { return }
-    var next = copy @work
-    next.sheet.set(@selected, changed)
-    change_to(next)
-  }
-
-  // Makes one step for Undo, and remembers any slip in it.
-  pub fn change_to(next: Work) {
-    if next == @work { return }
-    @history.record(@work)
-    @saved.merge_and_save(@work.changed_to(next, @puzzle.answer))
-  }
 }

@@ -1,5 +1,6 @@
 // Playing from the keyboard.
 import widgets/shortcuts
+import ./editor { editor }
 import ./game { game }
 import ./ids { cell_id }
 import ./pencil { pencil }
@@ -50,7 +51,7 @@ fn command(id: Move, label: Str, keys: shortcuts.Keys) -> shortcuts.Command<Move
   shortcuts.Command { id, label, keys }
 }
 
-pub helper keyboard(game: game, pencil: pencil, referee: referee) {
+pub helper keyboard(game: game, editor: editor, pencil: pencil, referee: referee) {
   var listener = shortcuts.Listener()
 
   // A score is typed as two digits. This is the match whose first digit has just been typed.
@@ -61,14 +62,14 @@ pub helper keyboard(game: game, pencil: pencil, referee: referee) {
     if event.repeat and event.key is "ContextMenu" | "F10" { event.prevent_default() }
     move = @listener.press(event, all_commands) else return
     if event.repeat and not move.repeats() { return }
-    is_second_digit = @half_typed.take() == game.selected
+    is_second_digit = @half_typed.take() == editor.selected
     match move {
-      :step(down, across) => go_to(neighbor(game.selected, down, across, game.team_count))
-      :outcome(outcome) => game.press(:outcome(outcome))
-      :goals(goals) if game.is_ruling_out => game.press(:scored(goals))
+      :step(down, across) => go_to(neighbor(editor.selected, down, across, game.team_count))
+      :outcome(outcome) => editor.press(:outcome(outcome))
+      :goals(goals) if editor.is_ruling_out => editor.press(:scored(goals))
       :goals(goals) => type_digit(goals, is_second_digit)
-      :rule_out => game.toggle_ruling_out()
-      :clear => game.clear_match()
+      :rule_out => editor.toggle_ruling_out()
+      :clear => editor.clear_match()
       :hint => take_hint()
       :undo => game.undo()
       :redo => game.redo()
@@ -104,19 +105,19 @@ pub helper keyboard(game: game, pencil: pencil, referee: referee) {
   pub fn interrupt() { @half_typed = none }
 
   fn go_to(pairing: Pairing) {
-    game.select(pairing)
+    editor.select(pairing)
     Window.focus(cell_id(pairing))
   }
 
   // A hint selects its match, so a focus that's in the grid has to follow.
   fn take_hint() {
     referee.take_hint()
-    if Window.find(".cell", "id").any(((_, has_focus)) => has_focus) { go_to(game.selected) }
+    if Window.find(".cell", "id").any(((_, has_focus)) => has_focus) { go_to(editor.selected) }
   }
 
   fn type_digit(goals: Goals, is_second: Bool) {
-    game.choose(if is_second { :conceded(goals) } else { :scored(goals) })
-    if not is_second { @half_typed = game.selected }
+    editor.choose(if is_second { :conceded(goals) } else { :scored(goals) })
+    if not is_second { @half_typed = editor.selected }
   }
 }
 

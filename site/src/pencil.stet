@@ -85,11 +85,19 @@ pub helper pencil(game: game) {
     if not @is_typing { return }
     number = @draft.trim().replace("−", "-").to_int()
     @draft = ""
-    if not (number is some(figure) and game.write_figure(space, figure)) { @refused = space }
+    if not (number is some(figure) and write_figure(space, figure)) { @refused = space }
+  }
+
+  // Returns false if the number is refused.
+  fn write_figure(space: Space, number: Int) -> Bool {
+    var next = copy game.work
+    if game.is_solved or not next.figures.write(game.evidence, space, number) { return false }
+    game.change_to(next)
+    true
   }
 
   // These two are also done by buttons, from which the focus goes back to the space.
-  pub fn write(number: Int) {
+  pub fn write_number(number: Int) {
     space = @picked else return
     set_draft("{number}")
     finish()
@@ -99,7 +107,7 @@ pub helper pencil(game: game) {
   pub fn rub_out() {
     space = @picked else return
     set_draft("")
-    game.rub_out(space)
+    if game.can_write(space) { game.change_to(game.work.without_figure(space)) }
     pick_and_focus(space)
   }
 

@@ -1,4 +1,5 @@
 // The hint that's on show, and its stages.
+import ./editor { editor }
 import ./game { game }
 import ./rules/fact { Fact }
 import ./rules/figures { Space }
@@ -11,7 +12,7 @@ import ./rules/writing_in { written_in }
 // A hint, and the work that it was given for.
 pub data Advice { hint: Hint, work: Work, is_explained: Bool = false }
 
-pub helper referee(game: game) {
+pub helper referee(game: game, editor: editor) {
   pub var advice: Advice? = none
 
   pub fn is_cited(clue: Fact) -> Bool {
@@ -51,7 +52,7 @@ pub helper referee(game: game) {
 
   // A mistake is in both of its match's cells, so the player keeps the side they were writing from.
   fn point_at(hint: Hint) {
-    if hint == :mistake(game.selected.flipped()) { return }
-    if hint.pairing() is some(pairing) { game.select(pairing) }
+    if hint == :mistake(editor.selected.flipped()) { return }
+    if hint.pairing() is some(pairing) { editor.select(pairing) }
   }
 }

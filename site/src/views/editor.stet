@@ -1,5 +1,6 @@
 // The buttons for noting what happened in the selected match.
 import icons { Icon }
+import ../editor { editor }
 import ../game { game }
 import ../rules/marking { Row, is_chosen }
 import ../rules/note { Mark, Note }
@@ -8,24 +9,28 @@ import ../words/facts { table_row }
 import ../words/names { match_name, team_name }
 import ./crest { TeamLabel }
 
-pub view Editor(game: game, can_undo: Bool) {
-  <section class="editor" class.ruling-out={game.is_ruling_out} aria-labelledby="editor-title">
-    <h2 id="editor-title">{match_name(game.selected)}</h2>
+pub view Editor(game: game, editor: editor, can_undo: Bool) {
+  <section class="editor" class.ruling-out={editor.is_ruling_out} aria-labelledby="editor-title">
+    <h2 id="editor-title">{match_name(editor.selected)}</h2>
     <div class="outcomes" role="group" aria-label="Who won">
       for mark in Row.outcome.marks() key mark {
-        <MarkButton game={game} mark={mark}/>
+        <MarkButton editor={editor} mark={mark}/>
       }
     </div>
-    <GoalButtons game={game} team={game.selected.team} row={:scored}/>
-    <GoalButtons game={game} team={game.selected.rival} row={:conceded}/>
+    <GoalButtons game={game} editor={editor} team={editor.selected.team} row={:scored}/>
+    <GoalButtons game={game} editor={editor} team={editor.selected.rival} row={:conceded}/>
     <footer>
-      <button class="small" aria-pressed={game.is_ruling_out} on.click={game.toggle_ruling_out()}>
+      <button
+        class="small"
+        aria-pressed={editor.is_ruling_out}
+        on.click={editor.toggle_ruling_out()}
+      >
         <Icon name={icons.pencil_off}/>"Rule out"
       </button>
       <button
         class="ghost small"
-        disabled={game.note == Note.blank()}
-        on.click={game.clear_match()}
+        disabled={editor.note == Note.blank()}
+        on.click={editor.clear_match()}
       >
         <Icon name={icons.eraser}/>"Clear"
       </button>
@@ -49,34 +54,34 @@ pub view Editor(game: game, can_undo: Bool) {
   </section>
 }
 
-view GoalButtons(game: game, team: Team, row: Row) {
+view GoalButtons(game: game, editor: editor, team: Team, row: Row) {
   <div class="goals" role="group" aria-label="Goals for the {team_name(team)}">
     <TeamLabel team={team}/>
     for mark in row.marks() key mark {
-      <MarkButton game={game} mark={mark}/>
+      <MarkButton editor={editor} mark={mark}/>
     }
     // On a phone the table has scrolled out of sight by now, so the team's row is repeated here.
     <small class="reminder">{table_row(game.evidence, team)}</small>
   </div>
 }
 
-view MarkButton(game: game, mark: Mark) {
+view MarkButton(editor: editor, mark: Mark) {
   // The other rows can settle a mark, or leave it no chance, without the player touching it.
-  live implied = game.note.tightened()
+  live implied = editor.note.tightened()
 
   <button
     class="mark"
-    class.crossed={not game.note.has(mark)}
+    class.crossed={not editor.note.has(mark)}
     class.unlikely={not @implied.has(mark)}
     class.implied={is_chosen(@implied, mark)}
-    aria-label={label(game.selected, mark)}
+    aria-label={label(editor.selected, mark)}
     aria-description={if not @implied.has(mark) { "ruled out" }}
-    aria-pressed={is_chosen(game.note, mark)}
-    on.click={game.press(mark)}
-    on.contextmenu.prevent={game.rule_out(mark)}
+    aria-pressed={is_chosen(editor.note, mark)}
+    on.click={editor.press(mark)}
+    on.contextmenu.prevent={editor.rule_out(mark)}
   >
     match mark {
-      :outcome(_) => "{label(game.selected, mark)}"
+      :outcome(_) => "{label(editor.selected, mark)}"
       :scored(goals) | :conceded(goals) => "{goals}"
     }
   </button>

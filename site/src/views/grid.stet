@@ -1,4 +1,5 @@
 // The grid of results. Each match has two cells, which draw the same note from opposite sides.
+import ../editor { editor }
 import ../game { game }
 import ../ids { cell_id }
 import ../referee { referee }
@@ -9,7 +10,7 @@ import ../words/names { match_name, team_name }
 import ../words/notes { describe, goals_label }
 import ./crest { Crest, TeamLabel }
 
-pub view Grid(game: game, referee: referee, can_start_again: Bool) {
+pub view Grid(game: game, editor: editor, referee: referee, can_start_again: Bool) {
   live everyone = teams(game.team_count)
 
   <section aria-labelledby="grid-title">
@@ -34,7 +35,7 @@ pub view Grid(game: game, referee: referee, can_start_again: Bool) {
             <th scope="row"><TeamLabel team={team}/></th>
             for rival in @everyone {
               if meeting(team, rival) is some(pairing) {
-                <td><Cell game={game} referee={referee} pairing={pairing}/></td>
+                <td><Cell game={game} editor={editor} referee={referee} pairing={pairing}/></td>
               } else {
                 <td class="diagonal"></td>
               }
@@ -48,20 +49,20 @@ pub view Grid(game: game, referee: referee, can_start_again: Bool) {
 
 // The keys write in the selected match, so the focus selects one, and Tab stops at no other. The
 // arrows reach the rest. Safari gives a button no focus when it's clicked.
-view Cell(game: game, referee: referee, pairing: Pairing) {
+view Cell(game: game, editor: editor, referee: referee, pairing: Pairing) {
   live note = game.sheet.at(pairing).tightened()
 
   <button
     id={cell_id(pairing)}
     class="plain cell {@note.outcome()?.name else "undecided"}"
-    class.twin={game.selected == pairing.flipped()}
+    class.twin={editor.selected == pairing.flipped()}
     class.hinted={referee.is_hinted(pairing)}
     aria-label={match_name(pairing)}
     aria-description={describe(pairing, @note)}
-    aria-pressed={game.selected == pairing}
-    tabindex={if game.selected == pairing { 0 } else { -1 }}
-    on.focus={game.select(pairing)}
-    on.click={game.select(pairing)}
+    aria-pressed={editor.selected == pairing}
+    tabindex={if editor.selected == pairing { 0 } else { -1 }}
+    on.focus={editor.select(pairing)}
+    on.click={editor.select(pairing)}
   >
     <span class="outcome">{outcome_label(@note)}</span>
     <span class="score"><Goals note={@note}/>"–"<Goals note={@note.flipped()}/></span>

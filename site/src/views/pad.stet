@@ -59,7 +59,7 @@ view Numbers(game: game, pencil: pencil, space: Space) {
         tabindex="-1"
         aria-label="Write {figure_text(space.column.stat, number)}"
         aria-pressed={game.figure(space) == number}
-        on.click={pencil.write(number)}
+        on.click={pencil.write_number(number)}
       >
         {figure_text(space.column.stat, number)}
       </button>
