@@ -28,6 +28,7 @@ pub fn audited(
   pairing: Pairing,
   words: Explanation,
 ) -> List<Score> {
+  expect words.reasons.all(reason => reason.ends_with(".")) and words.conclusion != "So ."
   fact = audit_premise(evidence, sheet, words.reasons[0])
   var audit = Audit { evidence, sheet, pairing, fact }
   expect fact.scope.matches(evidence.team_count).has(pairing)

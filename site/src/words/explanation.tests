@@ -88,17 +88,6 @@ test "the grid is quoted only where the conclusion needs it" {
   }
 }
 
-test "every step of a puzzle has reasons, and concludes something" {
-  set_time_limit(2m)
-  puzzle = set_puzzle(each(League.all), each(1..=5))
-  evidence = puzzle.evidence
-  for (sheet, step) in walkthrough(puzzle) {
-    explanation = explain(evidence, sheet, step)
-    expect explanation.reasons.all(reason => reason.ends_with("."))
-      and explanation.conclusion != "So ."
-  }
-}
-
 test "every sentence of a walkthrough is true, and each conclusion follows and gives the note" {
   set_time_limit(2m)
   puzzle = set_puzzle(each(League.all), each(1..=5))

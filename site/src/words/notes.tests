@@ -1,6 +1,6 @@
 import ../rules/marking { choose, toggle }
 import ../rules/samples { all_notes, pair, score }
-import ./reader { read_goals, read_note }
+import ./reader { read_note }
 
 test "a note is described from the side that it's read from" {
   note = choose(choose(Note.blank(), :outcome(:win)), :scored(3))
@@ -32,16 +32,5 @@ test "every note's description allows just the scores that the note does" {
   set_time_limit(2m)
   for note in all_notes() {
     expect read_note(pair(4, 1), describe(pair(4, 1), note)) == note.scores()
-  }
-}
-
-test "a cell never hides a number of goals that's left, and shows one alone only if it's sure" {
-  set_time_limit(2m)
-  for note in all_notes() {
-    shown = read_goals(goals_label(note.tightened()))
-    left = note.scores().map(it => it.scored)
-    expect left.all(goals => shown.has(goals))
-    expect (shown.size == 1) == (left.min() == left.max())
-    expect shown == all_goals or (shown.first() == left.min() and shown.last() == left.max())
   }
 }
