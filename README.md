@@ -1,158 +1,155 @@
 # The Robot League Table
 
-A logic puzzle in a web page. The scorekeeper of a robot soccer tournament fell over and leaked oil
-on the final table. From the figures that survive and a few lines of commentary, you recover the
-score of every match.
+This is a logic puzzle in a web page. The scorekeeper of a robot soccer tournament fell over and
+leaked oil on the final table. From the figures that survive and a few lines of commentary, you
+recover the score of every match. There are four leagues, of three to six teams, and each has
+999,999 numbered puzzles.
 
-    stet run --watch    # serves it at http://127.0.0.1:8080 (needs Node 22.15 or later)
-    stet test           # runs the tests, a few of them in Chromium
-    stet prove          # proves the claims
-    stet release        # writes the site to site/dist
+## Run it and play
 
-It's written in Stet, whose pages are experimental. It has only been tried in Chromium.
+The page is written in Stet, and needs Node 22.15 or later. Run this in the project's folder:
 
-## How to play
+    stet run --watch
 
-Pick a match in the grid, and note as much as you know: who won, or one side's goals. **Rule out**,
-or a right click, crosses off something that can't be right. Each cell shows the goals that are left,
-where a slash means "or", so 0/2/3 is 0, 2 or 3. Two digits type a score, but while Rule out is on,
-each digit crosses off that many goals for the row's team.
+Then open County League 1, at <http://127.0.0.1:8080/?league=county&number=1>. These are its clues,
+with a dot for each oil stain. Lost and Diff are always blank, and are there for you to fill in.
 
-Your standings recalculate as you go, and each clue gets a tick once it's certain, or a cross once
-it can't hold. The referee's hints come in three stages: which clue to use, why, and the note
-itself. If the grid has a mistake, the referee points that out instead, and **Take it back** returns
-the match to the note that it had before your slip. **How to play** lists the keys.
+    Team    Won  Drew  Lost  For  Agst  Diff  Pts
+    Axles    .    .           2    7           .
+    Bolts    .    .           2    2           4
+    Cogs     3    .           9    1           .
+    Diodes   1    1           .    5           .
 
-You can also pencil figures into the damaged table, over a stain or under Lost and Diff. Pick a
-space, and press a number below the table, or type one and press Enter. **Rub out** or Backspace
-removes it, and the arrows move from space to space. Your figures are slanted and underlined. The
-page ticks or crosses them, says which rows or columns clash, and says how much of the picked figure
-is left to find.
+    There was just one scoreless match. I may have powered down.
+    The Bolts kept exactly two clean sheets. Lying across the goal does work.
 
-There are leagues of three to six teams, each with numbered puzzles. A puzzle's address gives a
-friend the same one, and your notes are saved in the browser. If it won't save them, the page says
-so, and they last only while that puzzle is open.
+The Cogs played three matches and won three, so they beat the Axles. In the grid of results, click
+the cell in the Cogs' row and the Axles' column, and press **Cogs won**. That cell now shows
+"won ?–?", and the match's other cell shows "lost ?–?". Your standings put the Cogs on top with one
+win and three points. Note their other two wins, and the 3 in the table gets a tick.
 
-Tabs with the same puzzle share one grid and its figures, and a change to those in one empties Undo
-in the others. A tab that was asleep catches up at its next change, which is dropped for any match
-or figure that has been written meanwhile.
+Go on noting as much as you know of each match, which may be who won or one side's goals. **Rule
+out**, or a right click, crosses off something that can't be right. You can also pencil a figure
+into the table: pick a space, and press a number below the table or type one. If you're stuck, ask
+the referee for a hint. **How to play** lists the keys. It's full time once every score is right.
 
 ## The rules
 
-From the brief:
+### What must always hold
 
-- A win is worth three points, and a draw one.
 - Every pair of teams meets once, and both views of a match always agree.
-- Total goals scored equal total goals conceded.
-- The setter erases an entry only while each score can still be reached by an explained deduction.
-
-Decided here, where the brief is silent:
-
+- A win is worth three points, and a draw one. Total goals scored equal total goals conceded.
 - No team scores more than five in a match. The page says so, and deductions may rely on it.
-- The damaged table is in alphabetical order, so its order is no clue. Something survives in each
-  of its columns.
-- A puzzle has from two to six lines of commentary, and every count in them is exact.
-- The standings go by points, then goal difference, then goals scored. Teams that are level on all
-  three share the cup.
-- A **deduction** takes one total, such as a team's goals or the number of scoreless matches,
-  subtracts the least and the most that the other matches can account for, and keeps the scores of
-  one match that fit what's left. The total is either given, or worked out from a team's points,
-  its goal difference, or the balance of the two columns of goals. There's no trial and error.
-
-Decided by the owner:
-
-- With Rule out on, a digit does what that number's button for the row's team does: it crosses the
-  number off, brings it back, or does nothing if no score would be left. It's never part of a typed
-  score. The other team's goals are reached from the match's other cell.
-- A key that's held down acts once. Of the game's keys, only the arrows, Undo and Redo repeat.
-- A cell shows exactly which outcomes are left, and which goals for each side. Three or more numbers
-  with no gap are a range, as in 2+, ≤3 or 1..4. Any others are listed with slashes, as in 0/2 or
-  0/1/3/4. "?" means that no more is known than the outcome implies.
-- A hint's first stage names the clue that it marks and then explains: the team, column and figure
-  of an entry, or what a line of commentary says. If a total has to be worked out, it names the team
-  and what to work out, but not the result.
-- /index.html does what / does, with or without a league and a number. Any other unknown address
-  says that there's no such puzzle.
-- An address never opens a puzzle other than the one that it names. If it gives a league that isn't
-  exactly one of the four, or a number that isn't a whole number from 1 to 999999, it says that
-  there's no such puzzle, and doesn't change where you left off. If it leaves out either, that's
-  taken from where you left off, and anything else in the query is ignored.
-- An outcome that clashes with the goals rubs out both sides' goals, and a hint that clashes replaces
-  what was added to its match since you asked. Undo is the remedy.
-- Start again doesn't ask first, and keeps the count of hints.
-- With full storage, the warning is enough.
-- That the setter finishes may stay tested rather than proved.
-- No joke comes twice in a puzzle's commentary.
-- An explanation quotes the match's note ("The grid shows that…") only if its conclusion needs it.
-  A conclusion doesn't need the grid if it follows from the step's total, the limits that the
-  explanation gives, and the small print.
-
-Your own figures, as the owner asked:
-
-- You can write a whole number over any stain, and in each row's Lost and Diff. A column runs from 0
-  to the most that a team could reach in the league, and Diff goes as far below 0. Anything else is
-  refused with the range, and the old figure stays. Surviving figures can't be changed.
+- The setter erases an entry only while each score can still be reached by an explained deduction.
+- A league and a number always give the same puzzle, and no address opens one that it doesn't name.
 - Your figures are never clues. They don't change the standings, a clue's tick or cross, or whether
   the puzzle is solved. Until you ask the referee or finish, nothing shown about them depends on the
-  answer. Each gets a tick or a cross from the grid, as a clue does.
+  answer.
+
+### Puzzles
+
+- The damaged table is in alphabetical order, so its order is no clue. Something survives in each
+  column but Lost and Diff.
+- A puzzle has from two to six lines of commentary. Every count is exact, and no joke comes twice.
+- A deduction takes one total, such as a team's goals, and subtracts the least and the most that the
+  other matches can account for. It keeps the scores of one match that fit what's left, with no
+  trial and error. The total is given, or is worked out from a team's points, its goal difference or
+  the balance of the two columns of goals.
+
+### Notes and standings
+
+- A cell shows exactly which outcomes are left, and which goals for each side. Three or more numbers
+  with no gap are a range, as in 2+, ≤3 or 1..4, and any others are listed with slashes, so 0/2/3
+  is 0, 2 or 3. A "?" means that no more is known than the outcome implies.
+- Pressing a choice again takes it back. An outcome that clashes with the goals rubs out both sides'
+  goals, but choosing one side's goals never rubs out the other's.
+- A clue or a figure gets a tick once the grid is sure to meet it, and a cross once it can't.
+- The standings go by points, then goal difference, then goals scored. Teams that are level on all
+  three share the cup.
+
+### Your figures
+
+- You can write a whole number over any stain, and under Lost and Diff, but you can't change a
+  surviving figure. Yours are slanted and underlined, and **Rub out** or Backspace removes one.
+- A column runs from 0 to the most that a team could reach, and Diff goes as far below 0. Anything
+  else is refused with the range, and the old figure stays.
+- Any change to the grid ends a refusal. That includes Undo, a hint, a note from another tab, and
+  the very click that finished the figure.
 - A row clashes if no numbers in range for its empty spaces would make Won, Drew and Lost add up to
-  its matches, Pts three per win and one per draw, and Diff equal For less Agst. For and Agst clash
-  if both columns are full and their totals differ. A clashing figure is kept.
-- Picking any figure but Diff says how much of it your standings have, and how much is still to
-  find or is over.
-- The referee points out the grid's mistakes first, and then wrong figures in reading order, one per
-  hint. That hint never gives the right number, and goes once you change the figure. No step is
-  offered while a figure is wrong, and otherwise the step is the same as without your figures.
-- Writing in a step whose total was worked out also pencils that total in, over yours. One Undo
-  takes back both.
-- Undo, Redo, Start again, saving and tabs treat each figure as they treat a match. At full time
-  every space shows its true figure and can't be changed, and Undo brings yours back.
-- A step that's showing goes as soon as you write any figure, right or wrong, since going only for a
-  wrong one would give the answer away. The exception is the figure that the step asks you to work
-  out, which writing it in replaces.
-- A typed figure is written at Enter, or when you leave its space, so 10 is never taken for a 1.
-  If you leave by a press, it's written wherever you let go.
-- A click, right click or tap acts on what was under it when you pressed. One that leaves a space
-  finishes its figure first.
+  its matches, Pts fit its wins and draws, and Diff equal For less Agst. For and Agst clash if both
+  columns are full and their totals differ. The page says what clashes, and keeps the figures.
+- Picking any figure but Diff says how much of it your standings have, and how much is still to find
+  or is over.
+- At full time every space shows its true figure and can't be changed, and Undo brings yours back.
+
+### Keys, presses and the focus
+
+- Two digits type a score. With Rule out on, a digit instead crosses off that many goals for the
+  row's team or brings them back, and does nothing if no score would be left. The other team's goals
+  are reached from the match's other cell.
+- A key that's held down acts once. Of the game's keys, only the arrows, Undo and Redo repeat.
 - A digit goes only to the cell or space that the page shows is taking it. A cell is picked whenever
-  it gets the focus, by any means. The pad says "Type or pick" only while typing reaches its space,
-  and otherwise "Pick".
-- While a space has the focus, Undo and Redo are the only keys that can reach the grid.
+  it gets the focus. The pad says "Type or pick" only while typing reaches its space.
+- While a space has the focus, the arrows move from space to space, and Undo and Redo are the only
+  keys that reach the grid.
+- A typed figure is written at Enter or when you leave its space, so 10 is never taken for a 1.
+- A click, right click or tap acts on what was under it when you pressed. One that leaves a space
+  finishes its figure wherever you let go, and then does what it would after Enter. So Undo, Start
+  again and Rub out aren't greyed while you type, and if the figure ends a hint, the referee's
+  button gives a new one.
+
+### Hints
+
+- The referee points out mistakes in the grid first, and then wrong figures in reading order, one
+  per hint. Only then does it offer a step, which is the same as it would be without your figures.
+- A hint about a wrong figure never gives the right number, and goes once you change the figure.
+- A step has three stages: which clue to use, why, and the note itself. The first marks and names
+  the entry or the line of commentary, or says which team's total to work out without giving it.
+- An explanation quotes the grid only if its conclusion doesn't follow from the step's total, the
+  limits that it gives, and the small print.
+- Writing a step in keeps what you've added to its match since you asked, unless the two clash. It
+  also pencils in a total that it worked out, over yours, and one Undo takes back both.
+- A step goes as soon as you write any figure, since going only for a wrong one would give the
+  answer away. The exception is the figure that it asks you to work out.
+- The referee picks the cell that it marks. For a mistake, it leaves the pick alone if that's in
+  either cell of the match.
+
+### Taking back a slip
+
+- Your slip is the change that last turned a match's note from right to wrong. Each digit of a typed
+  score is a change of its own, as it is for Undo.
+- When the referee points out a mistake, **Take it back** or the hint key returns that match to its
+  note from before the slip. All that you've written in it since goes too, so one press always ends
+  the mistake. No other match changes, and no figure.
+- That's one change for Undo and Redo, and isn't counted as another hint.
+- A wrong note that Undo or Redo brings back still goes back to where it did. One that was saved
+  before slips were remembered is cleared.
+
+### Undo, saving and tabs
+
+- Undo, Redo, Start again, saving and tabs treat each figure as they treat a match. Start again
+  doesn't ask first, and keeps the count of hints.
 - Full time has an Undo button while there's something to undo, since a phone has no keys.
-- A refusal goes at the next change to the grid.
+- The browser saves each puzzle's grid, figures and slips. If it won't, the page says so, and they
+  last only while that puzzle is open.
+- Tabs with the same puzzle share all three, and a change to the grid or a figure in one empties
+  Undo in the others. A tab that was asleep catches up at its next change, which is dropped for any
+  match or figure that has been written meanwhile.
 
-Taking back a slip, as the owner asked:
+### Addresses
 
-- When the referee points out a mistake in the grid, **Take it back** or the hint key returns that
-  match to the note that it had before your slip, however you made it and from whichever cell.
-- No other match changes, and no figure. Both of the match's cells agree afterwards, and the
-  standings, ticks and crosses follow the note that it returned to.
-- It's one change for Undo and Redo, and isn't counted as another hint.
-- If you have either cell of that match picked, pointing out the mistake and taking it back leave
-  the pick there. Otherwise, and for a step, the referee picks the cell that it marks.
-
-Also decided by the owner:
-
-- Your slip is the change that last turned the match's note from right to wrong. What you've written
-  in that match since goes with it, right or wrong, so one press always ends the mistake. Each digit
-  of a typed score is a change of its own, as it is for Undo.
-- The note from before a slip is saved with the grid, so it outlasts a reload and is the same in
-  every tab. A wrong note that Undo or Redo brings back still goes back to where it did. If an
-  earlier release saved the wrong note, nothing is known of the one before, and the match is cleared.
-- Any change to the grid ends a refusal, including Undo, a hint that's written in and a note from
-  another tab. So does one that's made by the very click that finishes the figure.
-
-Decided here, where the owner didn't say:
-
-- A press that finishes a figure does what it would after Enter. So Undo, Start again and Rub out
-  aren't greyed while you're typing one, and if the figure ends a hint, the referee's button gives a
-  new one.
-- An address may write 7 as 007. If it gives a league or a number twice, both have to be valid, and
-  the first counts.
+- An address gives a league and a number. If it leaves out either, that's taken from where you left
+  off, and anything else in the query is ignored. /index.html does what / does.
+- A league has to be exactly garage, county, national or world, and a number has to be a whole
+  number from 1 to 999999, though 7 may be written 007. If either is given twice, both have to be
+  valid, and the first counts.
+- Any other address says that there's no such puzzle, and doesn't change where you left off.
 
 ## Limits
 
-- A browser that's killed can lose the last minute's notes.
+- Stet's pages are experimental, and this one has only been tried in Chromium.
+- A browser that's killed can lose the last minute's notes, and if two tabs save within a few
+  milliseconds, one save can be lost.
 - An unfinished figure is lost at a reload or Back, and finished by looking at another tab.
 - Taking a choice back forgets what was crossed off in its row.
 - A step stays if you rub out a figure and write the same one again.
@@ -160,155 +157,106 @@ Decided here, where the owner didn't say:
 
 ## What's proved
 
-These are proved of the rules in site/src/rules, for every input. They share three gaps:
+`stet prove` proves these of the code in site/src/rules, for every input. No proof covers the words
+or the page, or rules out a panic. The proofs take as given what counts as a win, a clean sheet and
+so on, each column's range, and which figure a space shows.
 
-- No proof covers the words or the page, which includes the keys, Undo, saving, and what the page
-  passes to the rules.
-- The proofs take a few definitions as given: what counts as a win, a clean sheet and so on, each
-  column's range, and which figure a space shows.
-- They don't rule out a panic.
-
-**The grid**
-
-- The schedule has each pair of teams exactly once.
-- A match's two cells hold the same note, seen from opposite sides. Writing in one match changes no
-  other, and no match is ever left without a possible score.
-- An outcome or a number of goals that you choose always stands. If it fits your note, it removes
-  just the scores that disagree with it. Choosing one side's goals never rubs out the other's.
-- Adding a hint to your note keeps just the scores that both allow, or the hint's if the two clash.
-  That **Write it in** does this to the hint's match, and to no other, is only tested.
-- A puzzle counts as solved exactly when every cell allows the answer's score and no other.
-- A clue is ticked exactly when it's true however the grid is finished, and crossed exactly when no
-  way of finishing makes it true. A full grid that isn't the answer has a clue to cross.
-
-**The standings**
-
-- In any tournament's table, and in your standings however little is filled in, goals scored equal
-  goals conceded, and points are three for each win and one for each draw.
-- Each team has one row, which adds up the outcomes and the goals that your grid is sure of. Once
-  the puzzle is solved, those are the true figures.
-- The rows go by points, goal difference and goals, and the cup goes to those with nobody ahead.
-
-**Your figures**
-
-- A figure is taken exactly when it's in its column's range and nothing survives in its space.
-  Writing it or rubbing it out changes no other. Every range has room for the true figure.
-- A row clashes exactly when no numbers in range for its empty spaces would make it add up.
-- For and Agst clash exactly when both are full and their totals differ. The totals given are right.
-- True figures never clash.
-- When you ask, a figure is called wrong only if it is, the grid has no mistakes, and no figure
-  before it is wrong. Until full time, that hint lasts just as long as the figure is unchanged.
-- When you ask, a step is offered only if no figure is wrong, and it's chosen from the clues and the
-  grid alone. It goes when you write any figure but the one that it asks you to work out.
-- A total that a step worked out is true, and is never refused. Writing the step in puts it in its
-  own space, and changes no other figure.
-
-**Puzzles**
-
-- A puzzle's clues are true of its answer, and deductions lead from an empty grid to every score.
-  This holds because it's checked on every call: the setter runs the deductions before it accepts a
-  puzzle, and again before each erasure.
-- No other set of scores fits a puzzle's clues, given that no team scores more than five in a match.
-- A puzzle has its league's number of teams, and keeps to the league's limit on commentary.
-- Every surviving figure has a place in the table, and one survives in each column but Lost and Diff.
-- The commentary names only teams that played. What it says of a match or of the whole tournament
-  doesn't depend on which team is named first.
-
-**Deductions and hints**
-
-- No deduction ever rules out results that fit the table, the commentary and the notes so far.
-- A deduction starts from a clue, or from a total that's rightly worked out from the clues and the
-  grid. It finds what that total's other matches leave for this one, and keeps just the outcomes and
-  goals that fit.
-- A deduction rules out at least one score, and lets none back in. So the search for deductions,
-  for a hint and for the walkthrough always ends.
-- From any grid, with any partial notes and figures, there's a hint until the puzzle is solved.
-- A hint never leads away from the answer. It calls a note a mistake only if it is one, and offers
-  a step only if the grid has no mistakes when you ask.
-- A hint about a mistake goes when you change that note. A step goes when it has nothing left to
-  add, when another match changes, or when you let a score back into its match.
-- The walkthrough is an unbroken chain of deductions, from an empty grid to the answer.
-
-**Taking back a slip**
-
-- It changes no other match and no figure, and the match's two cells agree afterwards.
-- It leaves no mistake in that match, whatever was saved.
-- The match returns to exactly the note that it had when it was last right, however much you've
-  written since. This doesn't cover a wrong note that Undo or Redo brought back, or that an earlier
-  release saved. Their rules are under "The rules", and are only tested.
-- Whether a hint stays on show doesn't depend on which of your changes were slips.
-
-**A tab that has missed another's saves**
-
-- Its change leaves alone each match and figure that has changed meanwhile, and takes effect in the
-  rest. A match that's left alone keeps its note from before a slip.
+- **Puzzles are fair.** The clues are true, and deductions lead from an empty grid to every score,
+  which the setter checks on every call. No other scores of up to five a side fit the clues. A
+  puzzle keeps to its league's teams and its limit on commentary, and something survives in each
+  printed column. A line about a match or the tournament is true whichever team is named first.
+- **The grid is consistent.** Each pair of teams meets once, and a match's two cells agree. Writing
+  in one match changes no other, and never leaves it without a possible score. A choice always
+  stands, and if it fits your note, it removes just the scores that disagree with it.
+- **Ticks and crosses are exact.** A clue is ticked exactly when it's true however the grid is
+  finished, and crossed exactly when no way of finishing makes it true. A puzzle is solved exactly
+  when every cell allows only the answer, and any other full grid has a clue to cross.
+- **The standings add up** what your grid is sure of, and are the true ones at full time. Goals
+  scored equal goals conceded, points are three for a win and one for a draw, and the order and the
+  cup follow the rule above.
+- **Figures are judged rightly.** One is taken exactly when it's in range and nothing survives in
+  its space, and writing it changes no other. Clashes are found exactly as the rule above says. A
+  true figure is always in range, and true figures never clash.
+- **Hints never mislead.** There's a hint until the puzzle is solved, and the search for it ends.
+  When you ask, a note or a figure is called wrong only if it is, and a step is offered only if none
+  is. A step follows from the clues and the grid, rules out at least one score, and keeps the true
+  one. A total that it works out is true, and is pencilled into its own space. The referee's working
+  leads from an empty grid to the answer.
+- **Hints don't go stale.** One about a note or a figure no longer applies once you change that. A
+  step no longer applies once it has nothing to add, another match changes, a score is let back into
+  its match, or you write a figure that it didn't ask for. None of this depends on your slips.
+- **Taking back a slip** leaves no mistake in its match, and changes no other match and no figure.
+  The match returns to the note that it had when it was last right. That last part is only tested
+  for a wrong note that Undo, Redo or an older save brought back.
+- **A tab that missed another's saves** leaves alone each match, with its slip, and each figure that
+  has changed meanwhile. Its change takes effect in the rest.
 
 ## What's only tested
 
-- That the setter finishes, that it erases anything, and that it writes at least two lines of
-  commentary. It retries at random, and a six-team puzzle takes about a tenth of a second on average.
-  A run by hand set every three-team and four-team puzzle, the first 50,000 with five teams and the
-  first 20,000 with six. None hung, panicked, kept its whole table or had fewer than two lines.
-- That a league and a number keep their puzzle. Twenty of each league are pinned, with their scores,
-  entries and commentary.
-- What each stat counts, such as a win or a clean sheet. A test tries each on all 36 scores.
-- That a clash counts the surviving figures as well as yours.
-- That the words are true. The tests have a reader, which shares no code with what writes them.
-  - It reads every kind of fact, with totals up to 25, and every possible note back from its words.
-  - For walkthroughs and half-filled grids in every league, it checks each sentence of an
-    explanation against the clues and the grid, and that the conclusion follows. It also checks that
-    the first stage names the clue that's marked and explained, and says no more, and that the grid
-    is quoted just when the conclusion needs it.
-  - It reads the cell of every possible note, and finds just the outcomes and goals that are left.
-  - Grammar, the small print and the help's rules are compared with text that was written by hand.
-- That no joke is told twice.
-- That a column's range goes no further than a team could, and what's said to be left of a figure.
-- That your figures are never clues. The rules for the standings, the ticks and full time aren't
-  given them, and those for clashes and for keeping a hint aren't given the answer. A test fills in
-  one puzzle with every space written in, and compares it with one that has no figures.
-- That hints alone finish from whatever figures you've written, in every league.
-- That taking back a slip is one change and no further hint, and that the standings, ticks and
-  crosses on the page follow it. A test also compares the rule with a full history of random changes.
-- That a hint marks the right clues, and that it picks an easy step.
-- All of the page itself: what it draws, the keys, the focus, undo, addresses, saving and narrow
-  screens. In each league, the clues and the referee's words are read back from the page. Each key is
-  tried held down, and the fullest cells and widest figures are measured at widths from 360 pixels.
-  Figures are written by keyboard, by mouse and by touch. No real screen reader has been tried.
-- That presses, digits and links go where they're aimed. In Chromium, clicks, right clicks and taps
-  that finish a figure are compared with the same after Enter, in each layout. A digit is typed after
-  every pair of twelve ways to move the focus, and addresses are tried with each part damaged or left
-  out. A right click that lands on release, as on Windows, and a drag out of the window were only
-  tried by hand. A long press on a touch screen hasn't been tried.
-- That two tabs keep each other's notes and figures. Each kind of press is tried in a tab that has
-  missed another's saves. Browsers have no lock on their storage, so one of two saves within a few
-  milliseconds can still be lost.
-- That a saved grid, its slips and saved figures keep their meaning. All are pinned in saving.tests,
-  as is a grid from before there were figures.
+`stet test` runs the tests, a few of them in Chromium.
 
-As a second opinion on the proofs, a test tries all 46,656 three-team tournaments against a few
-puzzles, and finds only the answer. Another follows hints to the end from partial notes.
+- **The page** is only tested. That covers what it draws, the keys, the focus, Undo, addresses,
+  saving, tabs, narrow screens, and what it passes to the rules. Saves from earlier releases are
+  pinned as text. A right click on Windows and a drag out of the window were only tried by hand, and
+  a real touch screen, a long press and a screen reader haven't been tried.
+- **The words** are read back by a reader that shares no code with what writes them. It checks every
+  kind of fact and every possible note. For sample puzzles in each league, it checks that each
+  sentence of an explanation is true, and that the conclusion follows.
+- **The setter** retries at random, so it isn't proved to finish, to erase anything or to write two
+  lines of commentary. A run by hand found no such fault in any puzzle with three or four teams, the
+  first 50,000 with five, or the first 20,000 with six. Twenty puzzles of each league are pinned.
+- **Some rules** have tests and no proof. They are what each stat counts, that a range goes no
+  further than a team could, that a clash counts the surviving figures, what's left of a figure, and
+  that your figures are never clues. So are that a hint marks the right clues and picks an easy
+  step, and that **Write it in** adds its note to the right match and no other.
 
 ## The code
 
-| In site/src | What it has |
+Everything below is in site/src. A file's tests are beside it, in a .tests file of the same name.
+
+| File | What it has |
 |-|-|
-| rules/ | Scores, notes, slips, figures, facts, deductions, hints and the setter. It has no vars or views. |
-| rules/proofs/ | Lemmas that the rules' claims rest on |
-| words/ | The sentences for facts, notes and explanations. New wording has to be taught to reader.tests or auditor.tests. |
-| game.stet, pen.stet, keys.stet, shelf.stet | The state of a puzzle, the figure that's being typed, the keyboard, and which puzzle is open |
+| app.stet, shelf.stet | The page's layout, and which puzzle an address opens |
+| game.stet | One puzzle, the player's work, what follows from it, and Undo |
+| saving.stet | Saving that work, and hearing of other tabs' saves |
+| editor.stet | The picked match, and changes to its note |
+| pencil.stet, leaving.stet | The figure that's being typed, and when its space has been left |
+| referee.stet | The hint that's on show, its stages, and when it goes |
+| keys.stet, ids.stet | The keyboard, and the ids that the focus is sent to |
 | views/ | The parts of the page, each with its own styles |
+| words/ | The sentences for facts, notes, figures and explanations |
+| rules/ | The rules and their claims, with no vars or views |
+| rules/proofs/ | The lemmas that those claims rest on |
+
+| Subject | Its files in rules/ |
+|-|-|
+| A tournament | league, schedule, score, results, stat, fact, columns |
+| A puzzle | evidence, puzzle, setter |
+| Deductions | premise, record, deduction |
+| The player's work | note, marking, sheet, figures, slips, work |
+| What follows from it | standings, ticks, clash, solved |
+| Hints | hint, next_hint, easy_step, writing_in, walkthrough |
+
+The page's tests are filed by subject, and playing.tests has the steps that they share.
+
+| Subject | Its tests |
+|-|-|
+| Notes | views/editor.tests, views/grid.tests |
+| Standings, ticks and Undo | game.tests |
+| Figures | pencil.tests, views/pad.tests, views/printout.tests |
+| Keys in the grid | keys.tests |
+| The focus and the pick | focus.tests |
+| Presses that finish a figure | leaving.tests |
+| Hints and slips | views/referee.tests, taking_back.tests |
+| Saves, and two tabs | saving.tests, tabs.tests |
+| Addresses | addresses.tests |
 
 A puzzle is set afresh from its league and number. So a change to the setter or to the deductions
-can change the puzzles behind saved grids and shared links. The pins in setter.tests are there to
-notice that.
-
-A page test only has a layout once it's in Chromium, and `resize` alone doesn't send it there. So a
-test of where a press lands starts with `open_window`, from playing.tests.
+can change the puzzles behind saved grids and shared links, and the pins in rules/setter.tests are
+there to notice that. `stet release` writes the site to site/dist.
 
 The page uses Stet's look, icons, dialog, shortcuts and undo, and extra/data_table for both league
-tables. The grid of results is a plain table. extra/data_table's grid edits the fields of records
-as text, but here two cells share one match, the diagonal has to be skipped, and a cell holds
-several marks. The damaged table doesn't use that grid either. It checks an edit by the row's type,
-but a figure's range depends on the league, and its editors need typing or a list to be opened,
-where a mouse or a finger should write with one press. The leagues are links and not widgets/tabs,
-since each goes to its own address.
+tables. It leaves out that table's editable grid, which edits a record's fields as text. Here two
+cells share one match and hold several marks, and a figure has a range that depends on the league
+and should take one press to write. The leagues are links and not widgets/tabs, since each has its
+own address.
