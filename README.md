@@ -212,7 +212,7 @@ so on, each column's range, and which figure a space shows.
 
 ## The code
 
-Everything below is in site/src. A file's tests are beside it, in a .tests file of the same name.
+Everything below is in site/src. The tests of the rules and the words are beside their files.
 
 | File | What it has |
 |-|-|
